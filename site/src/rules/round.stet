@@ -1,0 +1,84 @@
+// One order being poured: the clerk's square, the player's, and the rice on its way between.
+import random { Rng }
+import ./grain { Grain }
+import ./orders { Order }
+import ./scatter { Scatter }
+import ./spout { Spout }
+import ./tally { Count, Tally }
+
+// How long a grain is in the air. It counts as poured from the moment that it leaves the jar.
+pub const flight_seconds = 0.32
+
+pub type Hand = idle | pouring | lifting
+
+pub data LiftedGrain { grain: Grain, lifted_at: F64 }
+
+pub type Round {
+  pub readonly order: Order,
+  pub readonly sample: Scatter,
+  pub readonly poured: Scatter,
+  pub readonly hand: Hand = :idle,
+  pub readonly seconds: F64 = 0.0,
+  // When each grain of `poured` left the jar, and the grains that are flying back to it.
+  pub readonly dropped_at: List<F64> = [],
+  pub readonly lifted: List<LiftedGrain> = [],
+  spout: Spout,
+  rng: Rng,
+}
+  // The clerk's square holds just what he says it does, and both squares look as the order says.
+  claim @sample.grains.size == @order.request.shown
+  claim @poured.look == @order.look and @sample.look == @order.look.opposite()
+  claim @dropped_at.size == @poured.grains.size
+
+pub fn Round.new(order: Order, take chance: Rng) -> Round {
+  claim result.order == order and result.poured.grains.is_empty()
+
+  var rng = chance
+  sample = Scatter.holding(order.request.shown, order.look.opposite(), edit rng)
+  spout = Spout(order.asked(), edit rng)
+  Round { order, sample, poured: Scatter(order.look), spout, rng }
+}
+
+// However short a press is, it moves one grain.
+pub fn Round.set_hand(edit self, hand: Hand) {
+  if hand == @hand { return }
+  @hand = hand
+  @spout.open()
+  @move_grain()
+}
+
+pub fn Round.advance(edit self, seconds: F64) {
+  // Rice never comes or goes unless the player is pouring or lifting.
+  claim if old @hand == :idle { @poured.grains == old @poured.grains }
+
+  @seconds += seconds
+  landed_by = @seconds - flight_seconds
+  @lifted.retain(lifted => lifted.lifted_at > landed_by)
+  if @hand == :idle { return }
+
+  // Taking back is for small corrections, so it's slower.
+  due = @spout.run(if @hand == :lifting { seconds / 2.0 } else { seconds })
+  for _ in 0..due { @move_grain() }
+}
+
+fn Round.move_grain(edit self) {
+  match @hand {
+    :pouring => if @poured.drop_grain(edit @rng) { @dropped_at.push(@seconds) }
+    :lifting => {
+      grain = @poured.lift_grain() else return
+      _ = @dropped_at.pop()
+      @lifted.push(LiftedGrain { grain, lifted_at: @seconds })
+    }
+    :idle => return
+  }
+}
+
+pub fn Round.tally(self) -> Tally? {
+  // The tally is exact: it's the number of grains on the player's square.
+  claim (result is none) == @poured.grains.is_empty()
+  claim if result is some(tally) {
+    tally.poured == @poured.grains.size and tally.order == @order
+  }
+
+  Tally { order: @order, poured: try Count.of(@poured.grains.size) }
+}

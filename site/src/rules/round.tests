@@ -1,0 +1,41 @@
+import random
+import ./orders { deal }
+
+fn new_round() -> Round { Round(deal(1)[0], random.new(1)) }
+
+fn hold(edit round: Round, hand: Hand, frames: Int) {
+  round.set_hand(hand)
+  for _ in 0..frames { round.advance(0.05) }
+
+  round.set_hand(:idle)
+}
+
+test "the clerk can lay out his square for every order" {
+  for number, order in deal(3) {
+    expect Round(order, random.new(number)).sample.grains.size == order.request.shown
+  }
+}
+
+test "a tap moves one grain, in either direction" {
+  var round = new_round()
+  for _ in 0..3 { hold(edit round, :pouring, 0) }
+
+  hold(edit round, :lifting, 0)
+  expect round.tally()?.poured == 2
+}
+
+test "a long pour ends when the jar is empty, and all of it can be taken back" {
+  var round = new_round()
+  hold(edit round, :pouring, 600)
+  expect round.tally()?.poured == 400
+  hold(edit round, :lifting, 1200)
+  expect round.tally() is none
+  expect round.lifted.is_empty()
+}
+
+test "pressing again while pouring adds nothing" {
+  var round = new_round()
+  round.set_hand(:pouring)
+  round.set_hand(:pouring)
+  expect round.tally()?.poured == 1
+}
