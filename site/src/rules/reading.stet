@@ -1,0 +1,106 @@
+// The estimate of how grain size, spacing and the square distort the player's sense of number.
+//
+// It's a least-squares fit of each order's miss, with a term for each feature and a level of its
+// own for each request. Whole quarters of a board are balanced, so each term can be found by
+// itself.
+//
+// Misses are in doublings: 1 is twice what was asked, and -1 is half.
+import ./look { Feature }
+import ./orders { Request, orders_in_board, orders_in_quarter }
+import ./tally { Tally }
+
+// A slip of the hand, such as handing in one grain, counts as no worse than four times off.
+const worst_miss = 2.0
+
+// Student's t for 95%, with the 5, 21, 37 and 53 degrees of freedom that each quarter leaves.
+const t_by_quarter = [2.571, 2.08, 2.026, 2.006]
+
+// The extra that's poured when the player's feature is high and the clerk's is low, give or take
+// `margin`.
+pub data Effect { size: F64, margin: F64 }
+
+pub data Reading {
+  order_count: Int,
+  grain: Effect,
+  spread: Effect,
+  square: Effect,
+  // The average miss.
+  bias: F64,
+  // The standard deviation of the misses that the fit doesn't explain.
+  wobble: F64,
+  // This is 1 if pours grow in step with what's asked, and 0 if they ignore it.
+  tracking: F64,
+}
+
+pub fn Reading.effect(self, feature: Feature) -> Effect {
+  match feature {
+    :grain => @grain
+    :spread => @spread
+    :square => @square
+  }
+}
+
+pub fn Effect.is_clear(self) -> Bool { @size.abs() > @margin }
+
+// Reads the quarters that are finished. A part of a quarter would confuse number with look.
+pub fn take_reading(board: [Tally]) -> Reading? {
+  require board.size <= orders_in_board
+  claim (result is none) == (board.size < 16)
+  claim if result is some(reading) { reading.order_count == board.size - board.size % 16 }
+
+  quarters = board.size / orders_in_quarter
+  if quarters == 0 { return none }
+  tallies = board[..quarters * orders_in_quarter]
+  wobble = wobble_of(tallies)
+  leeway = t_by_quarter[quarters - 1] * wobble
+  Reading {
+    order_count: tallies.size,
+    grain: effect_of(tallies, :grain, leeway),
+    spread: effect_of(tallies, :spread, leeway),
+    square: effect_of(tallies, :square, leeway),
+    bias: mean(tallies.map(miss)),
+    wobble,
+    tracking: tracking_of(tallies),
+  }
+}
+
+pub fn miss(tally: Tally) -> F64 {
+  (F64(tally.poured) / F64(tally.order.asked())).log2().clamp(-worst_miss, worst_miss)
+}
+
+pub fn as_percent(doublings: F64) -> F64 { 100.0 * (doublings.exp2() - 1.0) }
+
+fn step(tally: Tally, feature: Feature) -> F64 { F64(tally.order.look.level(feature).step) }
+
+fn weight(tallies: [Tally], feature: Feature) -> F64 {
+  tallies.sum(tally => step(tally, feature).powi(2))
+}
+
+fn slope(tallies: [Tally], feature: Feature) -> F64 {
+  tallies.sum(tally => step(tally, feature) * miss(tally)) / weight(tallies, feature)
+}
+
+fn effect_of(tallies: [Tally], feature: Feature, leeway: F64) -> Effect {
+  Effect { size: slope(tallies, feature), margin: leeway / weight(tallies, feature).sqrt() }
+}
+
+fn wobble_of(tallies: [Tally]) -> F64 {
+  freedom = tallies.size - Request.all.size - Feature.all.size
+  (tallies.sum(tally => (miss(tally) - fitted_miss(tallies, tally)).powi(2)) / F64(freedom)).sqrt()
+}
+
+fn fitted_miss(tallies: [Tally], tally: Tally) -> F64 {
+  usual = mean(tallies.filter(other => other.order.request == tally.order.request).map(miss))
+  usual + Feature.all.sum(feature => slope(tallies, feature) * step(tally, feature))
+}
+
+// The slope of what was poured against what was asked, both in doublings.
+fn tracking_of(tallies: [Tally]) -> F64 {
+  middle = mean(tallies.map(asked_doublings))
+  together = tallies.sum(tally => (asked_doublings(tally) - middle) * F64(tally.poured).log2())
+  together / tallies.sum(tally => (asked_doublings(tally) - middle).powi(2))
+}
+
+fn asked_doublings(tally: Tally) -> F64 { F64(tally.order.asked()).log2() }
+
+fn mean(values: [F64]) -> F64 { values.sum() / F64(values.size) }

@@ -1,0 +1,42 @@
+// What the player is really judging, found by comparing their reading with five one-minded judges.
+import ./reading { Reading }
+
+// `grain` and `spread` are the effects that each judge would show. One who goes by coverage pours
+// half as many grains when they're twice the size, and one who goes by crowding pours twice as many
+// when they have twice the room. The last two are their opposites.
+pub table Judge | grain: F64 | spread: F64 {
+  number        | 0.0        | 0.0
+  coverage      | -1.0       | 0.0
+  crowding      | 0.0        | 1.0
+  fineness      | 1.0        | 0.0
+  breadth       | 0.0        | -1.0
+}
+
+// `likely` means that another judge is within the margin of error.
+pub type Verdict = clear(Judge) | likely(Judge) | guessing
+
+// Someone who isn't looking shows no distortion either, and mustn't be praised for it. A stopwatch
+// wobbles by about 0.6, and a player who pours the same for every order doesn't track at all.
+const most_wobble = 0.45
+const least_tracking = 0.5
+
+pub fn verdict_on(reading: Reading) -> Verdict {
+  if reading.wobble > most_wobble or reading.tracking < least_tracking { return :guessing }
+  (grain, spread) = (reading.grain, reading.spread)
+  judge = nearest_judge(grain.size, spread.size)
+  for (across, up) in [(-1.0, -1.0), (-1.0, 1.0), (1.0, -1.0), (1.0, 1.0)] {
+    rival = nearest_judge(grain.size + across * grain.margin, spread.size + up * spread.margin)
+    if rival != judge { return :likely(judge) }
+  }
+
+  :clear(judge)
+}
+
+fn nearest_judge(grain: F64, spread: F64) -> Judge {
+  if max(grain.abs(), spread.abs()) <= 0.5 { return :number }
+  if grain.abs() >= spread.abs() {
+    return if grain < 0.0 { :coverage } else { :fineness }
+  }
+
+  if spread > 0.0 { :crowding } else { :breadth }
+}
