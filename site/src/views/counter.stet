@@ -1,0 +1,47 @@
+// The canvas on which the rice is poured.
+import browser
+import ../game
+import ../paint/scene { paint_scene }
+import ../paint/stage { Stage }
+
+data Extent { width: F64, height: F64, pixel_ratio: F64 }
+
+pub view Counter() {
+  var canvas: HTMLCanvasElement? = none
+  var extent = Extent { width: 0.0, height: 0.0, pixel_ratio: 1.0 }
+
+  fn watch(element: HTMLCanvasElement) {
+    @canvas = element
+    ResizeObserver(_ => @extent = fit_pixels(element)).observe(element)
+  }
+
+  task repaint {
+    restart on @extent, game.round
+
+    if @canvas is some(canvas) and @extent.height > 0.0 { paint(canvas, @extent) }
+  }
+
+  <div class="counter">
+    <canvas
+      role="img"
+      aria-label="The clerk’s square, with {game.round.order.request.shown} grains, and yours"
+      on.mount={watch(element)}
+    ></canvas>
+  </div>
+}
+
+// Gives the canvas one pixel for each of the screen's, so that small grains stay sharp.
+fn fit_pixels(canvas: HTMLCanvasElement) -> Extent {
+  (width, height) = (F64(canvas.client_width), F64(canvas.client_height))
+  pixel_ratio = window.device_pixel_ratio
+  canvas.width = (width * pixel_ratio).round().to_int_clamped(0, 16_000)
+  canvas.height = (height * pixel_ratio).round().to_int_clamped(0, 16_000)
+  Extent { width, height, pixel_ratio }
+}
+
+fn paint(canvas: HTMLCanvasElement, extent: Extent) {
+  pen = canvas.get_context("2d") else return
+  pen.set_transform(extent.pixel_ratio, 0, 0, extent.pixel_ratio, 0, 0)
+  pen.clear_rect(0, 0, extent.width, extent.height)
+  paint_scene(pen, Stage.fit(extent.width, extent.height, game.round.order.look), game.round)
+}
