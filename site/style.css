@@ -24,8 +24,26 @@ html, body { background: var(--baize) }
 .masthead { display: flex; align-items: center; gap: 0.25rem; padding: 0.5rem 1.25rem }
 .masthead h1 { margin: 0 auto 0 0; font-size: 1.25rem; font-weight: 500; color: var(--brass) }
 
-.desk { flex: 1; display: grid; grid-template-rows: auto minmax(16rem, 1fr); padding: 0 1.25rem 1rem }
+.desk { flex: 1; display: grid; grid-template-rows: auto minmax(16rem, 1fr) auto; padding: 0 1.25rem 1rem }
 .speech h2 { margin: 0; font-size: 1.75rem; font-weight: 500 }
 
 .counter { position: relative }
-.counter canvas { position: absolute; inset: 0; width: 100%; height: 100% }
+.counter canvas { position: absolute; inset: 0; width: 100%; height: 100%; cursor: pointer }
+
+/* A long press is how rice is poured, so it mustn't select text or scroll the page. */
+.counter canvas, .controls button {
+  touch-action: none;
+  user-select: none;
+  -webkit-user-select: none;
+  -webkit-touch-callout: none;
+}
+
+.controls { display: flex; justify-content: center; gap: 0.75rem; padding-top: 0.5rem }
+.controls button { height: 3rem; padding-inline: 1.1rem; font-size: 1rem; white-space: nowrap }
+.controls button.primary { min-width: min(16rem, 34vw) }
+.controls button.held { translate: 0 2px; filter: brightness(1.15) }
+.controls .shortcut { margin-inline-start: 0.3rem; opacity: 0.75 }
+
+@media (hover: none), (max-width: 46rem) {
+  .controls .shortcut { display: none }
+}

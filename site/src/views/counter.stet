@@ -16,7 +16,7 @@ pub view Counter() {
   }
 
   task repaint {
-    restart on @extent, game.round
+    restart on @extent, game.round, game.tilt
 
     if @canvas is some(canvas) and @extent.height > 0.0 { paint(canvas, @extent) }
   }
@@ -26,6 +26,11 @@ pub view Counter() {
       role="img"
       aria-label="The clerk’s square, with {game.round.order.request.shown} grains, and yours"
       on.mount={watch(element)}
+      on.contextmenu.prevent={}
+      on.pointerdown={if event.button == 0 { game.press(:pointer(event.id), :pouring) }}
+      on.pointermove={}
+      on.pointerup={game.release(:pointer(event.id))}
+      on.pointercancel={game.release(:pointer(event.id))}
     ></canvas>
   </div>
 }
@@ -43,5 +48,6 @@ fn paint(canvas: HTMLCanvasElement, extent: Extent) {
   pen = canvas.get_context("2d") else return
   pen.set_transform(extent.pixel_ratio, 0, 0, extent.pixel_ratio, 0, 0)
   pen.clear_rect(0, 0, extent.width, extent.height)
-  paint_scene(pen, Stage.fit(extent.width, extent.height, game.round.order.look), game.round)
+  stage = Stage.fit(extent.width, extent.height, game.round.order.look)
+  paint_scene(pen, stage, game.round, game.tilt)
 }

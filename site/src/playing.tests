@@ -1,0 +1,22 @@
+// Steps that the page tests share.
+import test_tabs { BrowserTab, css, wait }
+
+pub fn tap_key(tab: BrowserTab, key: Str, times: Int) {
+  for _ in 0..times { tab.press(key) }
+}
+
+pub fn hold_key(tab: BrowserTab, key: Str, time: Duration) {
+  tab.key_down(key)
+  wait(time)
+  tab.key_up(key)
+}
+
+pub fn heading(tab: BrowserTab) -> Text { tab.texts(css(".speech h2")).join("") }
+
+// Hands the square in, and returns the number that the clerk announces.
+pub fn hand_in(tab: BrowserTab) -> Int {
+  tab.click("Hand it in")
+  wait(3s)
+  number = heading(tab).words().list().filter_map(word => word.replace(".", "").to_int()).first()
+  number else panic("the clerk gave no count")
+}

@@ -1,0 +1,70 @@
+// The buttons under the canvas, and the keys that do the same.
+import icons { Icon }
+import widgets/shortcuts { KeyCaps }
+import ../game
+import ../rules/round { Hand }
+
+pub view Controls() {
+  <div class="controls">
+    <HoldButton hand={:lifting} name="Take back">
+      <Icon name={icons.undo_2}/>"Take back"<KeyCaps keys="backspace"/>
+    </HoldButton>
+    <HoldButton hand={:pouring} name="Hold to pour">
+      <Icon name={icons.wheat}/>"Hold to pour"<KeyCaps keys="space"/>
+    </HoldButton>
+    <button
+      aria-label="Hand it in"
+      disabled={game.round.poured.grains.is_empty()}
+      on.mousedown.prevent={}
+      on.click={game.hand_in()}
+    >
+      <Icon name={icons.check}/>"Hand it in"<KeyCaps keys="enter"/>
+    </button>
+  </div>
+}
+
+// The mouse doesn't give this the focus, so Space still pours after a click on Take back.
+view HoldButton(hand: Hand, name: Str, children: view()) {
+  <button
+    aria-label={name}
+    class.primary={hand == :pouring}
+    class.held={game.round.hand == hand}
+    on.mousedown.prevent={}
+    on.contextmenu.prevent={}
+    on.pointerdown={if event.button == 0 { game.press(:pointer(event.id), hand) }}
+    on.pointermove={}
+    on.pointerup={game.release(:pointer(event.id))}
+    on.pointercancel={game.release(:pointer(event.id))}
+    on.keydown.space={
+      event.stop_propagation()
+      hold_by_key(event, hand)
+    }
+    on.keydown.enter={confirm_by_key(event)}
+  >
+    children()
+  </button>
+}
+
+pub fn key_down(event: KeyEvent) {
+  if event.ctrl or event.meta or event.alt { return }
+  match event.key {
+    " " => hold_by_key(event, :pouring)
+    "Backspace" => hold_by_key(event, :lifting)
+
+    // Enter on any other button is left to press that button.
+    "Enter" if event.target_is_self => confirm_by_key(event)
+    else => return
+  }
+}
+
+pub fn key_up(event: KeyEvent) { game.release(:key(event.key)) }
+
+fn hold_by_key(event: KeyEvent, hand: Hand) {
+  event.prevent_default()
+  if not event.repeat { game.press(:key(event.key), hand) }
+}
+
+fn confirm_by_key(event: KeyEvent) {
+  event.prevent_default()
+  if not event.repeat { game.hand_in() }
+}

@@ -1,0 +1,81 @@
+import test_tabs { css, open_blank_tab, open_tab, wait }
+import ../playing { hand_in, heading, hold_key, tap_key }
+
+with test_tabs
+
+test "each tap pours one grain or takes one back, by key, button or canvas" {
+  tab = open_tab("/")
+  tap_key(tab, "space", 4)
+  tab.click("Hold to pour")
+  tab.click(css("canvas"))
+  tab.click("Take back")
+  tab.press("backspace")
+  expect hand_in(tab) == 4
+}
+
+test "holding pours a stream, which stops on letting go" {
+  tab = open_tab("/")
+  hold_key(tab, "space", 1s)
+  wait(20s)
+  expect 8 < hand_in(tab) < 140
+}
+
+test "an empty square can't be handed in" {
+  tab = open_tab("/")
+  tab.press("enter")
+  tap_key(tab, "space", 2)
+  expect tab.is_enabled("Hand it in")
+  hold_key(tab, "backspace", 2s)
+  tab.press("enter")
+  expect tab.is_disabled("Hand it in") and heading(tab).starts_with("Here lie 25.")
+}
+
+test "nothing on the page gives the count away during a pour" {
+  tab = open_tab("/")
+  tab.press("space")
+  before = tab.screen()
+  hold_key(tab, "space", 1s)
+  expect tab.screen() == before
+}
+
+test "the pour stops if the pointer is let go somewhere else" {
+  tab = open_tab("/")
+  tab.point_at("Hold to pour", 10.0, 10.0)
+  tab.pointer_down()
+  tab.point_at("Hold to pour", 10.0, -400.0)
+  expect tab.count(css(".held")) == 1
+  tab.pointer_up()
+  expect tab.count(css(".held")) == 0
+}
+
+test "the pour stops if a touch is canceled or the tab is hidden" {
+  tab = open_blank_tab()
+  tab.add_touch_screen()
+  tab.visit("/")
+  tab.finger_down(css("canvas"), 50.0, 50.0)
+  expect tab.count(css(".held")) == 1
+  tab.cancel_touch()
+  expect tab.count(css(".held")) == 0
+  tab.key_down("space")
+  tab.hide()
+  tab.show()
+  expect tab.count(css(".held")) == 0
+}
+
+test "with two keys down the later one counts, and then the other again" {
+  tab = open_tab("/")
+  tab.key_down("space")
+  tab.key_down("backspace")
+  expect tab.name_of(css(".held")) == "Take back"
+  tab.key_up("backspace")
+  expect tab.name_of(css(".held")) == "Hold to pour"
+}
+
+test "Space works the button that has the focus, and Enter there hands in" {
+  tab = open_tab("/")
+  tap_key(tab, "space", 3)
+  tab.press_in("Take back", "space")
+  tab.press("enter")
+  wait(3s)
+  expect heading(tab).starts_with("You poured 2.")
+}
