@@ -25,7 +25,13 @@ html, body { background: var(--baize) }
 .masthead h1 { margin: 0 auto 0 0; font-size: 1.25rem; font-weight: 500; color: var(--brass) }
 
 .desk { flex: 1; display: grid; grid-template-rows: auto minmax(16rem, 1fr) auto; padding: 0 1.25rem 1rem }
-.speech h2 { margin: 0; font-size: 1.75rem; font-weight: 500 }
+
+/* The height is fixed so that the canvas doesn't jump when the clerk's words change. */
+.speech { display: flex; align-items: center; justify-content: center; gap: 1rem; height: 6rem }
+.speech > div { flex: 0 1 44rem }
+.speech h2 { margin: 0; font: 500 clamp(1.15rem, 2.3vw, 1.8rem) / 1.15 var(--font-heading) }
+.speech p { margin: 0.25rem 0 0; font: italic clamp(0.95rem, 1.5vw, 1.15rem) / 1.2 var(--font-heading); color: var(--parchment) }
+.clerk { flex: none; width: clamp(3.25rem, 7vw, 4.75rem) }
 
 .counter { position: relative }
 .counter canvas { position: absolute; inset: 0; width: 100%; height: 100%; cursor: pointer }

@@ -1,26 +1,30 @@
 // The state of the game, and the ways that it can change.
 import random
+import ./rules/march { March }
 import ./rules/orders { deal }
 import ./rules/round { Hand, Round, flight_seconds }
-import ./rules/tally { Tally }
 
 // What a player is holding down. There may be several at once, and the latest one counts.
 pub type Grip = key(Text) | pointer(Int)
 data Hold { grip: Grip, hand: Hand }
 
 pub var round = Round(deal(1)[0], random.new(Random.below(1_000_000)))
-pub var tally: Tally? = none
+
+// This is none until the square is handed in.
+pub var march: March? = none
 var holds: List<Hold> = []
 
 // The jar is upright at 0 and fully tipped at 1.
 pub var tilt = 0.0
+
+pub live is_counting = @march is some(march) and not march.is_over()
 
 live is_rice_moving = @round.hand != :idle
   or not @round.lifted.is_empty()
   or @round.dropped_at.any(time => @round.seconds - time < flight_seconds)
 
 pub fn press(grip: Grip, hand: Hand) {
-  if @tally is not none { return }
+  if @march is not none { return }
   @holds.retain(hold => hold.grip != grip)
   @holds.push(Hold { grip, hand })
   @round.set_hand(hand)
@@ -45,12 +49,15 @@ task release_on_leaving {
 }
 
 pub fn hand_in() {
+  if @march is not none { return }
+  var count = March.of(@round) else return
   release_all()
-  @tally = @round.tally()
+  if Window.matches_media("(prefers-reduced-motion: reduce)") { count.finish() }
+  @march = count
 }
 
 task animate {
-  run while @is_rice_moving or @tilt > 0.0
+  run while @is_rice_moving or @is_counting or @tilt > 0.0
 
   var last_frame = await Window.next_frame()
   loop {
@@ -64,6 +71,7 @@ task animate {
 
 fn advance(seconds: F64) {
   @round.advance(seconds)
+  if edit @march is some(march) { march.advance(seconds) }
   tipping = if @round.hand == :pouring { 9.0 } else { -4.0 }
   @tilt = (@tilt + tipping * seconds).clamp(0.0, 1.0)
 }

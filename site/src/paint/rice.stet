@@ -12,7 +12,7 @@ pub data Tint { body: Text, shine: Text }
 pub const ivory = Tint { body: "#e9dfc6", shine: "#fffcf2" }
 
 // A grain is drawn a little inside its box, so that neighbors never seem to merge.
-const inset = 0.95
+const inset = 0.92
 
 pub fn pose_of(grain: Grain, square: Square) -> Pose {
   Pose {

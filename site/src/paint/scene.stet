@@ -1,19 +1,32 @@
 // Draws one whole frame.
 import browser
+import ../rules/march { March }
 import ../rules/round { Round, flight_seconds }
 import ./jar { mouth_of, paint_jar }
+import ./parade { paint_parade }
 import ./rice { Pose, ivory, paint_rice, pose_of }
 import ./scenery { paint_caption, paint_sign, paint_square, paint_text }
 import ./stage { Stage }
 
-pub fn paint_scene(pen: CanvasRenderingContext2D, stage: Stage, round: Round, tilt: F64) {
+pub fn paint_scene(
+  pen: CanvasRenderingContext2D,
+  stage: Stage,
+  round: Round,
+  march: March?,
+  tilt: F64,
+) {
   paint_square(pen, stage.sample)
   paint_square(pen, stage.poured)
   paint_sign(pen, stage, round.order.request.times)
   paint_jar(pen, stage, tilt)
   paint_caption(pen, stage.sample, "The clerk’s square: {round.order.request.shown} grains")
-  paint_caption(pen, stage.poured, "Your square: pour {round.order.asked()}")
-  paint_scatters(pen, stage, round)
+  if march is some(count) and count.has_begun() {
+    paint_caption(pen, stage.poured, "Your square: {count.counted()} of {round.order.asked()}")
+    paint_parade(pen, stage, count)
+  } else {
+    paint_caption(pen, stage.poured, "Your square: pour {round.order.asked()}")
+    paint_scatters(pen, stage, round)
+  }
 }
 
 fn paint_scatters(pen: CanvasRenderingContext2D, stage: Stage, round: Round) {

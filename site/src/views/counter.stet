@@ -16,7 +16,7 @@ pub view Counter() {
   }
 
   task repaint {
-    restart on @extent, game.round, game.tilt
+    restart on @extent, game.round, game.march, game.tilt
 
     if @canvas is some(canvas) and @extent.height > 0.0 { paint(canvas, @extent) }
   }
@@ -49,5 +49,5 @@ fn paint(canvas: HTMLCanvasElement, extent: Extent) {
   pen.set_transform(extent.pixel_ratio, 0, 0, extent.pixel_ratio, 0, 0)
   pen.clear_rect(0, 0, extent.width, extent.height)
   stage = Stage.fit(extent.width, extent.height, game.round.order.look)
-  paint_scene(pen, stage, game.round, game.tilt)
+  paint_scene(pen, stage, game.round, game.march, game.tilt)
 }
