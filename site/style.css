@@ -9,11 +9,15 @@
   --ivory: #f6efdc;
   --parchment: #cfc6ae;
   --brass: #e0b45c;
+  --over: #ee7f4f;
+  --short: #7cc4e8;
+  --line: rgb(246 239 220 / 0.16);
 }
 
 html, body { background: var(--baize) }
 
 .app {
+  outline: none;
   display: flex;
   flex-direction: column;
   min-height: 100dvh;
@@ -21,10 +25,20 @@ html, body { background: var(--baize) }
   background: radial-gradient(120% 100dvh at 45% 45dvh, #1b3f39, var(--baize) 70%);
 }
 
-.masthead { display: flex; align-items: center; gap: 0.25rem; padding: 0.5rem 1.25rem }
+.masthead { display: flex; align-items: center; gap: 0.25rem; height: 3.25rem; padding: 0 1.25rem }
 .masthead h1 { margin: 0 auto 0 0; font-size: 1.25rem; font-weight: 500; color: var(--brass) }
 
-.desk { flex: 1; display: grid; grid-template-rows: auto minmax(16rem, 1fr) auto; padding: 0 1.25rem 1rem }
+.app button:not(.primary, .ghost, .link) { background: rgb(246 239 220 / 0.1) }
+.app button:not(.primary, .ghost, .link, :disabled):hover { background: rgb(246 239 220 / 0.18) }
+
+.office { display: grid; grid-template-columns: minmax(0, 1fr) auto; gap: 0 2rem; padding: 0 1.25rem }
+
+.desk {
+  display: grid;
+  grid-template: auto minmax(10rem, 1fr) auto / minmax(0, 1fr);
+  min-height: calc(100svh - 3.25rem);
+  padding-bottom: 1rem;
+}
 
 /* The height is fixed so that the canvas doesn't jump when the clerk's words change. */
 .speech { display: flex; align-items: center; justify-content: center; gap: 1rem; height: 6rem }
@@ -52,4 +66,42 @@ html, body { background: var(--baize) }
 
 @media (hover: none), (max-width: 46rem) {
   .controls .shortcut { display: none }
+}
+
+.progress { align-self: center; display: grid; gap: 0.7rem; width: 13rem; padding-bottom: 1.5rem; text-align: center }
+.progress h2 { margin: 0; font: 500 1.25rem var(--font-heading) }
+.progress p { margin: 0; color: var(--parchment) }
+
+.chessboard {
+  display: grid;
+  grid-template: repeat(8, 1fr) / repeat(8, 1fr);
+  aspect-ratio: 1;
+  border: 4px solid #97744a;
+  border-radius: 3px;
+}
+.chessboard > div { display: grid; place-items: center; background: #2b190f }
+.chessboard > .pale { background: #56381f }
+.chessboard > .current { box-shadow: inset 0 0 0 2px var(--brass) }
+
+/* A token's shape says which way a pour missed, and its size says how far. */
+.token { display: inline-block; width: 50%; aspect-ratio: 1; border-radius: 50%; background: var(--ivory) }
+.token.wide { width: 78% }
+.token.short { border-radius: 0; background: var(--short); clip-path: polygon(0 10%, 100% 10%, 50% 95%) }
+.token.over { border-radius: 0; background: var(--over); clip-path: polygon(0 90%, 100% 90%, 50% 5%) }
+.token.exact { width: 60%; background: var(--brass); box-shadow: 0 0 0 2px var(--ivory), 0 0 8px 2px var(--brass) }
+
+.legend { display: flex; justify-content: center; gap: 0.6rem; margin: 0; padding: 0; list-style: none; font-size: 0.78rem; color: var(--parchment) }
+.legend .token { width: 0.65rem; margin-inline-end: 0.25rem }
+
+@media (max-width: 62rem) {
+  .office { grid-template-columns: minmax(0, 1fr) }
+  .progress { justify-self: center; width: 16rem; padding-top: 1rem }
+}
+
+@media (max-width: 34rem) {
+  .masthead, .office { padding-inline: 0.6rem }
+  .speech { gap: 0.6rem; height: 5.75rem }
+  .controls { gap: 0.4rem }
+  .controls button { flex: 1; padding-inline: 0.5rem; font-size: 0.95rem }
+  .controls button svg { display: none }
 }

@@ -1,14 +1,30 @@
+import widgets/toasts { ToastList }
 import ./views/clerk { Speech }
 import ./views/controls { Controls, key_down, key_up }
 import ./views/counter { Counter }
+import ./views/progress { Progress }
 
 view Page() {
-  <div class="app dark" on.keydown={key_down(event)} on.keyup={key_up(event)}>
+  <div
+    id="app"
+    class="app dark"
+    tabindex="-1"
+    on.keydown={key_down(event)}
+    on.keyup={key_up(event)}
+  >
     <header class="masthead"><h1>"Pour Me Two Hundred"</h1></header>
-    <main class="desk">
+    <Office/>
+    <ToastList/>
+  </div>
+}
+
+view Office() {
+  <main class="office">
+    <div class="desk">
       <Speech/>
       <Counter/>
       <Controls/>
-    </main>
-  </div>
+    </div>
+    <Progress/>
+  </main>
 }

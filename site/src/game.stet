@@ -1,14 +1,19 @@
 // The state of the game, and the ways that it can change.
-import random
+import storage
+import widgets/toasts
+import ./rules/board { Board }
 import ./rules/march { March }
-import ./rules/orders { deal }
-import ./rules/round { Hand, Round, flight_seconds }
+import ./rules/round { Hand, flight_seconds }
 
 // What a player is holding down. There may be several at once, and the latest one counts.
 pub type Grip = key(Text) | pointer(Int)
 data Hold { grip: Grip, hand: Hand }
 
-pub var round = Round(deal(1)[0], random.new(Random.below(1_000_000)))
+var first_board = new_board()
+live saved = storage.slot("board", @first_board, on.outside_change: follow_other_tab())
+
+pub var turn = @saved.value.turn()
+pub var round = @turn.round()
 
 // This is none until the square is handed in.
 pub var march: March? = none
@@ -19,9 +24,19 @@ pub var tilt = 0.0
 
 pub live is_counting = @march is some(march) and not march.is_over()
 
+// A tally is saved as it's handed in, so that a reload can't undo it, but it isn't shown until the
+// grains have been counted.
+pub live tallies = {
+  var shown = @saved.value.tallies()
+  if @is_counting { shown.truncate(@turn.position) }
+  shown
+}
+
 live is_rice_moving = @round.hand != :idle
   or not @round.lifted.is_empty()
   or @round.dropped_at.any(time => @round.seconds - time < flight_seconds)
+
+fn new_board() -> Board { Board(Random.below(1_000_000_000)) }
 
 pub fn press(grip: Grip, hand: Hand) {
   if @march is not none { return }
@@ -53,7 +68,26 @@ pub fn hand_in() {
   var count = March.of(@round) else return
   release_all()
   if Window.matches_media("(prefers-reduced-motion: reduce)") { count.finish() }
+  (due, poured) = (@turn, count.tally.poured)
   @march = count
+  if not @saved.change(it => it.record(due, poured)) {
+    toasts.show("Another tab has moved the board on, so this pour isn’t recorded.")
+  }
+}
+
+pub fn go_on() {
+  if @march is not none and not @is_counting { take_up_order() }
+}
+
+fn take_up_order() {
+  @holds.clear()
+  @turn = @saved.value.turn()
+  @round = @turn.round()
+  @march = none
+}
+
+fn follow_other_tab() {
+  if @march is none and @turn != @saved.value.turn() { take_up_order() }
 }
 
 task animate {

@@ -1,5 +1,17 @@
 // Steps that the page tests share.
-import test_tabs { BrowserTab, css, wait }
+import test_tabs { BrowserTab, css, open_blank_tab, wait }
+
+// Opens the page with a board that's partly poured.
+pub fn open_board(seed: Int, poured: [Int]) -> BrowserTab {
+  tab = open_blank_tab()
+  tab.store(:local, "board", saved_board(seed, poured))
+  tab.visit("/")
+  tab
+}
+
+pub fn saved_board(seed: Int, poured: [Int]) -> Text {
+  "\{\"seed\":{seed},\"poured\":[{poured.map(count => "{count}").join(",")}]}"
+}
 
 pub fn tap_key(tab: BrowserTab, key: Str, times: Int) {
   for _ in 0..times { tab.press(key) }
@@ -14,7 +26,7 @@ pub fn hold_key(tab: BrowserTab, key: Str, time: Duration) {
 pub fn heading(tab: BrowserTab) -> Text { tab.texts(css(".speech h2")).join("") }
 
 // Hands the square in, and returns the number that the clerk announces.
-pub fn hand_in(tab: BrowserTab) -> Int {
+pub fn announced_count(tab: BrowserTab) -> Int {
   tab.click("Hand it in")
   wait(3s)
   number = heading(tab).words().list().filter_map(word => word.replace(".", "").to_int()).first()

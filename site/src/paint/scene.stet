@@ -2,6 +2,7 @@
 import browser
 import ../rules/march { March }
 import ../rules/round { Round, flight_seconds }
+import ../rules/scatter { most_grains }
 import ./jar { mouth_of, paint_jar }
 import ./parade { paint_parade }
 import ./rice { Pose, ivory, paint_rice, pose_of }
@@ -24,7 +25,14 @@ pub fn paint_scene(
     paint_caption(pen, stage.poured, "Your square: {count.counted()} of {round.order.asked()}")
     paint_parade(pen, stage, count)
   } else {
-    paint_caption(pen, stage.poured, "Your square: pour {round.order.asked()}")
+    is_jar_empty = round.poured.grains.size == most_grains
+    caption = if is_jar_empty {
+      "The jar is empty"
+    } else {
+      "Your square: pour {round.order.asked()}"
+    }
+
+    paint_caption(pen, stage.poured, caption)
     paint_scatters(pen, stage, round)
   }
 }

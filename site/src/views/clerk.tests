@@ -1,5 +1,5 @@
 import test_tabs { css, open_tab, wait }
-import ../playing { hand_in, heading, tap_key }
+import ../playing { announced_count, heading, tap_key }
 
 with test_tabs
 

@@ -6,30 +6,44 @@ import ../rules/round { Hand }
 
 pub view Controls() {
   <div class="controls">
-    <HoldButton hand={:lifting} name="Take back">
-      <Icon name={icons.undo_2}/>"Take back"<KeyCaps keys="backspace"/>
-    </HoldButton>
-    <HoldButton hand={:pouring} name="Hold to pour">
-      <Icon name={icons.wheat}/>"Hold to pour"<KeyCaps keys="space"/>
-    </HoldButton>
-    <button
-      aria-label="Hand it in"
-      disabled={game.round.poured.grains.is_empty()}
-      on.mousedown.prevent={}
-      on.click={game.hand_in()}
-    >
-      <Icon name={icons.check}/>"Hand it in"<KeyCaps keys="enter"/>
-    </button>
+    if game.march is none { <PouringButtons/> } else { <NextButton/> }
   </div>
 }
 
-// The mouse doesn't give this the focus, so Space still pours after a click on Take back.
+view PouringButtons() {
+  <HoldButton hand={:lifting} name="Take back">
+    <Icon name={icons.undo_2}/>"Take back"<KeyCaps keys="backspace"/>
+  </HoldButton>
+  <HoldButton hand={:pouring} name="Hold to pour">
+    <Icon name={icons.wheat}/>"Hold to pour"<KeyCaps keys="space"/>
+  </HoldButton>
+  <button
+    aria-label="Hand it in"
+    disabled={game.round.poured.grains.is_empty()}
+    on.click={game.hand_in()}
+  >
+    <Icon name={icons.check}/>"Hand it in"<KeyCaps keys="enter"/>
+  </button>
+}
+
+view NextButton() {
+  <button
+    class="primary"
+    aria-label="Next order"
+    disabled={game.is_counting}
+    on.click={game.go_on()}
+  >
+    "Next order"<Icon name={icons.arrow_right}/><KeyCaps keys="enter"/>
+  </button>
+}
+
+// A click gives the focus to the page and not to this, so Space still pours after Take back.
 view HoldButton(hand: Hand, name: Str, children: view()) {
   <button
     aria-label={name}
     class.primary={hand == :pouring}
     class.held={game.round.hand == hand}
-    on.mousedown.prevent={}
+    on.mousedown.prevent={Window.focus("app")}
     on.contextmenu.prevent={}
     on.pointerdown={if event.button == 0 { game.press(:pointer(event.id), hand) }}
     on.pointermove={}
@@ -48,7 +62,12 @@ view HoldButton(hand: Hand, name: Str, children: view()) {
 pub fn key_down(event: KeyEvent) {
   if event.ctrl or event.meta or event.alt { return }
   match event.key {
-    " " => hold_by_key(event, :pouring)
+    " " if game.march is none or event.target_is_self => {
+      hold_by_key(event, :pouring)
+
+      // The Enter that follows should hand in, whichever button was last used.
+      Window.focus("app")
+    }
     "Backspace" => hold_by_key(event, :lifting)
 
     // Enter on any other button is left to press that button.
@@ -66,5 +85,6 @@ fn hold_by_key(event: KeyEvent, hand: Hand) {
 
 fn confirm_by_key(event: KeyEvent) {
   event.prevent_default()
-  if not event.repeat { game.hand_in() }
+  if event.repeat { return }
+  if game.march is none { game.hand_in() } else { game.go_on() }
 }

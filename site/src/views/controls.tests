@@ -1,5 +1,5 @@
 import test_tabs { css, open_blank_tab, open_tab, wait }
-import ../playing { hand_in, heading, hold_key, tap_key }
+import ../playing { announced_count, heading, hold_key, tap_key }
 
 with test_tabs
 
@@ -10,14 +10,14 @@ test "each tap pours one grain or takes one back, by key, button or canvas" {
   tab.click(css("canvas"))
   tab.click("Take back")
   tab.press("backspace")
-  expect hand_in(tab) == 4
+  expect announced_count(tab) == 4
 }
 
 test "holding pours a stream, which stops on letting go" {
   tab = open_tab("/")
   hold_key(tab, "space", 1s)
   wait(20s)
-  expect 8 < hand_in(tab) < 140
+  expect 8 < announced_count(tab) < 140
 }
 
 test "an empty square can't be handed in" {

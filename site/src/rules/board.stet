@@ -1,0 +1,57 @@
+// A player's progress through the 64 orders. This is all that's saved.
+import json { Json }
+import random
+import ./orders { deal, orders_in_board }
+import ./round { Round }
+import ./tally { Count, Tally }
+
+pub type Board { pub readonly seed: Int, pub readonly poured: List<Count> = [] }
+  claim @poured.size <= orders_in_board
+
+pub Board is Json
+
+// One order of one board.
+pub data Turn { seed: Int, position: Int } where 0 <= position < orders_in_board
+
+pub fn Turn.round(self) -> Round {
+  Round(deal(@seed)[@position], random.stream(@seed, @position + 1))
+}
+
+pub fn Board.new(seed: Int) -> Board { Board { seed } }
+
+pub fn Board.is_complete(self) -> Bool { @poured.size == orders_in_board }
+
+// The order to pour next, or the last one if the board is complete.
+pub fn Board.turn(self) -> Turn {
+  Turn { seed: @seed, position: min(@poured.size, orders_in_board - 1) }
+}
+
+// Returns false if this isn't the order that's due, as when another tab has poured it already.
+pub fn Board.record(edit self, turn: Turn, count: Count) -> Bool {
+  claim result == (turn.seed == old @seed and turn.position == old @poured.size)
+  claim @seed == old @seed
+
+  // A tally goes under its own order, and no earlier one is ever changed.
+  claim if result {
+    @poured == old @poured + [count] and @poured[turn.position] == count
+  }
+
+  claim if not result { @poured == old @poured }
+
+  if @is_complete() or turn != @turn() { return false }
+  @poured.push(count)
+  true
+}
+
+pub fn Board.tallies(self) -> List<Tally> {
+  claim result.size == @poured.size
+  claim every i, tally in result { tally.poured == @poured[i] and tally.order == deal(@seed)[i] }
+
+  orders = deal(@seed)
+  List.filled_by(@poured.size, i => Tally { order: orders[i], poured: @poured[i] })
+}
+
+// A square's name in chess, from a1 to h8.
+pub fn square_name(position: Int) -> Text { "{Char("abcdefgh"[position % 8])}{position / 8 + 1}" }
+
+expect [0, 7, 8, 63].map(square_name) == ["a1", "h1", "a2", "h8"]

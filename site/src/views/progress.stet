@@ -1,0 +1,49 @@
+// The chessboard that fills up with the player's results.
+import ../game
+import ../rules/board { square_name }
+import ../rules/orders { orders_in_board }
+import ../rules/tally { Tally }
+
+pub view Progress() {
+  live close = game.tallies.count(tally => tally.is_within_a_tenth())
+
+  <aside class="progress" aria-label="Your board">
+    <h2>"Order {game.turn.position + 1} of {orders_in_board}"</h2>
+    <Chessboard tallies={game.tallies} current={game.turn.position}/>
+    if not game.tallies.is_empty() {
+      <p class="score">"{@close} of {game.tallies.size} within a tenth"</p>
+    }
+  </aside>
+}
+
+// As in chess, a1 is dark and at the bottom left.
+pub view Chessboard(tallies: [Tally], current: Int? = none) {
+  <div class="chessboard" role="group" aria-label="Results, square by square">
+    for rank in reverse 0..8 {
+      for file in 0..8 {
+        position = rank * 8 + file
+        <div class.pale={(rank + file) % 2 == 1} class.current={current == position}>
+          if tallies.get(position) is some(tally) { <Token tally={tally} position={position}/> }
+        </div>
+      }
+    }
+  </div>
+  <ul class="legend">
+    <li><span class="token short fair"></span>"too few"</li>
+    <li><span class="token close"></span>"close"</li>
+    <li><span class="token over fair"></span>"too many"</li>
+  </ul>
+}
+
+view Token(tally: Tally, position: Int) {
+  live label = "{square_name(position)}: {tally.poured} for {tally.order.asked()}"
+
+  <span
+    class="token {tally.grade().name}"
+    class.short={tally.surplus() < 0 and not tally.is_within_a_tenth()}
+    class.over={tally.surplus() > 0 and not tally.is_within_a_tenth()}
+    role="img"
+    aria-label={@label}
+    title={@label}
+  ></span>
+}
