@@ -1,0 +1,78 @@
+// These read the canvas back, pixel by pixel.
+import test_tabs { BrowserTab, TestColor, css, wait }
+import ../paint/stage { Square }
+import ../playing { announced_count, hold_key, open_board, tap_key }
+import ../rules/board { Turn }
+import ../rules/grain { Grain }
+import ../rules/round { Round }
+import ../rules/rows { Rows }
+
+with test_tabs
+
+type Paint = rice | surplus | wood
+
+fn stage_of(tab: BrowserTab, round: Round) -> Stage {
+  box = tab.bounding_box(css("canvas"))
+  Stage.fit(box.width, box.height, round.order.look)
+}
+
+fn paint_at(tab: BrowserTab, square: Square, grain: Grain) -> Paint {
+  point = square.point_of(grain.center)
+  color: TestColor = tab.color_at(css("canvas"), point.x, point.y)
+  if color.r < 200 { :wood } else if color.b > 170 { :rice } else { :surplus }
+}
+
+fn times(count: Int, paint: Paint) -> List<Paint> { List.filled(count, paint) }
+
+// The first round of board 1, after some taps. The page's grains land in the same places.
+fn tapped(taps: Int) -> Round {
+  var round = Turn { seed: 1, position: 0 }.round()
+  for _ in 0..taps {
+    round.set_hand(:pouring)
+    round.set_hand(:idle)
+  }
+
+  round
+}
+
+test "the canvas shows the clerk's grains and those that were poured, and not one taken back" {
+  tab = open_board(1, [])
+  (width, height, ratio) = each((1280, 800, 1.0), (390, 760, 3.0))
+  tab.resize(width, height, pixel_ratio: ratio)
+  tap_key(tab, "space", 12)
+  tab.press("backspace")
+  wait(1s)
+  round = tapped(12)
+  stage = stage_of(tab, round)
+  expect round.sample.grains.map(grain => paint_at(tab, stage.sample, grain)) == times(25, :rice)
+  expect round.poured.grains.map(grain => paint_at(tab, stage.poured, grain))
+    == times(11, :rice) + times(1, :wood)
+}
+
+test "the rows hold just the number that's announced, with any surplus in another color" {
+  set_time_limit(120s)
+  tab = open_board(1, [])
+  tab.set_frame_rate(10)
+  (seconds, is_over) = each((1, false), (4, true))
+  hold_key(tab, "space", 1s * seconds)
+  count = announced_count(tab)
+  expect (count > 200) == is_over and count < 400
+
+  (stage, rows) = (stage_of(tab, tapped(0)), Rows(max(count, 200), :high))
+  seen = List
+    .filled_by(count + 1, place => place)
+    .map(place => paint_at(tab, stage.poured, rows.grain_at(place)))
+  expect seen
+    == times(min(count, 200), :rice) + times(max(0, count - 200), :surplus) + times(1, :wood)
+}
+
+test "the canvas keeps its size from the order to the tally, and the controls stay in view" {
+  tab = open_board(1, [])
+  (width, height) = each((1280, 720), (360, 640), (844, 390))
+  tab.resize(width, height)
+  tab.press("space")
+  (canvas, button) = (tab.bounding_box(css("canvas")), tab.bounding_box("Hand it in"))
+  expect button.y + button.height <= F64(height) and not tab.overflows_horizontally(css("html"))
+  _ = announced_count(tab)
+  expect tab.bounding_box(css("canvas")) == canvas
+}
