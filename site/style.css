@@ -72,6 +72,8 @@ html, body { background: var(--baize) }
 .progress h2 { margin: 0; font: 500 1.25rem var(--font-heading) }
 .progress p { margin: 0; color: var(--parchment) }
 
+.progress .promise { font: italic 1rem / 1.25 var(--font-heading) }
+
 .chessboard {
   display: grid;
   grid-template: repeat(8, 1fr) / repeat(8, 1fr);

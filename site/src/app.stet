@@ -1,8 +1,11 @@
+import widgets/dialog { ConfirmDialog }
 import widgets/toasts { ToastList }
+import ./game
 import ./views/clerk { Speech }
 import ./views/controls { Controls, key_down, key_up }
 import ./views/counter { Counter }
 import ./views/progress { Progress }
+import ./views/report { Report }
 
 view Page() {
   <div
@@ -13,7 +16,8 @@ view Page() {
     on.keyup={key_up(event)}
   >
     <header class="masthead"><h1>"Pour Me Two Hundred"</h1></header>
-    <Office/>
+    if game.report is some(reading) { <Report reading={reading}/> } else { <Office/> }
+    <ConfirmDialog/>
     <ToastList/>
   </div>
 }

@@ -3,6 +3,7 @@ import storage
 import widgets/toasts
 import ./rules/board { Board }
 import ./rules/march { March }
+import ./rules/reading { take_reading }
 import ./rules/round { Hand, flight_seconds }
 
 // What a player is holding down. There may be several at once, and the latest one counts.
@@ -18,6 +19,7 @@ pub var round = @turn.round()
 // This is none until the square is handed in.
 pub var march: March? = none
 var holds: List<Hold> = []
+var is_report_open = @saved.value.is_complete()
 
 // The jar is upright at 0 and fully tipped at 1.
 pub var tilt = 0.0
@@ -31,6 +33,10 @@ pub live tallies = {
   if @is_counting { shown.truncate(@turn.position) }
   shown
 }
+
+pub live is_complete = @saved.value.is_complete()
+pub live reading = take_reading(@tallies)
+pub live report = if @is_report_open { @reading } else { none }
 
 live is_rice_moving = @round.hand != :idle
   or not @round.lifted.is_empty()
@@ -84,10 +90,26 @@ fn take_up_order() {
   @turn = @saved.value.turn()
   @round = @turn.round()
   @march = none
+  @is_report_open = @saved.value.is_complete()
+}
+
+pub fn open_report() {
+  release_all()
+  @is_report_open = true
+}
+
+pub fn close_report() {
+  @is_report_open = false
+  go_on()
+}
+
+pub fn start_over() {
+  @saved.set(new_board())
+  take_up_order()
 }
 
 fn follow_other_tab() {
-  if @march is none and @turn != @saved.value.turn() { take_up_order() }
+  if @march is none and (@turn != @saved.value.turn() or @is_complete) { take_up_order() }
 }
 
 task animate {

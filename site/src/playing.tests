@@ -1,5 +1,6 @@
 // Steps that the page tests share.
 import test_tabs { BrowserTab, css, open_blank_tab, wait }
+import ./rules/tally { Tally }
 
 // Opens the page with a board that's partly poured.
 pub fn open_board(seed: Int, poured: [Int]) -> BrowserTab {
@@ -7,6 +8,10 @@ pub fn open_board(seed: Int, poured: [Int]) -> BrowserTab {
   tab.store(:local, "board", saved_board(seed, poured))
   tab.visit("/")
   tab
+}
+
+pub fn open_played(tallies: [Tally]) -> BrowserTab {
+  open_board(1, tallies.map(tally => Int(tally.poured)))
 }
 
 pub fn saved_board(seed: Int, poured: [Int]) -> Text {

@@ -2,11 +2,12 @@
 import icons { Icon }
 import widgets/shortcuts { KeyCaps }
 import ../game
+import ../rules/orders { orders_in_quarter }
 import ../rules/round { Hand }
 
 pub view Controls() {
   <div class="controls">
-    if game.march is none { <PouringButtons/> } else { <NextButton/> }
+    if game.march is none { <PouringButtons/> } else { <NextButtons/> }
   </div>
 }
 
@@ -26,15 +27,18 @@ view PouringButtons() {
   </button>
 }
 
-view NextButton() {
-  <button
-    class="primary"
-    aria-label="Next order"
-    disabled={game.is_counting}
-    on.click={game.go_on()}
-  >
-    "Next order"<Icon name={icons.arrow_right}/><KeyCaps keys="enter"/>
+view NextButtons() {
+  live label = if game.is_complete { "Hear the verdict" } else { "Next order" }
+  live ends_quarter = (game.turn.position + 1) % orders_in_quarter == 0
+
+  <button class="primary" aria-label={@label} disabled={game.is_counting} on.click={game.go_on()}>
+    {@label}<Icon name={icons.arrow_right}/><KeyCaps keys="enter"/>
   </button>
+  if @ends_quarter and not game.is_complete {
+    <button disabled={game.is_counting} on.click={game.open_report()}>
+      <Icon name={icons.scroll_text}/>"How am I doing?"
+    </button>
+  }
 }
 
 // A click gives the focus to the page and not to this, so Space still pours after Take back.
@@ -60,7 +64,7 @@ view HoldButton(hand: Hand, name: Str, children: view()) {
 }
 
 pub fn key_down(event: KeyEvent) {
-  if event.ctrl or event.meta or event.alt { return }
+  if game.report is not none or event.ctrl or event.meta or event.alt { return }
   match event.key {
     " " if game.march is none or event.target_is_self => {
       hold_by_key(event, :pouring)

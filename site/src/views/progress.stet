@@ -1,8 +1,9 @@
 // The chessboard that fills up with the player's results.
 import ../game
 import ../rules/board { square_name }
-import ../rules/orders { orders_in_board }
+import ../rules/orders { orders_in_board, orders_in_quarter }
 import ../rules/tally { Tally }
+import ./report { NewBoardButton }
 
 pub view Progress() {
   live close = game.tallies.count(tally => tally.is_within_a_tenth())
@@ -13,6 +14,14 @@ pub view Progress() {
     if not game.tallies.is_empty() {
       <p class="score">"{@close} of {game.tallies.size} within a tenth"</p>
     }
+    if game.reading is none {
+      <p class="promise">
+        "After {orders_in_quarter} orders, the clerk can begin to tell what you judge by."
+      </p>
+    } else if not game.is_complete {
+      <button disabled={game.is_counting} on.click={game.open_report()}>"Early reading"</button>
+    }
+    if not game.tallies.is_empty() { <NewBoardButton/> }
   </aside>
 }
 

@@ -1,0 +1,55 @@
+// What the clerk says about a reading.
+import ./rules/look { Feature }
+import ./rules/reading { Effect, as_percent }
+import ./rules/verdict { Judge, Verdict }
+import ./words { signed_percent }
+
+pub fn headline(verdict: Verdict) -> Text {
+  match verdict {
+    :clear(judge) => "You judge by {judge.name}."
+    :likely(judge) => "You seem to judge by {judge.name}."
+    :guessing => "I can’t tell what you judge by."
+  }
+}
+
+pub fn explanation(verdict: Verdict) -> Text {
+  match verdict {
+    :clear(judge) => portrait(judge)
+    :likely(judge) => "{portrait(judge)} It’s a close call, and I could be wrong."
+    :guessing =>
+      "Your pours stray too far from my orders to show a pattern. Were you counting seconds? "
+        + "The jar runs differently every time, so keep your eyes on the rice."
+  }
+}
+
+table portrait(judge: Judge) -> Text {
+  :number   => "Change the grains or the scatter, and you still go mostly by how many there are."
+  :coverage => "You go mostly by how much of the wood is hidden, so a few long grains pass for many short ones."
+  :crowding => "You go mostly by how closely the rice is packed, so a tight scatter passes for a large one."
+  :fineness => "Small grains look like a multitude to you, so you stop early when they’re short."
+  :breadth  => "You go mostly by how far the rice spreads, so a wide scatter passes for a great many."
+}
+
+pub table title(feature: Feature) -> Str {
+  :grain  => "Grain size"
+  :spread => "Spacing"
+  :square => "The square"
+}
+
+table contrast(feature: Feature) -> Str {
+  :grain  => "your grains are twice the size of mine"
+  :spread => "your scatter has twice the room of mine"
+  :square => "your square is a quarter wider than mine"
+}
+
+pub fn percent_of(doublings: F64) -> Text { signed_percent(as_percent(doublings)) }
+
+pub fn finding(feature: Feature, effect: Effect) -> Text {
+  if not effect.is_clear() { return "I find no clear change when {contrast(feature)}." }
+  instead = (200.0 * effect.size.exp2()).to_fixed(0)
+  "When {contrast(feature)}, what would have been 200 becomes {instead}."
+}
+
+pub fn margin(effect: Effect) -> Text {
+  "95% range: {percent_of(effect.size - effect.margin)} to {percent_of(effect.size + effect.margin)}"
+}

@@ -1,0 +1,104 @@
+// The clerk's report on a board, or on the quarters of it that are done.
+import widgets/dialog
+import ../findings
+import ../game
+import ../rules/look { Feature }
+import ../rules/orders { orders_in_board }
+import ../rules/reading { Reading }
+import ../rules/tally { Tally }
+import ../rules/verdict { Verdict, verdict_on }
+import ./clerk { Clerk, Mood }
+import ./progress { Chessboard }
+
+pub view Report(reading: Reading) {
+  live tallies = game.tallies[..reading.order_count].list()
+
+  <main class="report">
+    <Headline reading={reading}/>
+    <section class="overview">
+      <div class="panel record">
+        <h3>"Your board"</h3>
+        <div><Chessboard tallies={@tallies}/></div>
+        <Figures reading={reading} tallies={@tallies}/>
+      </div>
+    </section>
+    <section class="effects">
+      for feature in Feature.all { <Finding feature={feature} reading={reading}/> }
+    </section>
+  </main>
+}
+
+view Headline(reading: Reading) {
+  live verdict = verdict_on(reading)
+  live is_final = reading.order_count == orders_in_board
+
+  <header class="verdict">
+    <Clerk mood={mood_at(@verdict)}/>
+    <div>
+      <p class="eyebrow">
+        if @is_final { "The clerk’s verdict" } else { "An early reading" }
+        ", from {reading.order_count} orders"
+      </p>
+      <h2 tabindex="-1" autofocus>{findings.headline(@verdict)}</h2>
+      <p class="explanation">{findings.explanation(@verdict)}</p>
+      <div class="row">
+        if not @is_final {
+          <button class="primary" on.click={game.close_report()}>"Carry on pouring"</button>
+        }
+        <NewBoardButton is_primary={@is_final}/>
+      </div>
+    </div>
+  </header>
+}
+
+table mood_at(verdict: Verdict) -> Mood {
+  :clear(:number) => :delighted
+  :guessing       => :doubtful
+  else            => :pleased
+}
+
+pub view NewBoardButton(is_primary: Bool = false) {
+  <button class.primary={is_primary} on.click={await ask_to_start_over()}>"New board"</button>
+}
+
+fn ask_to_start_over() {
+  game.release_all()
+  detail = "The clerk will sweep away this board and its results."
+  if await dialog.confirm(
+    "Start a new board?",
+    detail,
+    accept: "Sweep the board",
+    is_destructive: true,
+  ) {
+    game.start_over()
+  }
+}
+
+view Figures(reading: Reading, tallies: [Tally]) {
+  <dl class="figures">
+    <div>
+      <dt>"Within a tenth"</dt>
+      <dd>"{tallies.count(tally => tally.is_within_a_tenth())} of {tallies.size}"</dd>
+    </div>
+    <div><dt>"Usual lean"</dt><dd>{findings.percent_of(reading.bias)}</dd></div>
+    <div>
+      <dt>"Grains asked"</dt><dd>{tallies.sum(tally => tally.order.asked()).with_commas()}</dd>
+    </div>
+    <div>
+      <dt>"Grains poured"</dt><dd>{tallies.sum(tally => Int(tally.poured)).with_commas()}</dd>
+    </div>
+  </dl>
+}
+
+view Finding(feature: Feature, reading: Reading) {
+  live effect = reading.effect(feature)
+
+  <article class="panel finding" class.clear={@effect.is_clear()}>
+    <header>
+      <h3>{findings.title(feature)}</h3>
+      <strong>{findings.percent_of(@effect.size)}</strong>
+    </header>
+    <p>{findings.finding(feature, @effect)}</p>
+    <small>{findings.margin(@effect)}</small>
+  </article>
+}

@@ -1,0 +1,107 @@
+import test_tabs { BrowserTab, css, open_tab, wait }
+import ../playing { announced_count, heading, open_played, saved_board, tap_key }
+import ../rules/players { Player, play_by }
+
+with test_tabs
+
+fn verdict(tab: BrowserTab) -> List<Text> { tab.texts(css(".verdict h2")) }
+
+test "someone who matches coverage is told so, with each figure" {
+  // They pour half with longer grains, and double with shorter ones.
+  tab = open_played(play_by(1, order => F64(order.asked()) / F64(order.look.grain.step).exp2()))
+  expect verdict(tab) == ["You judge by coverage."]
+  expect tab.texts(css(".finding strong")) == ["−50%", "0%", "0%"]
+  expect tab.texts(css(".finding p")) == [
+    "When your grains are twice the size of mine, what would have been 200 becomes 100.",
+    "I find no clear change when your scatter has twice the room of mine.",
+    "I find no clear change when your square is a quarter wider than mine.",
+  ]
+
+  // The eight requests add up to 878. Each is poured at half three times, at double three times,
+  // and exactly twice, which makes 9.5 times as much.
+  expect tab.texts(css(".figures dd")) == ["16 of 64", "0%", "7,024", "8,341"]
+  expect tab.count(css(".chessboard .exact")) == 16 and tab.count(css(".chessboard .over")) == 24
+}
+
+test "spacing and the square each get their own figure" {
+  tab = open_played(Player { crowding: 0.8, frame: -0.15 }.play(1))
+  expect verdict(tab) == ["You judge by crowding."]
+  expect tab.texts(css(".finding strong")) == ["0%", "+74%", "−10%"]
+}
+
+test "pouring half of every order is a lean, and no distortion" {
+  tab = open_played(play_by(1, order => F64(order.asked() / 2)))
+  expect verdict(tab) == ["You judge by number."]
+  expect tab.texts(css(".figures dd")) == ["0 of 64", "−50%", "7,024", "3,512"]
+}
+
+test "one miss in a perfect board gives the range that's worked out by hand" {
+  // The slope is 1/48. The fit leaves 1 - 1/8 - 3/48 of the miss's square, over 53 degrees of
+  // freedom, so the margin is 2.006 × 0.1238 / √48, or 0.0358.
+  var tallies = Player {}.play(1)
+  tallies[0].poured = 400
+  tab = open_played(tallies)
+  expect tab.texts(css(".finding > small"))
+    == ["95% range: −1% to +4%", "95% range: −4% to +1%", "95% range: −1% to +4%"]
+}
+
+test "the sixteenth order brings an early reading, and the game goes on from there" {
+  tab = open_played(Player {}.play(1)[..15])
+  expect not tab.is_visible("Early reading")
+  tab.press("space")
+  _ = announced_count(tab)
+  expect tab.is_visible("Early reading")
+  tab.click("How am I doing?")
+  expect tab.texts(css(".eyebrow")) == ["An early reading, from 16 orders"]
+  tab.click("Carry on pouring")
+  expect tab.is_visible("Order 17 of 64")
+}
+
+test "a look at the reading leaves a pour as it was, and keys there don't pour" {
+  tab = open_played(Player {}.play(1)[..20])
+  tap_key(tab, "space", 3)
+  tab.click("Early reading")
+  tab.press("space")
+  tab.press("enter")
+  expect tab.texts(css(".figures dd"))[0] == "16 of 16"
+  tab.click("Carry on pouring")
+  expect announced_count(tab) == 3
+}
+
+test "a whole board of single grains ends in a verdict that doesn't flatter" {
+  set_time_limit(120s)
+  tab = open_tab("/")
+  tab.set_reduced_motion(true)
+  tab.resize(400, 600)
+  for _ in 0..63 {
+    tab.press("space")
+    tap_key(tab, "enter", 2)
+  }
+
+  tab.press("space")
+  tab.press("enter")
+  tab.click("Hear the verdict")
+  expect verdict(tab) == ["I can’t tell what you judge by."]
+  expect tab.texts(css(".figures dd"))[3] == "64"
+}
+
+test "a new board has to be confirmed" {
+  tab = open_played(Player {}.play(1))
+  tab.click("New board")
+  tab.press("escape")
+  expect verdict(tab) == ["You judge by number."]
+  tab.click("New board")
+  tab.click("Sweep the board")
+  expect heading(tab).ends_with("pour me two hundred.")
+  tab.press("space")
+  tab.press("enter")
+  tab.reload()
+  expect tab.is_visible("Order 2 of 64")
+}
+
+test "when another tab pours the last order, this one shows the verdict" {
+  counts = Player {}.play(1).map(tally => Int(tally.poured))
+  tab = open_played(Player {}.play(1)[..63])
+  tab.store(:local, "board", saved_board(1, counts))
+  expect verdict(tab) == ["You judge by number."]
+}
