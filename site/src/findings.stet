@@ -30,6 +30,14 @@ table portrait(judge: Judge) -> Text {
   :breadth  => "You go mostly by how far the rice spreads, so a wide scatter passes for a great many."
 }
 
+pub table motto(judge: Judge) -> Str {
+  :number   => "only how many"
+  :coverage => "long looks like more"
+  :crowding => "tight looks like more"
+  :fineness => "short looks like more"
+  :breadth  => "wide looks like more"
+}
+
 pub table title(feature: Feature) -> Str {
   :grain  => "Grain size"
   :spread => "Spacing"

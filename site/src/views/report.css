@@ -23,6 +23,7 @@
 .panel h3 { margin: 0; font: 500 1.35rem var(--font-heading) }
 .panel small { color: var(--parchment) }
 
+.ways { grid-column: span 2 }
 .record > div { display: grid; gap: 0.6rem; align-self: center; width: min(100%, 17rem) }
 .figures { display: grid; grid-template-columns: 1fr 1fr; gap: 0.6rem; margin: auto 0 0; text-align: center }
 .figures dt { color: var(--parchment); font-size: 0.8rem; font-weight: 400 }
@@ -36,6 +37,7 @@
 @media (max-width: 54rem) {
   .report { max-width: 36rem; padding-inline: 0.75rem }
   .overview, .effects { grid-template-columns: minmax(0, 1fr) }
+  .ways { grid-column: auto }
   .verdict { align-items: start; gap: 0.9rem }
   .explanation { font-size: 1.05rem }
 }

@@ -7,6 +7,7 @@ import ../rules/orders { orders_in_board }
 import ../rules/reading { Reading }
 import ../rules/tally { Tally }
 import ../rules/verdict { Verdict, verdict_on }
+import ./charts { JudgeMap, MissPlot }
 import ./clerk { Clerk, Mood }
 import ./progress { Chessboard }
 
@@ -16,6 +17,11 @@ pub view Report(reading: Reading) {
   <main class="report">
     <Headline reading={reading}/>
     <section class="overview">
+      <div class="panel ways">
+        <h3>"Five ways to see a heap"</h3>
+        <JudgeMap reading={reading}/>
+        <small>"Each judge would call the two heaps equal. The box around you is the margin of error."</small>
+      </div>
       <div class="panel record">
         <h3>"Your board"</h3>
         <div><Chessboard tallies={@tallies}/></div>
@@ -23,7 +29,7 @@ pub view Report(reading: Reading) {
       </div>
     </section>
     <section class="effects">
-      for feature in Feature.all { <Finding feature={feature} reading={reading}/> }
+      for feature in Feature.all { <Finding feature={feature} reading={reading} tallies={@tallies}/> }
     </section>
   </main>
 }
@@ -90,7 +96,7 @@ view Figures(reading: Reading, tallies: [Tally]) {
   </dl>
 }
 
-view Finding(feature: Feature, reading: Reading) {
+view Finding(feature: Feature, reading: Reading, tallies: [Tally]) {
   live effect = reading.effect(feature)
 
   <article class="panel finding" class.clear={@effect.is_clear()}>
@@ -99,6 +105,7 @@ view Finding(feature: Feature, reading: Reading) {
       <strong>{findings.percent_of(@effect.size)}</strong>
     </header>
     <p>{findings.finding(feature, @effect)}</p>
+    <MissPlot feature={feature} reading={reading} tallies={tallies}/>
     <small>{findings.margin(@effect)}</small>
   </article>
 }

@@ -1,0 +1,119 @@
+// The report's drawings: a map of the ways to judge, and each order's miss against each feature.
+import ../findings
+import ../rules/look { Feature, Level }
+import ../rules/reading { Reading, miss }
+import ../rules/tally { Tally }
+import ../rules/verdict { Judge }
+
+// The map reaches a little past the five judges. Coverage is to the right, and crowding is up.
+fn map_x(grain: F64) -> F64 { -130.0 * grain.clamp(-1.45, 1.45) }
+
+fn map_y(spread: F64) -> F64 { -130.0 * spread.clamp(-1.35, 1.35) }
+
+pub view JudgeMap(reading: Reading) {
+  (grain, spread) = (reading.grain, reading.spread)
+  (left, right) = (map_x(grain.size + grain.margin), map_x(grain.size - grain.margin))
+  (top, bottom) = (map_y(spread.size + spread.margin), map_y(spread.size - spread.margin))
+
+  <svg
+    class="map"
+    viewBox="-230 -190 460 380"
+    role="img"
+    aria-label="You, among five ways to judge"
+  >
+    <path class="border" d="M-65-65L-185-185M65-65L185-185M65 65L185 185M-65 65L-185 185"/>
+    <rect class="home" x="-65" y="-65" width="130" height="130"/>
+    for judge in Judge.all { <Landmark judge={judge}/> }
+    <rect class="margin" x={left} y={top} width={right - left} height={bottom - top} rx="5"/>
+    <circle class="you" cx={map_x(grain.size)} cy={map_y(spread.size)} r="6"/>
+    <text class="your-name" x={map_x(grain.size)} y={top - 6.0}>"You"</text>
+  </svg>
+}
+
+view Landmark(judge: Judge) {
+  (x, y) = (map_x(judge.grain), map_y(judge.spread))
+  (left, right) = look_alikes(judge)
+
+  <g class="landmark {judge.name}">
+    <circle cx={x} cy={y} r="3"/>
+    <MiniSquare heap={left} x={x - 27.0} y={y - 33.0}/>
+    <text x={x} y={y - 29.0}>"="</text>
+    <MiniSquare heap={right} x={x + 27.0} y={y - 33.0}/>
+    <text class="name" x={x} y={y + 28.0}>{judge.name}</text>
+    <text x={x} y={y + 43.0}>{findings.motto(judge)}</text>
+  </g>
+}
+
+data Sketch { count: Int, length: F64 = 2.4, radius: F64 = 15.5 }
+
+// Two heaps that this judge would call equal.
+table look_alikes(judge: Judge) -> (Sketch, Sketch) {
+  :number   => (Sketch { count: 7 }, Sketch { count: 7, length: 3.6, radius: 12.0 })
+  :coverage => (Sketch { count: 12 }, Sketch { count: 6, length: 3.6 })
+  :crowding => (Sketch { count: 12 }, Sketch { count: 6, radius: 9.5 })
+  :fineness => (Sketch { count: 6 }, Sketch { count: 12, length: 3.6 })
+  :breadth  => (Sketch { count: 6 }, Sketch { count: 12, radius: 10.5 })
+}
+
+// The grains are set out as a sunflower's seeds are, which spaces any number of them evenly.
+view MiniSquare(heap: Sketch, x: F64, y: F64) {
+  <g class="heap" transform="translate({x} {y})">
+    <rect x="-19" y="-19" width="38" height="38" rx="2"/>
+    for i in 0..heap.count {
+      out = heap.radius * ((F64(i) + 0.5) / F64(heap.count)).sqrt()
+      <ellipse
+        cy={out}
+        rx={heap.length}
+        ry={heap.length * 0.38}
+        transform="rotate({F64(i) * 137.5})"
+      />
+    }
+  </g>
+}
+
+fn column_x(level: Level) -> F64 { 178.0 + 82.0 * F64(level.step) }
+
+// All three plots share one scale, which runs from half to double unless a miss is worse than that.
+pub view MissPlot(feature: Feature, reading: Reading, tallies: [Tally]) {
+  reach = tallies.map(tally => miss(tally).abs()).max() else 0.0
+  unit = 72.0 / max(1.0, reach)
+  slope = reading.effect(feature).size
+
+  <svg
+    class="plot"
+    viewBox="0 -84 300 190"
+    role="img"
+    aria-label="Each order’s miss, by {feature.name}"
+  >
+    for doublings, label in ["half", "right", "double"] key doublings {
+      y = unit * F64(1 - doublings)
+      <line class="border" x1="52" x2="300" y1={y} y2={y}/>
+      <text class="tick" x="44" y={y + 4.0}>{label}</text>
+    }
+    for position, tally in tallies key position {
+      // The dots are nudged sideways so that equal misses don't hide each other.
+      x = column_x(tally.order.look.level(feature)) + F64(position * 7 % 17 - 8) * 2.4
+      <circle class="order" cx={x} cy={-unit * miss(tally)} r="2.6"/>
+    }
+    <line
+      class="fit"
+      x1={column_x(:low)}
+      y1={-unit * (reading.bias - slope)}
+      x2={column_x(:high)}
+      y2={-unit * (reading.bias + slope)}
+    />
+    for level in Level.all {
+      <text x={column_x(level)} y="100">{level_name(feature, level)}</text>
+    }
+  </svg>
+}
+
+table level_name(feature: Feature, level: Level) -> Str {
+  _       | :middle => "the same"
+  :grain  | :low    => "shorter"
+  :grain  | :high   => "longer"
+  :spread | :low    => "tighter"
+  :spread | :high   => "wider"
+  :square | :low    => "smaller"
+  :square | :high   => "larger"
+}
