@@ -1,7 +1,7 @@
 // What the clerk says about a reading.
 import ./rules/look { Feature }
-import ./rules/reading { Effect, as_percent }
-import ./rules/verdict { Judge, Verdict }
+import ./rules/reading { Effect, Reading, as_percent }
+import ./rules/verdict { Judge, Verdict, leanings, verdict_on }
 import ./words { signed_percent }
 
 pub fn headline(verdict: Verdict) -> Text {
@@ -12,20 +12,27 @@ pub fn headline(verdict: Verdict) -> Text {
   }
 }
 
-pub fn explanation(verdict: Verdict) -> Text {
-  match verdict {
-    :clear(judge) => portrait(judge)
-    :likely(judge) => "{portrait(judge)} It’s a close call, and I could be wrong."
+pub fn explanation(reading: Reading) -> Text {
+  match verdict_on(reading) {
+    :clear(judge) => "{portrait(judge)}{aside(reading, judge)}"
+    :likely(judge) =>
+      "{portrait(judge)}{aside(reading, judge)} It’s a close call, and I could be wrong."
     :guessing =>
       "Your pours stray too far from my orders to show a pattern. Were you counting seconds? "
         + "The jar runs differently every time, so keep your eyes on the rice."
   }
 }
 
+fn aside(reading: Reading, main_judge: Judge) -> Text {
+  others = leanings(reading).filter(judge => judge != main_judge)
+  if others.is_empty() { return "" }
+  " You also lean toward {others.map(judge => "{judge.name} ({motto(judge)})").join(" and ")}."
+}
+
 table portrait(judge: Judge) -> Text {
   :number   => "Change the grains or the scatter, and you still go mostly by how many there are."
   :coverage => "You go mostly by how much of the wood is hidden, so a few long grains pass for many short ones."
-  :crowding => "You go mostly by how closely the rice is packed, so a tight scatter passes for a large one."
+  :crowding => "You go mostly by how closely the rice is packed, so a tight scatter passes for a great many."
   :fineness => "Small grains look like a multitude to you, so you stop early when they’re short."
   :breadth  => "You go mostly by how far the rice spreads, so a wide scatter passes for a great many."
 }

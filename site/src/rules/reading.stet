@@ -40,7 +40,8 @@ pub fn Reading.effect(self, feature: Feature) -> Effect {
   }
 }
 
-pub fn Effect.is_clear(self) -> Bool { @size.abs() > @margin }
+// An effect of under about 1% is no more than rounding to whole grains can cause.
+pub fn Effect.is_clear(self) -> Bool { @size.abs() > max(@margin, 0.015) }
 
 // Reads the quarters that are finished. A part of a quarter would confuse number with look.
 pub fn take_reading(board: [Tally]) -> Reading? {

@@ -32,8 +32,19 @@ pub fn verdict_on(reading: Reading) -> Verdict {
   :clear(judge)
 }
 
+// The judges that the player is measurably pulled toward, however slightly.
+pub fn leanings(reading: Reading) -> List<Judge> {
+  var judges = List<Judge>()
+  if reading.grain.is_clear() { judges.push(judge_toward(reading.grain.size, 0.0)) }
+  if reading.spread.is_clear() { judges.push(judge_toward(0.0, reading.spread.size)) }
+  judges
+}
+
 fn nearest_judge(grain: F64, spread: F64) -> Judge {
-  if max(grain.abs(), spread.abs()) <= 0.5 { return :number }
+  if max(grain.abs(), spread.abs()) <= 0.5 { :number } else { judge_toward(grain, spread) }
+}
+
+fn judge_toward(grain: F64, spread: F64) -> Judge {
   if grain.abs() >= spread.abs() {
     return if grain < 0.0 { :coverage } else { :fineness }
   }

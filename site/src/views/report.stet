@@ -20,7 +20,9 @@ pub view Report(reading: Reading) {
       <div class="panel ways">
         <h3>"Five ways to see a heap"</h3>
         <JudgeMap reading={reading}/>
-        <small>"Each judge would call the two heaps equal. The box around you is the margin of error."</small>
+        <small>
+          "Each judge would call the two heaps equal. The box around you is the margin of error."
+        </small>
       </div>
       <div class="panel record">
         <h3>"Your board"</h3>
@@ -29,7 +31,9 @@ pub view Report(reading: Reading) {
       </div>
     </section>
     <section class="effects">
-      for feature in Feature.all { <Finding feature={feature} reading={reading} tallies={@tallies}/> }
+      for feature in Feature.all {
+        <Finding feature={feature} reading={reading} tallies={@tallies}/>
+      }
     </section>
   </main>
 }
@@ -46,7 +50,7 @@ view Headline(reading: Reading) {
         ", from {reading.order_count} orders"
       </p>
       <h2 tabindex="-1" autofocus>{findings.headline(@verdict)}</h2>
-      <p class="explanation">{findings.explanation(@verdict)}</p>
+      <p class="explanation">{findings.explanation(reading)}</p>
       <div class="row">
         if not @is_final {
           <button class="primary" on.click={game.close_report()}>"Carry on pouring"</button>

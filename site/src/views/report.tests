@@ -35,6 +35,14 @@ test "pouring half of every order is a lean, and no distortion" {
   expect tab.texts(css(".figures dd")) == ["0 of 64", "−50%", "7,024", "3,512"]
 }
 
+test "a smaller pull is named after the main one" {
+  tab = open_played(Player { coverage: 0.2, crowding: -0.3 }.play(1))
+  expect tab.texts(css(".explanation")) == [
+    "Change the grains or the scatter, and you still go mostly by how many there are. You also lean "
+      + "toward coverage (long looks like more) and breadth (wide looks like more).",
+  ]
+}
+
 test "one miss in a perfect board gives the range that's worked out by hand" {
   // The slope is 1/48. The fit leaves 1 - 1/8 - 3/48 of the miss's square, over 53 degrees of
   // freedom, so the margin is 2.006 × 0.1238 / √48, or 0.0358.
