@@ -28,8 +28,8 @@ html, body { background: var(--baize) }
 .masthead { display: flex; align-items: center; gap: 0.25rem; height: 3.25rem; padding: 0 1.25rem }
 .masthead h1 { margin: 0 auto 0 0; font-size: 1.25rem; font-weight: 500; color: var(--brass) }
 
-.app button:not(.primary, .ghost, .link) { background: rgb(246 239 220 / 0.1) }
-.app button:not(.primary, .ghost, .link, :disabled):hover { background: rgb(246 239 220 / 0.18) }
+.app button:not(.primary, .danger, .ghost, th *) { background: rgb(246 239 220 / 0.1) }
+.app button:not(.primary, .danger, th *, :disabled):hover { background: rgb(246 239 220 / 0.18) }
 
 .office { display: grid; grid-template-columns: minmax(0, 1fr) auto; gap: 0 2rem; padding: 0 1.25rem }
 

@@ -1,6 +1,7 @@
 // What the clerk says about a reading.
 import ./rules/look { Feature }
 import ./rules/reading { Effect, Reading, as_percent }
+import ./rules/tally { Tally }
 import ./rules/verdict { Judge, Verdict, leanings, verdict_on }
 import ./words { signed_percent }
 
@@ -67,4 +68,21 @@ pub fn finding(feature: Feature, effect: Effect) -> Text {
 
 pub fn margin(effect: Effect) -> Text {
   "95% range: {percent_of(effect.size - effect.margin)} to {percent_of(effect.size + effect.margin)}"
+}
+
+// The result as text to send to someone, with the board drawn in colored squares.
+pub fn postcard(reading: Reading, tallies: [Tally]) -> Text {
+  ranks = tallies.chunks(8).map(rank => rank.map(emoji).join("")).reversed()
+  effects =
+    Feature.all.map(feature => "{title(feature)} {percent_of(reading.effect(feature).size)}")
+  """
+    Pour Me Two Hundred: “{headline(verdict_on(reading))}”
+    {ranks.join("\n")}
+    {effects.join(" · ")}
+    """
+}
+
+fn emoji(tally: Tally) -> Text {
+  if tally.grade() == :exact { return "🟨" }
+  if tally.is_within_a_tenth() { "⬜" } else if tally.surplus() > 0 { "🟧" } else { "🟦" }
 }

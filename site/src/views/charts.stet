@@ -17,7 +17,7 @@ pub view JudgeMap(reading: Reading) {
 
   <svg
     class="map"
-    viewBox="-230 -190 460 380"
+    viewBox="-195 -190 390 380"
     role="img"
     aria-label="You, among five ways to judge"
   >

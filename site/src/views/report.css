@@ -24,7 +24,7 @@
 .panel small { color: var(--parchment) }
 
 .ways { grid-column: span 2 }
-.record > div { display: grid; gap: 0.6rem; align-self: center; width: min(100%, 17rem) }
+.record > div { display: grid; gap: 0.6rem; align-self: center; width: min(100%, 19rem) }
 .figures { display: grid; grid-template-columns: 1fr 1fr; gap: 0.6rem; margin: auto 0 0; text-align: center }
 .figures dt { color: var(--parchment); font-size: 0.8rem; font-weight: 400 }
 .figures dd { margin: 0; font: 1.4rem var(--font-heading) }
@@ -33,6 +33,8 @@
 .finding strong { font: 2.2rem / 1 var(--font-heading); color: var(--parchment) }
 .finding.clear strong { color: var(--brass) }
 .finding p { flex: 1 }
+
+.report :global(.ledger) { max-height: 26rem; --background: #0c1d1b }
 
 @media (max-width: 54rem) {
   .report { max-width: 36rem; padding-inline: 0.75rem }

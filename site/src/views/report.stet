@@ -1,5 +1,6 @@
 // The clerk's report on a board, or on the quarters of it that are done.
 import widgets/dialog
+import widgets/toasts
 import ../findings
 import ../game
 import ../rules/look { Feature }
@@ -9,6 +10,7 @@ import ../rules/tally { Tally }
 import ../rules/verdict { Verdict, verdict_on }
 import ./charts { JudgeMap, MissPlot }
 import ./clerk { Clerk, Mood }
+import ./ledger { Ledger }
 import ./progress { Chessboard }
 
 pub view Report(reading: Reading) {
@@ -35,6 +37,10 @@ pub view Report(reading: Reading) {
         <Finding feature={feature} reading={reading} tallies={@tallies}/>
       }
     </section>
+    <section class="panel">
+      <h3>"The ledger"</h3>
+      <Ledger tallies={@tallies}/>
+    </section>
   </main>
 }
 
@@ -56,6 +62,7 @@ view Headline(reading: Reading) {
           <button class="primary" on.click={game.close_report()}>"Carry on pouring"</button>
         }
         <NewBoardButton is_primary={@is_final}/>
+        <button on.click={await copy_result(reading)}>"Copy the result"</button>
       </div>
     </div>
   </header>
@@ -81,6 +88,14 @@ fn ask_to_start_over() {
     is_destructive: true,
   ) {
     game.start_over()
+  }
+}
+
+fn copy_result(reading: Reading) {
+  if await Clipboard.write(findings.postcard(reading, game.tallies[..reading.order_count])) {
+    toasts.show("Copied. Paste it to a friend.", kind: :success)
+  } else {
+    toasts.show("This browser wouldn’t copy it.", kind: :error)
   }
 }
 

@@ -93,6 +93,21 @@ test "a whole board of single grains ends in a verdict that doesn't flatter" {
   expect tab.texts(css(".figures dd"))[3] == "64"
 }
 
+test "the result can be copied, with the first rank at the bottom" {
+  var tallies = Player {}.play(1)[..16].list()
+  tallies[0].poured = 400
+  tallies[1].poured += 1
+  tab = open_played(tallies)
+  tab.click("Early reading")
+  tab.click("Copy the result")
+  expect tab.copied() == """
+    Pour Me Two Hundred: “You judge by number.”
+    🟨🟨🟨🟨🟨🟨🟨🟨
+    🟧⬜🟨🟨🟨🟨🟨🟨
+    Grain size +6% · Spacing −6% · The square +6%
+    """
+}
+
 test "a new board has to be confirmed" {
   tab = open_played(Player {}.play(1))
   tab.click("New board")

@@ -1,0 +1,45 @@
+// Every order of the board, in a table that can be sorted.
+import fields
+import extra/data_table
+import ../rules/board { square_name }
+import ../rules/tally { Tally }
+import ../words
+
+data Entry { position: Int, order: Text, look: Text, asked: Int, poured: Int, miss: F64 }
+
+Entry is fields.Fields
+
+fn entry_for(position: Int, tally: Tally) -> Entry {
+  Entry {
+    position,
+    order: "{tally.order.request.shown} × {tally.order.request.times}",
+    look: words.differences(tally.order).join(", "),
+    asked: tally.order.asked(),
+    poured: tally.poured,
+    miss: tally.percent_off(),
+  }
+}
+
+pub view Ledger(tallies: [Tally]) {
+  live entries = List.filled_by(tallies.size, position => entry_for(position, tallies[position]))
+  live columns = [
+    data_table.column("position", "Square", width: 90),
+    data_table.column("order", "Order", sortable: false, width: 90),
+    data_table.column("look", "You had"),
+    data_table.column("asked", "Asked", width: 100, numeric: true),
+    data_table.column("poured", "Poured", width: 100, numeric: true),
+    data_table.column("miss", "Miss", width: 100, numeric: true),
+  ]
+  live table =
+    data_table.table(@entries, entry => square_name(entry.position), @columns, is_paged: false)
+
+  <data_table.Table table={@table} label="The clerk’s ledger" class="ledger">
+    view cell(entry, field) {
+      match field {
+        "position" => "{square_name(entry.position)}"
+        "miss" => "{words.signed_percent(entry.miss)}"
+        else => "{@table.cell_text(entry, field)}"
+      }
+    }
+  </data_table.Table>
+}

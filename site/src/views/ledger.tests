@@ -1,0 +1,18 @@
+import test_tabs { BrowserTab, css, role }
+import ../playing { open_played }
+import ../rules/players { Player }
+
+with test_tabs
+
+fn first_row(tab: BrowserTab) -> List<Text> { tab.texts(css(".ledger tbody td"))[..6].list() }
+
+test "the ledger lists each order, and sorts by the miss" {
+  var tallies = Player {}.play(1)
+  tallies[0].poured = 230
+  tallies[9].poured = 1
+  tab = open_played(tallies)
+  expect first_row(tab)
+    == ["a1", "25 × 8", "longer grains, a tighter scatter, a larger square", "200", "230", "+15%"]
+  tab.click(role(:button, "Miss"))
+  expect first_row(tab)[0] == "b2"
+}
