@@ -26,7 +26,14 @@ html, body { background: var(--baize) }
 }
 
 .masthead { display: flex; align-items: center; gap: 0.25rem; height: 3.25rem; padding: 0 1.25rem }
-.masthead h1 { margin: 0 auto 0 0; font-size: 1.25rem; font-weight: 500; color: var(--brass) }
+.masthead h1 { margin: 0; font-size: 1.3rem; font-weight: 500; letter-spacing: 0; color: var(--brass) }
+.masthead p { margin: 0; font: italic 1rem var(--font-heading); color: var(--parchment) }
+.masthead .tagline { flex: 1; padding: 0.2rem 0 0 0.75rem }
+.masthead .place { display: none; padding-inline: 0.5rem }
+
+dialog, .toast { background: #16332f; color: var(--ivory) }
+dialog h2 { font: 500 1.5rem var(--font-heading) }
+.help p { font-size: 1rem; color: var(--ivory) }
 
 .app button:not(.primary, .danger, .ghost, th *) { background: rgb(246 239 220 / 0.1) }
 .app button:not(.primary, .danger, th *, :disabled):hover { background: rgb(246 239 220 / 0.18) }
@@ -62,7 +69,8 @@ html, body { background: var(--baize) }
 .controls button { height: 3rem; padding-inline: 1.1rem; font-size: 1rem; white-space: nowrap }
 .controls button.primary { min-width: min(16rem, 34vw) }
 .controls button.held { translate: 0 2px; filter: brightness(1.15) }
-.controls .shortcut { margin-inline-start: 0.3rem; opacity: 0.75 }
+.controls .shortcut { margin-inline-start: 0.3rem; opacity: 0.7 }
+.controls kbd { color: inherit; border-color: currentColor; background: none }
 
 @media (hover: none), (max-width: 46rem) {
   .controls .shortcut { display: none }
@@ -96,14 +104,27 @@ html, body { background: var(--baize) }
 .legend .token { width: 0.65rem; margin-inline-end: 0.25rem }
 
 @media (max-width: 62rem) {
+  .masthead .place { display: block }
   .office { grid-template-columns: minmax(0, 1fr) }
   .progress { justify-self: center; width: 16rem; padding-top: 1rem }
 }
 
 @media (max-width: 34rem) {
+  .masthead h1 { flex: 1; font-size: 1.15rem }
+  .masthead .tagline { display: none }
   .masthead, .office { padding-inline: 0.6rem }
   .speech { gap: 0.6rem; height: 5.75rem }
   .controls { gap: 0.4rem }
   .controls button { flex: 1; padding-inline: 0.5rem; font-size: 0.95rem }
   .controls button svg { display: none }
+}
+
+/* On a phone that's held sideways, the buttons go beside the squares to leave them the height. */
+@media (max-height: 30rem) and (min-width: 34rem) {
+  .desk { grid-template: auto minmax(10rem, 1fr) / minmax(0, 1fr) 9rem; gap: 0 1rem; padding-bottom: 0.25rem }
+  .speech { grid-column: span 2; height: 3.25rem }
+  .speech .clerk { width: 2.5rem }
+  .controls { flex-direction: column; padding: 0 }
+  .controls button.primary { min-width: 0 }
+  .controls .shortcut, .controls svg { display: none }
 }

@@ -4,6 +4,7 @@ import ./game
 import ./views/clerk { Speech }
 import ./views/controls { Controls, key_down, key_up }
 import ./views/counter { Counter }
+import ./views/masthead { Masthead }
 import ./views/progress { Progress }
 import ./views/report { Report }
 
@@ -15,7 +16,7 @@ view Page() {
     on.keydown={key_down(event)}
     on.keyup={key_up(event)}
   >
-    <header class="masthead"><h1>"Pour Me Two Hundred"</h1></header>
+    <Masthead/>
     if game.report is some(reading) { <Report reading={reading}/> } else { <Office/> }
     <ConfirmDialog/>
     <ToastList/>

@@ -5,6 +5,7 @@ import ./rules/board { Board }
 import ./rules/march { March }
 import ./rules/reading { take_reading }
 import ./rules/round { Hand, flight_seconds }
+import ./sound
 
 // What a player is holding down. There may be several at once, and the latest one counts.
 pub type Grip = key(Text) | pointer(Int)
@@ -49,6 +50,9 @@ pub fn press(grip: Grip, hand: Hand) {
   @holds.retain(hold => hold.grip != grip)
   @holds.push(Hold { grip, hand })
   @round.set_hand(hand)
+
+  // Some browsers only let sound begin in the handler of a press.
+  sound.patter()
 }
 
 pub fn release(grip: Grip) {
@@ -73,7 +77,11 @@ pub fn hand_in() {
   if @march is not none { return }
   var count = March.of(@round) else return
   release_all()
-  if Window.matches_media("(prefers-reduced-motion: reduce)") { count.finish() }
+  if Window.matches_media("(prefers-reduced-motion: reduce)") {
+    count.finish()
+    sound.bell(count.tally.grade())
+  }
+
   (due, poured) = (@turn, count.tally.poured)
   @march = count
   if not @saved.change(it => it.record(due, poured)) {
@@ -126,8 +134,19 @@ task animate {
 }
 
 fn advance(seconds: F64) {
+  grains = @round.poured.grains.size
   @round.advance(seconds)
-  if edit @march is some(march) { march.advance(seconds) }
+  if @round.poured.grains.size != grains { sound.patter() }
+  if @is_counting { advance_march(seconds) }
   tipping = if @round.hand == :pouring { 9.0 } else { -4.0 }
   @tilt = (@tilt + tipping * seconds).clamp(0.0, 1.0)
+}
+
+fn advance_march(seconds: F64) {
+  if edit @march is some(march) {
+    rows = march.counted() / 10
+    march.advance(seconds)
+    if march.counted() / 10 > rows { sound.step(rows) }
+    if march.is_over() { sound.bell(march.tally.grade()) }
+  }
 }

@@ -1,0 +1,51 @@
+// The patter of rice and the clerk's bell, made in the browser without any recordings.
+import browser
+import storage
+import ./rules/tally { Grade }
+
+live muted = storage.slot("muted", false)
+pub live is_muted = @muted.value
+
+// A browser allows sound only after a click or a key press, so this is made for the first one.
+var audio: AudioContext? = none
+
+pub fn toggle() { @muted.set(not @muted.value) }
+
+// One tick stands for any number of grains, so they can't be counted by ear.
+pub fn patter() {
+  pitch = 2200.0 + F64(Random.below(2600))
+  ring(pitch, volume: 0.035, seconds: 0.025, delay: F64(Random.below(12)) / 1000.0)
+}
+
+// The steps rise in pitch as the rows fill.
+pub fn step(rows: Int) {
+  ring(330.0 * (F64(rows) / 24.0).exp2(), volume: 0.06, seconds: 0.06)
+}
+
+pub fn bell(grade: Grade) {
+  for i, pitch in tune(grade) {
+    ring(pitch, volume: 0.09, seconds: 0.7, delay: 0.11 * F64(i))
+  }
+}
+
+table tune(grade: Grade) -> List<F64> {
+  :exact => [523.25, 659.25, 783.99, 1046.5]
+  :close => [523.25, 783.99]
+  :fair  => [440.0]
+  :wide  => [293.66, 220.0]
+}
+
+fn ring(pitch: F64, volume: F64 = 0.1, seconds: F64 = 0.1, delay: F64 = 0.0) {
+  if @is_muted or not window.supports("AudioContext") { return }
+  if @audio is none { @audio = AudioContext() }
+  context = @audio else return
+  start = context.current_time + delay
+  tone = OscillatorNode(context, frequency: pitch, type: :triangle)
+  loudness = GainNode(context)
+  loudness.gain.set_value_at_time(volume, start)
+  loudness.gain.exponential_ramp_to_value_at_time(0.0005, start + seconds)
+  tone.connect(loudness)
+  loudness.connect(context.destination)
+  tone.start(start)
+  tone.stop(start + seconds)
+}
