@@ -1,4 +1,5 @@
 import test_tabs { css, open_tab }
+import ./playing { open_board }
 
 with test_tabs
 
@@ -8,4 +9,12 @@ test "the clerk opens by asking for two hundred" {
     == ["Here lie 25. Eight times that, please: pour me two hundred."]
   expect tab.texts(css(".speech p"))
     == ["Mind, you have longer grains, a tighter scatter and a larger square."]
+}
+
+test "random clicks, keys and reloads break nothing" {
+  set_time_limit(120s)
+  tab = open_board(1, List.filled(each(0, 15, 63), 100))
+  tab.set_frame_rate(10)
+  tab.run_random_steps(40)
+  expect tab.is_visible("Pour Me Two Hundred")
 }

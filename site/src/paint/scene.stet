@@ -40,9 +40,15 @@ pub fn paint_scene(
 fn paint_scatters(pen: CanvasRenderingContext2D, stage: Stage, round: Round) {
   paint_rice(pen, round.sample.grains.map(grain => pose_of(grain, stage.sample)), ivory)
   paint_rice(pen, poured_poses(stage, round), ivory)
-  if round.poured.grains.is_empty() {
-    size = max(15.0, 620.0 * stage.scale)
-    paint_text(pen, "Press and hold to pour", stage.poured.center, size, "#b59b78")
+  if round.poured.grains.is_empty() { paint_hint(pen, stage) }
+}
+
+fn paint_hint(pen: CanvasRenderingContext2D, stage: Stage) {
+  size = max(14.0, 620.0 * stage.scale)
+  for line, words in ["Press and hold to pour.", "Go by eye: no counting."] {
+    var center = stage.poured.center
+    center.y += (F64(line) - 0.5) * 1.4 * size
+    paint_text(pen, words, center, size, "#b59b78")
   }
 }
 

@@ -18,7 +18,7 @@ pub type Spout {
 // The pace is from half to twice a usual one, which is quicker for a large order so that it doesn't
 // drag. It's never told the look, so it can't favor one.
 pub fn Spout.new(asked: Size, edit rng: Rng) -> Spout {
-  usual = 12.0 + F64(asked) / 5.0
+  usual = 10.0 + F64(asked) / 7.0
   Spout { grains_per_second: usual * (2.0 * rng.float() - 1.0).exp2(), phase: rng.float() * tau }
 }
 

@@ -30,7 +30,7 @@ test "pouring by a stopwatch isn't judging number" {
   var rng = random.new(each(0..20))
   tallies = play_by(1, order => {
     var spout = Spout(order.asked(), edit rng), grains = 0
-    usual_seconds = F64(order.asked()) / (12.0 + F64(order.asked()) / 5.0)
+    usual_seconds = F64(order.asked()) / (10.0 + F64(order.asked()) / 7.0)
     for _ in 0..60 { grains += spout.run(usual_seconds / 60.0) }
 
     F64(grains)

@@ -53,7 +53,7 @@ test "the rows hold just the number that's announced, with any surplus in anothe
   set_time_limit(120s)
   tab = open_board(1, [])
   tab.set_frame_rate(10)
-  (seconds, is_over) = each((1, false), (4, true))
+  (seconds, is_over) = each((1, false), (7, true))
   hold_key(tab, "space", 1s * seconds)
   count = announced_count(tab)
   expect (count > 200) == is_over and count < 400

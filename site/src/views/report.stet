@@ -88,6 +88,7 @@ fn ask_to_start_over() {
     is_destructive: true,
   ) {
     game.start_over()
+    Window.scroll_to("app")
   }
 }
 
