@@ -100,8 +100,9 @@ dialog h2 { font: 500 1.5rem var(--font-heading) }
 .token.over { border-radius: 0; background: var(--over); clip-path: polygon(0 90%, 100% 90%, 50% 5%) }
 .token.exact { width: 60%; background: var(--brass); box-shadow: 0 0 0 2px var(--ivory), 0 0 8px 2px var(--brass) }
 
-.legend { display: flex; justify-content: center; gap: 0.6rem; margin: 0; padding: 0; list-style: none; font-size: 0.78rem; color: var(--parchment) }
-.legend .token { width: 0.65rem; margin-inline-end: 0.25rem }
+.legend { display: grid; grid-template-columns: auto auto; justify-content: center; gap: 0 1.25rem; text-align: start; margin: 0; padding: 0; list-style: none; font-size: 0.78rem; color: var(--parchment) }
+.legend li { margin: 0 }
+.legend .token { width: 0.65rem; margin-inline-end: 0.35rem }
 
 @media (max-width: 62rem) {
   .masthead .place { display: block }

@@ -1,4 +1,5 @@
 import random
+import ./look { Level }
 
 const most_crowded = Look { grain: :high, spread: :low, square: :low }
 
@@ -28,6 +29,15 @@ test "a scatter is as wide for a few grains as for many" {
 
   // The points of a disc are on average two thirds of the way out.
   expect (mean / 4700.0 - 2.0 / 3.0).abs() < 0.07
+}
+
+test "grains have the size that their look gives them, however they lie" {
+  (level, length, width) = each((Level.low, 156.0, 53.0), (Level.high, 220.0, 75.0))
+  var rng = random.new(1)
+  for grain in Scatter.holding(50, Look { ..most_crowded, grain: level }, edit rng).grains {
+    expect (F64(grain.along.x).hypot(F64(grain.along.y)) - length).abs() < 1.0
+    expect (F64(grain.across.x).hypot(F64(grain.across.y)) - width).abs() < 1.0
+  }
 }
 
 test "lifting takes the newest grain, and nothing from an empty square" {

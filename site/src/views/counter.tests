@@ -49,6 +49,29 @@ test "the canvas shows the clerk's grains and those that were poured, and not on
     == times(11, :rice) + times(1, :wood)
 }
 
+// A grain that's moved by some percent of its own half-length and half-width.
+fn nudged(grain: Grain, along: Int, across: Int) -> Grain {
+  var moved = grain
+  moved.center.x += (grain.along.x * along + grain.across.x * across) / 100
+  moved.center.y += (grain.along.y * along + grain.across.y * across) / 100
+  moved
+}
+
+test "a grain is drawn at its own size and angle, inside the box that keeps it from the others" {
+  tab = open_board(1, [])
+  tab.resize(1280, 800, pixel_ratio: 3.0)
+  tap_key(tab, "space", 4)
+  wait(1s)
+  round = tapped(4)
+  square = stage_of(tab, round).poured
+  for grain in round.poured.grains {
+    seen = [(75, 0), (-75, 0), (0, 60), (100, 0), (-100, 0), (0, 110), (0, -110)].map(
+      ((along, across)) => paint_at(tab, square, nudged(grain, along, across))
+    )
+    expect seen == times(3, :rice) + times(4, :wood)
+  }
+}
+
 test "the rows hold just the number that's announced, with any surplus in another color" {
   set_time_limit(120s)
   tab = open_board(1, [])

@@ -39,8 +39,9 @@ pub view Chessboard(tallies: [Tally], current: Int? = none) {
   </div>
   <ul class="legend">
     <li><span class="token short fair"></span>"too few"</li>
-    <li><span class="token close"></span>"close"</li>
     <li><span class="token over fair"></span>"too many"</li>
+    <li><span class="token close"></span>"within a tenth"</li>
+    <li><span class="token exact"></span>"exact"</li>
   </ul>
 }
 

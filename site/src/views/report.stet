@@ -106,7 +106,7 @@ view Figures(reading: Reading, tallies: [Tally]) {
       <dt>"Within a tenth"</dt>
       <dd>"{tallies.count(tally => tally.is_within_a_tenth())} of {tallies.size}"</dd>
     </div>
-    <div><dt>"Usual lean"</dt><dd>{findings.percent_of(reading.bias)}</dd></div>
+    <div><dt>"Overall bias"</dt><dd>{findings.percent_of(reading.bias)}</dd></div>
     <div>
       <dt>"Grains asked"</dt><dd>{tallies.sum(tally => tally.order.asked()).with_commas()}</dd>
     </div>

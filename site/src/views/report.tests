@@ -29,7 +29,7 @@ test "spacing and the square each get their own figure" {
   expect tab.texts(css(".finding strong")) == ["0%", "+74%", "−10%"]
 }
 
-test "pouring half of every order is a lean, and no distortion" {
+test "pouring half of every order is a bias, and no distortion" {
   tab = open_played(play_by(1, order => F64(order.asked() / 2)))
   expect verdict(tab) == ["You judge by number."]
   expect tab.texts(css(".figures dd")) == ["0 of 64", "−50%", "7,024", "3,512"]
