@@ -17,6 +17,15 @@ test "a result reaches the chessboard only after the count, and then the next or
   expect tab.is_disabled("Hand it in")
 }
 
+test "the chessboard fills along the bottom rank first" {
+  tab = open_board(1, List.filled(9, 200))
+
+  // The squares are in reading order, so a1 is the 57th, h1 the 64th and a2 the 49th.
+  names = [57, 64, 49].map(n => tab.name_of(css(".chessboard > :nth-child({n}) .token")))
+  expect names.map(name => name.first_bytes(2)) == ["a1", "h1", "a2"]
+  expect tab.count(css(".chessboard > .current:nth-child(50)")) == 1
+}
+
 test "Enter pressed twice, or held, neither records twice nor skips the tally" {
   tab = open_board(1, [])
   tab.press("space")

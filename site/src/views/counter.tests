@@ -9,7 +9,7 @@ import ../rules/rows { Rows }
 
 with test_tabs
 
-type Paint = rice | surplus | wood
+type Paint = rice | surplus | outline | wood
 
 fn stage_of(tab: BrowserTab, round: Round) -> Stage {
   box = tab.bounding_box(css("canvas"))
@@ -19,7 +19,11 @@ fn stage_of(tab: BrowserTab, round: Round) -> Stage {
 fn paint_at(tab: BrowserTab, square: Square, grain: Grain) -> Paint {
   point = square.point_of(grain.center)
   color: TestColor = tab.color_at(css("canvas"), point.x, point.y)
-  if color.r < 200 { :wood } else if color.b > 170 { :rice } else { :surplus }
+  if color.r < 200 {
+    return if color.b > 120 { :outline } else { :wood }
+  }
+
+  if color.b > 170 { :rice } else { :surplus }
 }
 
 fn times(count: Int, paint: Paint) -> List<Paint> { List.filled(count, paint) }
@@ -87,6 +91,21 @@ test "the rows hold just the number that's announced, with any surplus in anothe
     .map(place => paint_at(tab, stage.poured, rows.grain_at(place)))
   expect seen
     == times(min(count, 200), :rice) + times(max(0, count - 200), :surplus) + times(1, :wood)
+}
+
+test "the clerk's grains are counted too, and each missing grain is outlined" {
+  tab = open_board(1, [])
+  tab.resize(1280, 800, pixel_ratio: 3.0)
+  tab.set_reduced_motion(true)
+  tap_key(tab, "space", 2)
+  tab.press("enter")
+  wait(100ms)
+  stage = stage_of(tab, tapped(0))
+  clerks = List.filled_by(26, place => Rows(25, :low).grain_at(place))
+  expect clerks.map(grain => paint_at(tab, stage.sample, grain))
+    == times(25, :rice) + times(1, :wood)
+  edges = [2, 3, 199].map(place => nudged(Rows(200, :high).grain_at(place), 0, 92))
+  expect edges.map(edge => paint_at(tab, stage.poured, edge)) == times(3, :outline)
 }
 
 test "the canvas keeps its size from the order to the tally, and the controls stay in view" {
