@@ -1,5 +1,5 @@
 svg { display: block; width: 100%; overflow: visible }
-.map { max-height: 29rem }
+.map { max-height: 31rem }
 
 text { fill: var(--parchment); font-size: 11.5px; text-anchor: middle }
 .name { fill: var(--ivory); font: 17px var(--font-heading); text-transform: capitalize }

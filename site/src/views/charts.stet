@@ -17,7 +17,7 @@ pub view JudgeMap(reading: Reading) {
 
   <svg
     class="map"
-    viewBox="-195 -190 390 380"
+    viewBox="-195 -220 390 415"
     role="img"
     aria-label="You, among five ways to judge"
   >
@@ -34,13 +34,16 @@ view Landmark(judge: Judge) {
   (x, y) = (map_x(judge.grain), map_y(judge.spread))
   (left, right) = look_alikes(judge)
 
+  // Names keep away from the lines between the marks, which is where most players land.
+  name_y = if judge == :crowding { y - 75.0 } else { y + 44.0 }
+
   <g class="landmark {judge.name}">
     <circle cx={x} cy={y} r="3"/>
     <MiniSquare heap={left} x={x - 27.0} y={y - 33.0}/>
     <text x={x} y={y - 29.0}>"="</text>
     <MiniSquare heap={right} x={x + 27.0} y={y - 33.0}/>
-    <text class="name" x={x} y={y + 28.0}>{judge.name}</text>
-    <text x={x} y={y + 43.0}>{findings.motto(judge)}</text>
+    <text class="name" x={x} y={name_y}>{judge.name}</text>
+    <text x={x} y={name_y + 15.0}>{findings.motto(judge)}</text>
   </g>
 }
 

@@ -24,7 +24,7 @@ pub view Ledger(tallies: [Tally]) {
   live entries = List.filled_by(tallies.size, position => entry_for(position, tallies[position]))
   live columns = [
     data_table.column("position", "Square", width: 90),
-    data_table.column("order", "Order", sortable: false, width: 90),
+    data_table.column("order", "Order", sortable: false, width: 140),
     data_table.column("look", "You had"),
     data_table.column("asked", "Asked", width: 100, numeric: true),
     data_table.column("poured", "Poured", width: 100, numeric: true),
