@@ -14,6 +14,8 @@ pub Board is Json
 pub data Turn { seed: Int, position: Int } where 0 <= position < orders_in_board
 
 pub fn Turn.round(self) -> Round {
+  claim result.order == deal(@seed)[@position]
+
   Round(deal(@seed)[@position], random.stream(@seed, @position + 1))
 }
 

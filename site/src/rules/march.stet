@@ -53,9 +53,13 @@ pub fn March.counted(self) -> Int {
 
 // The player's rows have a place for each grain that was asked for, so that a shortfall shows.
 pub fn March.poured_rows(self) -> Rows {
+  claim @poured.size <= result.places()
+
   Rows(max(@tally.poured, @tally.order.asked()), @tally.order.look.grain)
 }
 
 pub fn March.sample_rows(self) -> Rows {
+  claim @sample.size <= result.places()
+
   Rows(@tally.order.request.shown, @tally.order.look.opposite().grain)
 }
