@@ -9,7 +9,7 @@ pub fn headline(verdict: Verdict) -> Text {
   match verdict {
     :clear(judge) => "You judge by {judge.name}."
     :likely(judge) => "You seem to judge by {judge.name}."
-    :guessing => "I can’t tell what you judge by."
+    :guessing | :timing => "I can’t tell what you judge by."
   }
 }
 
@@ -19,8 +19,10 @@ pub fn explanation(reading: Reading) -> Text {
     :likely(judge) =>
       "{portrait(judge)}{aside(reading, judge)} It’s a close call, and I could be wrong."
     :guessing =>
-      "Your pours stray too far from my orders to show a pattern. Were you counting seconds? "
-        + "The jar runs differently every time, so keep your eyes on the rice."
+      "Your pours stray too far from my orders to show a pattern. Take your time, and keep your "
+        + "eyes on the rice."
+    :timing => "You poured more when the jar ran fast, and less when it ran slow. Were you counting seconds? "
+      + "The jar runs differently every time, so keep your eyes on the rice."
   }
 }
 

@@ -1,7 +1,7 @@
 // The state of the game, and the ways that it can change.
 import storage
 import widgets/toasts
-import ./rules/board { Board }
+import ./rules/board { Board, paces_of }
 import ./rules/march { March }
 import ./rules/reading { take_reading }
 import ./rules/round { Hand, flight_seconds }
@@ -36,7 +36,12 @@ pub live tallies = {
 }
 
 pub live is_complete = @saved.value.is_complete()
-pub live reading = take_reading(@tallies)
+
+// Finding the paces lays out all 64 orders, so it's done once for a board.
+live seed = @saved.value.seed
+live paces = paces_of(@seed)
+
+pub live reading = take_reading(@tallies, @paces)
 pub live report = if @is_report_open { @reading } else { none }
 
 live is_rice_moving = @round.hand != :idle

@@ -19,6 +19,13 @@ pub fn Turn.round(self) -> Round {
   Round(deal(@seed)[@position], random.stream(@seed, @position + 1))
 }
 
+// How fast the jar runs for each order of a board.
+pub fn paces_of(seed: Int) -> List<F64> {
+  claim result.size == orders_in_board
+
+  List.filled_by(orders_in_board, position => Turn { seed, position }.round().pace())
+}
+
 pub fn Board.new(seed: Int) -> Board { Board { seed } }
 
 pub fn Board.is_complete(self) -> Bool { @poured.size == orders_in_board }

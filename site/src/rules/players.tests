@@ -1,7 +1,10 @@
 // Made-up players for tests. They go by what's on the two squares, as a person would.
 import random
+import ./board { Turn, paces_of }
 import ./look { Look }
 import ./orders { Order, deal }
+import ./reading { Reading, take_reading }
+import ./round { spout_of }
 import ./tally { Count, Tally }
 
 // How much of a player's sense of "how many" comes from each cue, and how unsteady their hand is.
@@ -29,4 +32,31 @@ pub fn as_count(grains: F64) -> Count { grains.round().to_int_clamped(1, 400) }
 
 pub fn play_by(seed: Int, pour: fn(Order) -> F64) -> List<Tally> {
   deal(seed).map(order => Tally { order, poured: as_count(pour(order)) })
+}
+
+// Holds each pour for the time that's chosen for the number, to the nearest tenth of a second.
+pub fn play_by_stopwatch(seed: Int, seconds_for: fn(F64) -> F64) -> List<Tally> {
+  play_at_jar(seed, (asked, seconds, _) => seconds >= (10.0 * seconds_for(asked)).round() / 10.0)
+}
+
+// Pours from each order's real jar until `is_enough`, given what's asked, the seconds and the
+// grains.
+pub fn play_at_jar(seed: Int, is_enough: fn(F64, F64, F64) -> Bool) -> List<Tally> {
+  var tallies = List<Tally>()
+  for position in 0..64 {
+    round = Turn { seed, position }.round()
+    var spout = spout_of(round), frames = 0, grains = 1
+    while not is_enough(F64(round.order.asked()), F64(frames) / 20.0, F64(grains)) {
+      grains += spout.run(0.05)
+      frames += 1
+    }
+
+    tallies.push(Tally { order: round.order, poured: as_count(F64(grains)) })
+  }
+
+  tallies
+}
+
+pub fn reading_of(seed: Int, tallies: [Tally]) -> Reading {
+  take_reading(tallies, paces_of(seed)) else panic("too few orders")
 }

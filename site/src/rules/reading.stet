@@ -7,6 +7,7 @@
 // Misses are in doublings: 1 is twice what was asked, and -1 is half.
 import ./look { Feature }
 import ./orders { Request, orders_in_board, orders_in_quarter }
+import ./scatter { most_grains }
 import ./tally { Tally }
 
 // A slip of the hand, such as handing in one grain, counts as no worse than four times off.
@@ -19,6 +20,11 @@ const t_by_quarter = [2.571, 2.08, 2.026, 2.006]
 // `margin`.
 pub data Effect { size: F64, margin: F64 }
 
+// How the misses follow the jar's pace. `size` is 1 for a stopwatch, which gets twice the rice from
+// twice the pace, and near 0 for someone who looks. `share` is the part of their scatter, from 0 to
+// 1, that the pace accounts for.
+pub data Pull { size: F64, share: F64 }
+
 pub data Reading {
   order_count: Int,
   grain: Effect,
@@ -30,6 +36,9 @@ pub data Reading {
   wobble: F64,
   // This is 1 if pours grow in step with what's asked, and 0 if they ignore it.
   tracking: F64,
+  pull: Pull,
+  // How many pours emptied the jar or were four times off, which hides how far they really missed.
+  off_the_scale: Int,
 }
 
 pub fn Reading.effect(self, feature: Feature) -> Effect {
@@ -44,8 +53,8 @@ pub fn Reading.effect(self, feature: Feature) -> Effect {
 pub fn Effect.is_clear(self) -> Bool { @size.abs() > max(@margin, 0.015) }
 
 // Reads the quarters that are finished. A part of a quarter would confuse number with look.
-pub fn take_reading(board: [Tally]) -> Reading? {
-  require board.size <= orders_in_board
+pub fn take_reading(board: [Tally], paces: [F64]) -> Reading? {
+  require board.size <= orders_in_board and paces.size == orders_in_board
   claim (result is none) == (board.size < 16)
   claim if result is some(reading) { reading.order_count == board.size - board.size % 16 }
 
@@ -62,11 +71,17 @@ pub fn take_reading(board: [Tally]) -> Reading? {
     bias: mean(tallies.map(miss)),
     wobble,
     tracking: tracking_of(tallies),
+    pull: pull_of(tallies, paces[..tallies.size]),
+    off_the_scale: tallies.count(is_off_the_scale),
   }
 }
 
 pub fn miss(tally: Tally) -> F64 {
   (F64(tally.poured) / F64(tally.order.asked())).log2().clamp(-worst_miss, worst_miss)
+}
+
+fn is_off_the_scale(tally: Tally) -> Bool {
+  tally.poured == most_grains or miss(tally).abs() == worst_miss
 }
 
 pub fn as_percent(doublings: F64) -> F64 { 100.0 * (doublings.exp2() - 1.0) }
@@ -101,6 +116,36 @@ fn tracking_of(tallies: [Tally]) -> F64 {
   together = tallies.sum(tally => (asked_doublings(tally) - middle) * F64(tally.poured).log2())
   together / tallies.sum(tally => (asked_doublings(tally) - middle).powi(2))
 }
+
+fn pull_of(tallies: [Tally], paces: [F64]) -> Pull {
+  (pace, misses) = (unexplained(paces, tallies), unexplained(tallies.map(miss), tallies))
+  size = dot(pace, misses) / dot(pace, pace)
+  scatter = dot(misses, misses)
+  Pull { size, share: if scatter > 0.0 { size * dot(pace, misses) / scatter } else { 0.0 } }
+}
+
+// What's left of a value for each order, without its trends in the number and in each feature. A
+// level for each request would leave too little of 16 orders to go on.
+fn unexplained(values: [F64], tallies: [Tally]) -> List<F64> {
+  var left = without_trend(centered(values), centered(tallies.map(asked_doublings)))
+  for feature in Feature.all {
+    left = without_trend(left, tallies.map(tally => step(tally, feature)))
+  }
+
+  left
+}
+
+fn without_trend(values: [F64], cue: [F64]) -> List<F64> {
+  trend = dot(values, cue) / dot(cue, cue)
+  List.filled_by(values.size, i => values[i] - trend * cue[i])
+}
+
+fn centered(values: [F64]) -> List<F64> {
+  middle = mean(values)
+  values.map(value => value - middle)
+}
+
+fn dot(a: [F64], b: [F64]) -> F64 { List.filled_by(a.size, i => a[i] * b[i]).sum() }
 
 fn asked_doublings(tally: Tally) -> F64 { F64(tally.order.asked()).log2() }
 

@@ -39,6 +39,8 @@ pub fn Round.new(order: Order, take chance: Rng) -> Round {
   Round { order, sample, poured: Scatter(order.look), spout, rng }
 }
 
+pub fn Round.pace(self) -> F64 { @spout.pace }
+
 // However short a press is, it moves one grain.
 pub fn Round.set_hand(edit self, hand: Hand) {
   if hand == @hand { return }

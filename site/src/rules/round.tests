@@ -1,6 +1,9 @@
 import random
 import ./orders { deal }
 
+// A round's own jar, for tests that pour so much that they can't wait for each grain to be placed.
+pub fn spout_of(round: Round) -> Spout { round.spout }
+
 fn new_round() -> Round { Round(deal(1)[0], random.new(1)) }
 
 fn hold(edit round: Round, hand: Hand, frames: Int) {

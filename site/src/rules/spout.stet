@@ -8,6 +8,8 @@ const trickle = 0.3
 const seconds_to_full_flow = 0.6
 
 pub type Spout {
+  // In doublings of the usual pace, from -1 to 1.
+  pub readonly pace: F64,
   grains_per_second: F64,
   phase: F64,
   seconds_run: F64 = 0.0,
@@ -19,7 +21,8 @@ pub type Spout {
 // drag. It's never told the look, so it can't favor one.
 pub fn Spout.new(asked: Size, edit rng: Rng) -> Spout {
   usual = 10.0 + F64(asked) / 7.0
-  Spout { grains_per_second: usual * (2.0 * rng.float() - 1.0).exp2(), phase: rng.float() * tau }
+  pace = 2.0 * rng.float() - 1.0
+  Spout { pace, grains_per_second: usual * pace.exp2(), phase: rng.float() * tau }
 }
 
 pub fn Spout.open(edit self) {

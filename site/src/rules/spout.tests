@@ -43,3 +43,15 @@ test "a faster screen doesn't pour faster" {
   on_slow_screen = grains_in(edit slow, 40, frames_per_tenth: 3)
   expect (on_slow_screen - grains_in(edit fast, 40, frames_per_tenth: 24)).abs() <= 2
 }
+
+test "a pace is from half to twice the usual one, and is the one that the jar runs at" {
+  var rng = random.new(1), paces = List<F64>()
+  for _ in 0..200 {
+    // 70 grains usually run at 20 a second. The surges even out over a minute.
+    var spout = Spout(70, edit rng)
+    expect (F64(grains_in(edit spout, 600)) / 1200.0 / spout.pace.exp2()).is_near(1.0, 0.05)
+    paces.push(spout.pace)
+  }
+
+  expect -1.0 <= (paces.min() else 0.0) < -0.95 and 0.95 < (paces.max() else 0.0) <= 1.0
+}

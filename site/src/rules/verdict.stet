@@ -12,16 +12,30 @@ pub table Judge | grain: F64 | spread: F64 {
   breadth       | 0.0        | -1.0
 }
 
-// `likely` means that another judge is within the margin of error.
-pub type Verdict = clear(Judge) | likely(Judge) | guessing
+// `likely` means that another judge is within the margin of error. The last two name no judge, and
+// `timing` adds that the pours plainly followed the jar's pace.
+pub type Verdict = clear(Judge) | likely(Judge) | guessing | timing
 
-// Someone who isn't looking shows no distortion either, and mustn't be praised for it. A stopwatch
-// wobbles by about 0.6, and a player who pours the same for every order doesn't track at all.
+// Someone who isn't looking shows no distortion either, and mustn't be praised for it. A player who
+// pours the same for every order doesn't track at all. A stopwatch wobbles by about 0.6, but 16
+// orders often show much less, so it's known by the pull of the pace.
 const most_wobble = 0.45
 const least_tracking = 0.5
+const most_pull = 0.5
+
+// An unsteady hand can show a pull by chance, but then the pace seldom accounts for so much.
+const telltale_share = 0.5
 
 pub fn verdict_on(reading: Reading) -> Verdict {
+  if reading.pull.size > most_pull {
+    return if reading.pull.share > telltale_share { :timing } else { :guessing }
+  }
+
   if reading.wobble > most_wobble or reading.tracking < least_tracking { return :guessing }
+
+  // Pours that are off the scale all look alike, and would pass for a steady eye.
+  if 4 * reading.off_the_scale > reading.order_count { return :guessing }
+
   (grain, spread) = (reading.grain, reading.spread)
   judge = nearest_judge(grain.size, spread.size)
   for (across, up) in [(-1.0, -1.0), (-1.0, 1.0), (1.0, -1.0), (1.0, 1.0)] {

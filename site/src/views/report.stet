@@ -69,9 +69,9 @@ view Headline(reading: Reading) {
 }
 
 table mood_at(verdict: Verdict) -> Mood {
-  :clear(:number) => :delighted
-  :guessing       => :doubtful
-  else            => :pleased
+  :clear(:number)      => :delighted
+  :guessing or :timing => :doubtful
+  else                 => :pleased
 }
 
 pub view NewBoardButton(is_primary: Bool = false) {

@@ -1,5 +1,5 @@
 import test_tabs { BrowserTab, css, open_tab, wait }
-import ../playing { announced_count, heading, open_played, saved_board, tap_key }
+import ../playing { announced_count, heading, open_board, open_played, saved_board, tap_key }
 import ../rules/players { Player, play_by }
 
 with test_tabs
@@ -63,6 +63,22 @@ test "the sixteenth order brings an early reading, and the game goes on from the
   expect tab.texts(css(".eyebrow")) == ["An early reading, from 16 orders"]
   tab.click("Carry on pouring")
   expect tab.is_visible("Order 17 of 64")
+}
+
+test "a stopwatch that happens to look steady for 16 orders isn't told that it judges by number" {
+  tab = open_board(2, [120, 36, 166, 49, 29, 176, 55, 80, 70, 84, 84, 58, 114, 146, 63, 62])
+  tab.click("Early reading")
+  expect verdict(tab) == ["I can’t tell what you judge by."]
+  expect tab.has_text(css(".explanation"), "Were you counting seconds?")
+}
+
+test "a very unsteady player isn't asked about counting seconds" {
+  tab = open_played(Player { wobble: 0.7 }.play(1))
+  expect verdict(tab) == ["I can’t tell what you judge by."]
+  expect tab.texts(css(".explanation")) == [
+    "Your pours stray too far from my orders to show a pattern. Take your time, and keep your eyes "
+      + "on the rice.",
+  ]
 }
 
 test "a look at the reading leaves a pour as it was, and keys there don't pour" {
