@@ -30,6 +30,8 @@ pub fn Look.scatter_radius(self) -> Int { @spread.radius }
 pub fn Look.half_side(self) -> Int { @square.half_side }
 
 pub fn Look.opposite(self) -> Look {
+  claim every feature: Feature { result.level(feature).step == -@level(feature).step }
+
   Look { grain: opposite(@grain), spread: opposite(@spread), square: opposite(@square) }
 }
 
@@ -37,6 +39,21 @@ table opposite(level: Level) -> Level {
   :low    => :high
   :middle => :middle
   :high   => :low
+}
+
+// Each feature sets its own measure and no other, and a higher level makes it larger.
+pub proof fn features_set_their_own_measures(a: Look, b: Look) {
+  spec (first, second) = (a.grain_size(), b.grain_size())
+  claim (a.level(:grain).step < b.level(:grain).step) == (first.half_length < second.half_length)
+  claim (a.level(:grain).step < b.level(:grain).step) == (first.half_width < second.half_width)
+  claim (a.level(:spread).step < b.level(:spread).step) == (a.scatter_radius() < b.scatter_radius())
+  claim (a.level(:square).step < b.level(:square).step) == (a.half_side() < b.half_side())
+}
+
+// Otherwise a small square would cut a wide scatter short, and so change the spread.
+pub proof fn every_scatter_fits_its_square(look: Look) {
+  spec size = look.grain_size()
+  claim look.scatter_radius() + size.half_length + size.half_width < look.half_side()
 }
 
 test "from low to high, the area of a grain and of a scatter both double" {

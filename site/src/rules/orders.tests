@@ -27,3 +27,26 @@ test "each quarter has every order's opposite too" (seed: Int) {
 }
 
 test "boards differ" { expect deal(1) != deal(2) }
+
+// A save has only the seed and the counts, so another deal would put its tallies under other
+// orders.
+test "a seed deals the same orders as it did when the board was saved" {
+  orders = deal(2)
+  expect orders[..16].map(order => Int(order.asked()))
+    == [200, 36, 140, 64, 48, 180, 90, 120, 36, 120, 140, 48, 200, 180, 90, 64]
+  expect orders[56..].map(order => Int(order.asked())) == [36, 64, 120, 140, 90, 48, 180, 200]
+  expect orders.chunks(8).map(rank => rank.map(signs).join(" ")) == [
+    "+-+ =++ +=- --= -=+ ++= -+- =--",
+    "=-- =++ -=+ +=- -+- --= +-+ ++=",
+    "=++ +=- ++= =-- -=+ +-+ --= -+-",
+    "-=+ =-- +=- -+- =++ --= +-+ ++=",
+    "+-+ =-- =++ -=+ ++= +=- --= -+-",
+    "++= +-+ --= -=+ +=- =++ -+- =--",
+    "-=+ =++ +=- --= =-- -+- ++= +-+",
+    "-+- +=- +-+ =++ --= =-- -=+ ++=",
+  ]
+}
+
+fn signs(order: Order) -> Text {
+  Feature.all.map(feature => ["-", "=", "+"][order.look.level(feature).step + 1]).join("")
+}
