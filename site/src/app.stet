@@ -1,12 +1,25 @@
 import widgets/dialog { ConfirmDialog }
 import widgets/toasts { ToastList }
 import ./game
+import ./rules/march { March }
+import ./sound
 import ./views/clerk { Speech }
 import ./views/controls { Controls, key_down, key_up }
 import ./views/counter { Counter }
 import ./views/masthead { Masthead }
 import ./views/progress { Progress }
 import ./views/report { Report }
+
+// Nothing is saved but a tally, a new board and the sound switch.
+claim never uses Storage.set except [game.record_tally, game.sweep_board, sound.toggle]
+
+// The number that's saved is that of the grains which have just been sent marching.
+claim before game.record_tally(_, poured) {
+  any March.of(_) returned some(march) { march.poured.size == poured }
+}
+
+// A board is swept away only once the player has agreed to that.
+claim before game.sweep_board() { dialog.confirm("Start a new board?") returned true }
 
 view Page() {
   <div

@@ -1,10 +1,12 @@
 // The state of the game, and the ways that it can change.
 import storage
 import widgets/toasts
-import ./rules/board { Board, paces_of }
+import ./rules/board { Board, Turn, paces_of }
 import ./rules/march { March }
+import ./rules/orders { deal }
 import ./rules/reading { take_reading }
 import ./rules/round { Hand, flight_seconds }
+import ./rules/tally { Count }
 import ./sound
 
 // What a player is holding down. There may be several at once, and the latest one counts.
@@ -24,6 +26,11 @@ var is_report_open = @saved.value.is_complete()
 
 // The jar is upright at 0 and fully tipped at 1.
 pub var tilt = 0.0
+
+// The square is the one for the turn that its tally goes under, and is left alone once it's handed
+// in.
+tested claim @round.order == deal(@turn.seed)[@turn.position]
+tested claim if @march is some(march) { @round.tally() == march.tally }
 
 pub live is_counting = @march is some(march) and not march.is_over()
 
@@ -87,9 +94,9 @@ pub fn hand_in() {
     sound.bell(count.tally.grade())
   }
 
-  (due, poured) = (@turn, count.tally.poured)
+  poured = count.tally.poured
   @march = count
-  if not @saved.change(it => it.record(due, poured)) {
+  if not record_tally(@turn, poured) {
     toasts.show("Another tab has moved the board on, so this pour isn’t recorded.")
   }
 }
@@ -117,9 +124,21 @@ pub fn close_report() {
 }
 
 pub fn start_over() {
-  @saved.set(new_board())
+  sweep_board()
   take_up_order()
 }
+
+// These two are the only ways to change the saved board, and app.stet says when they may be taken.
+fn record_tally(turn: Turn, poured: Count) -> Bool {
+  @saved.change(board => {
+    claim Board.record.calls.size == 1 and Board.record(_, turn, poured) returned result
+    claim Board.new never called
+
+    board.record(turn, poured)
+  })
+}
+
+fn sweep_board() { @saved.set(new_board()) }
 
 fn follow_other_tab() {
   if @march is none and (@turn != @saved.value.turn() or @is_complete) { take_up_order() }

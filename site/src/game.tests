@@ -1,3 +1,5 @@
+import json
+import random
 import test_tabs { BrowserTab, css, open_blank_tab, open_tab, wait }
 import ./playing { announced_count, heading, open_board, saved_board, tap_key }
 
@@ -97,4 +99,68 @@ test "the game goes on when nothing can be saved" {
   }
 
   expect progress(tab) == ["Order 3 of 64", "0 of 2 within a tenth"]
+}
+
+test "no key, reload or refusal sweeps a board away" {
+  tab = open_board(1, [190, 40])
+  tab.press("space")
+  tab.click("New board")
+  expect tab.is_visible("Sweep the board")
+  match each(0..4) {
+    0 => tab.click("Cancel")
+    1 => tab.press("enter")
+    2 => tab.press("space")
+    else => tab.reload()
+  }
+
+  expect not tab.is_visible("Sweep the board")
+  expect tab.stored(:local, "board") == saved_board(1, [190, 40])
+  expect heading(tab).starts_with("Here lie")
+}
+
+test "a tab that missed a sweep doesn't bring the old board back, or add to the new one" {
+  tab = open_board(1, [190])
+  tab.store(:local, "board", saved_board(2, [70]), is_heard: false)
+  tab.press("space")
+  _ = announced_count(tab)
+  expect tab.stored(:local, "board") == saved_board(2, [70])
+}
+
+type Deed = pour_one | pour_two | reload | mute | refuse_a_sweep | sweep
+
+test "whatever two tabs do, the save has each tally since the last sweep, in order" {
+  set_time_limit(120s)
+  tabs = [open_board(1, [190]), open_tab("/")]
+  for tab in tabs { tab.set_reduced_motion(true) }
+
+  var saved_seed = 1, counts: List<Int> = [190]
+  var rng = random.new(each(0..3))
+  for _ in 0..16 {
+    (tab, deed) = (tabs[rng.below(2)], Deed.all[rng.below(Deed.all.size)])
+    match deed {
+      :pour_one | :pour_two => {
+        grains = if deed == :pour_one { 1 } else { 2 }
+        tap_key(tab, "space", grains)
+        tap_key(tab, "enter", 2)
+        counts.push(grains)
+      }
+      :reload => tab.reload()
+      :mute => tab.click(css(".masthead button:first-of-type"))
+      :refuse_a_sweep | :sweep if counts.is_empty() => expect not tab.is_visible("New board")
+      :refuse_a_sweep => {
+        tab.click("New board")
+        tab.click("Cancel")
+      }
+      :sweep => {
+        tab.click("New board")
+        tab.click("Sweep the board")
+        saved_seed = json.decode<Board>(tab.stored(:local, "board") else "").seed
+        expect saved_seed != 1
+        counts.clear()
+      }
+    }
+
+    expect tab.stored(:local, "board") == saved_board(saved_seed, counts)
+    expect tabs.all(other => other.is_visible("Order {counts.size + 1} of 64"))
+  }
 }

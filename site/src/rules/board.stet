@@ -8,6 +8,9 @@ import ./tally { Count, Tally }
 pub type Board { pub readonly seed: Int, pub readonly poured: List<Count> = [] }
   claim @poured.size <= orders_in_board
 
+  // No method changes a tally or takes one back, even one that's added later.
+  claim every method { @seed == old @seed and @poured.starts_with(old @poured) }
+
 pub Board is Json
 
 // One order of one board.
