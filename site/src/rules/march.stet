@@ -16,10 +16,16 @@ pub type March {
   claim @poured.size == @tally.poured
   claim @sample.size == @tally.order.request.shown
 
+  // Nothing changes them on the way.
+  claim every method {
+    @tally == old @tally and @poured == old @poured and @sample == old @sample
+  }
+
 pub fn March.of(round: Round) -> March? {
   // The grains that march are those that were poured, with none lost or added.
   claim (result is none) == round.poured.grains.is_empty()
   claim if result is some(march) { is_permutation(march.poured, round.poured.grains) }
+  claim if result is some(march) { is_permutation(march.sample, round.sample.grains) }
   claim if result is some(march) { march.tally.order == round.order }
 
   March {

@@ -30,6 +30,11 @@ pub type Round {
   claim @poured.look == @order.look and @sample.look == @order.look.opposite()
   claim @dropped_at.size == @poured.grains.size
 
+  // The order and the clerk's rice stay as they were laid out.
+  claim every method {
+    @order == old @order and @sample.grains == old @sample.grains
+  }
+
 pub fn Round.new(order: Order, take chance: Rng) -> Round {
   claim result.order == order and result.poured.grains.is_empty()
 
@@ -43,6 +48,9 @@ pub fn Round.pace(self) -> F64 { @spout.pace }
 
 // However short a press is, it moves one grain.
 pub fn Round.set_hand(edit self, hand: Hand) {
+  // Letting go moves none, so the square that's handed in is the one that was seen.
+  claim if hand == :idle { @poured.grains == old @poured.grains }
+
   if hand == @hand { return }
   @hand = hand
   @spout.open()

@@ -58,6 +58,22 @@ pub proof fn rows_hide_nothing(rows: Rows, a: Place, b: Place) {
   claim rows.grain_at(b).is_within(Level.low.half_side)
 }
 
+// Grains stand in rows of ten. Each has the next at its right hand, but for every tenth, which has
+// none. So the first `count` places make full rows, and then one of what's left over.
+pub proof fn rows_have_ten(rows: Rows, a: Place, b: Place) {
+  require a < rows.places() and b < rows.places()
+
+  spec (left, right) = (rows.grain_at(a).center, rows.grain_at(b).center)
+  spec step = rows.formation.column_step
+  claim (left.y == right.y and 0 < right.x - left.x < 2 * step) == (b == a + 1 and b % 10 != 0)
+
+  // Two rows that are level are too far apart to be taken for one.
+  claim if left.y == right.y and a / 10 != b / 10 { (right.x - left.x).abs() > 4 * step }
+
+  // A block's rows start one below the other, so a short one shows.
+  claim if b == a + 10 and b / 100 == a / 100 { right.x == left.x and right.y > left.y }
+}
+
 // The grains in the order that they take their places. Those at the top go first, and each ten are
 // sorted from the left, so that few paths cross.
 pub fn marching_order(grains: [Grain]) -> List<Grain> {
