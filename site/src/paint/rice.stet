@@ -25,24 +25,25 @@ pub fn pose_of(grain: Grain, square: Square) -> Pose {
 
 // All the shadows go down first, so that none falls on a grain.
 pub fn paint_rice(pen: CanvasRenderingContext2D, poses: [Pose], tint: Tint) {
-  fill_layer(pen, poses, "rgb(0 0 0 / 0.5)", size: 1.0, shift: 0.5)
-  fill_layer(pen, poses, tint.body, size: 1.0, shift: 0.0)
-  fill_layer(pen, poses, tint.shine, size: 0.66, shift: -0.16)
+  claim paint_grain.calls.size == poses.size
+
+  pen.fill_style = "rgb(0 0 0 / 0.5)"
+  for pose in poses { fill_oval(pen, pose, size: 1.0, shift: 0.5) }
+
+  pen.fill_style = tint.body
+  for pose in poses { paint_grain(pen, pose) }
+
+  pen.fill_style = tint.shine
+  for pose in poses { fill_oval(pen, pose, size: 0.66, shift: -0.16) }
 }
 
-fn fill_layer(
-  pen: CanvasRenderingContext2D,
-  poses: [Pose],
-  color: Str,
-  size: F64 = 1.0,
-  shift: F64 = 0.0,
-) {
-  pen.fill_style = color
-  for pose in poses {
-    offset = shift * pose.half_width
-    (x, y) = (pose.center.x + offset, pose.center.y + offset)
-    pen.begin_path()
-    pen.ellipse(x, y, pose.half_length * size, pose.half_width * size, pose.angle, 0, tau)
-    pen.fill()
-  }
+// The grain itself, without its shadow or its shine. The claims about a frame count these.
+fn paint_grain(pen: CanvasRenderingContext2D, pose: Pose) { fill_oval(pen, pose) }
+
+fn fill_oval(pen: CanvasRenderingContext2D, pose: Pose, size: F64 = 1.0, shift: F64 = 0.0) {
+  offset = shift * pose.half_width
+  (x, y) = (pose.center.x + offset, pose.center.y + offset)
+  pen.begin_path()
+  pen.ellipse(x, y, pose.half_length * size, pose.half_width * size, pose.angle, 0, tau)
+  pen.fill()
 }

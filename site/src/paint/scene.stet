@@ -16,6 +16,14 @@ pub fn paint_scene(
   march: March?,
   tilt: F64,
 ) {
+  // A frame has as many grains as the two squares hold, and any that are flying back to the jar.
+  claim rice.paint_grain.calls.size
+    == if march is some(count) and count.has_begun() {
+      count.tally.order.request.shown + count.tally.poured
+    } else {
+      round.order.request.shown + round.poured.grains.size + round.lifted.size
+    }
+
   paint_square(pen, stage.sample)
   paint_square(pen, stage.poured)
   paint_sign(pen, stage, round.order.request.times)
