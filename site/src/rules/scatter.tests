@@ -48,3 +48,14 @@ test "lifting takes the newest grain, and nothing from an empty square" {
   expect scatter.lift_grain() == first
   expect scatter.lift_grain() is none
 }
+
+test "each level gives its own grain size and its own spread, on any square" {
+  (grain, length) = each((Level.low, 156.0), (Level.middle, 185.0), (Level.high, 220.0))
+  (spread, radius) = each((Level.low, 3323.0), (Level.middle, 3952.0), (Level.high, 4700.0))
+  var rng = random.new(1)
+  scatter =
+    Scatter.holding(150, Look { grain, spread, square: each(Level.low, Level.high) }, edit rng)
+  expect scatter.grains.all(one => (F64(one.along.x).hypot(F64(one.along.y)) - length).abs() < 1.0)
+  expect 0.97 * radius < (distances(scatter).max() else 0.0) < radius + 1.0
+  expect (distances(scatter).sum() / 150.0 / radius - 2.0 / 3.0).abs() < 0.05
+}

@@ -1,0 +1,104 @@
+"""Serves the built site on the loopback address, and drives one tab of Chromium on it."""
+import contextlib
+import functools
+import http.server
+import json
+import os
+import shutil
+import subprocess
+import tempfile
+import threading
+
+
+class QuietHandler(http.server.SimpleHTTPRequestHandler):
+    def log_message(self, *_):
+        pass
+
+
+class Tab:
+    def __init__(self, commands, replies):
+        self.commands, self.replies = commands, replies
+        self.unread, self.sent, self.session = b"", 0, {}
+        target = self.send("Target.createTarget", url="about:blank")
+        self.session = self.send("Target.attachToTarget", flatten=True, **target)
+        self.send("Page.enable")
+
+    def receive(self):
+        while b"\0" not in self.unread:
+            more = os.read(self.replies, 1 << 16)
+            assert more, "Chromium has stopped"
+            self.unread += more
+        message, self.unread = self.unread.split(b"\0", 1)
+        return json.loads(message)
+
+    def send(self, method, **params):
+        self.sent += 1
+        command = {"id": self.sent, "method": method, "params": params, **self.session}
+        os.write(self.commands, json.dumps(command).encode() + b"\0")
+        while (reply := self.receive()).get("id") != self.sent:
+            pass
+        assert "error" not in reply, reply
+        return reply["result"]
+
+    def visit(self, url):
+        self.send("Page.navigate", url=url)
+        while self.receive().get("method") != "Page.loadEventFired":
+            pass
+
+    def run(self, code):
+        reply = self.send("Runtime.evaluate", expression=code, awaitPromise=True, returnByValue=True)
+        assert "exceptionDetails" not in reply, reply
+        return reply["result"].get("value")
+
+    def press(self, key):
+        for kind in ["keyDown", "keyUp"]:
+            self.send("Input.dispatchKeyEvent", type=kind, key=key)
+
+    def resize(self, width, height, pixel_ratio):
+        self.send(
+            "Emulation.setDeviceMetricsOverride",
+            width=width, height=height, deviceScaleFactor=pixel_ratio, mobile=False,
+        )
+
+
+def find_chromium():
+    names = [os.environ.get("CHROME"), os.environ.get("CHROME_PATH")]
+    names += ["chrome-headless-shell", "chromium", "chromium-browser", "google-chrome"]
+    found = [path for name in names if name and (path := shutil.which(name))]
+    assert found, "this test needs Chromium, on PATH or in CHROME_PATH"
+    return found[0]
+
+
+@contextlib.contextmanager
+def open_site():
+    """Gives a blank tab, and the site's address."""
+    handler = functools.partial(QuietHandler, directory=os.environ["SITE"])
+    server = http.server.ThreadingHTTPServer(("127.0.0.1", 0), handler)
+    threading.Thread(target=server.serve_forever, daemon=True).start()
+    (its_commands, commands), (replies, its_replies) = os.pipe(), os.pipe()
+
+    # Chromium reads commands from descriptor 3, and replies on 4.
+    def connect_pipes():
+        ends = os.dup(its_commands), os.dup(its_replies)
+        os.dup2(ends[0], 3)
+        os.dup2(ends[1], 4)
+
+    with tempfile.TemporaryDirectory(ignore_cleanup_errors=True) as profile:
+        flags = ["--headless", "--remote-debugging-pipe", f"--user-data-dir={profile}"]
+        flags += ["--disable-gpu", "--mute-audio", "--disable-background-networking"]
+
+        # It won't start as root with its sandbox on.
+        if os.geteuid() == 0:
+            flags.append("--no-sandbox")
+        browser = subprocess.Popen(
+            [find_chromium(), *flags], preexec_fn=connect_pipes, close_fds=False,
+            stdout=subprocess.DEVNULL, stderr=subprocess.DEVNULL,
+        )
+        os.close(its_commands)
+        os.close(its_replies)
+        try:
+            yield Tab(commands, replies), f"http://127.0.0.1:{server.server_port}/"
+        finally:
+            browser.terminate()
+            browser.wait()
+            server.shutdown()
