@@ -57,3 +57,17 @@ test "the pull is how much of the pace reaches the pour, whatever else distorts 
   expect (pull.size - part).abs() < 0.02
   expect (pull.share > 0.98) == (part > 0.0)
 }
+
+test "the margins for spacing and the square hold the truth as often" {
+  set_time_limit(120s)
+  count = each(16, 64)
+  player = Player { crowding: 0.3, frame: -0.1, wobble: 0.25 }
+  var spread_held = 0, square_held = 0
+  for seed in 0..600 {
+    reading = reading_of(seed, player.play(seed)[..count])
+    if (reading.spread.size - 0.3).abs() <= reading.spread.margin { spread_held += 1 }
+    if (reading.square.size + 0.1).abs() <= reading.square.margin { square_held += 1 }
+  }
+
+  expect 552 <= spread_held <= 586 and 552 <= square_held <= 586
+}
