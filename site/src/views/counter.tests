@@ -29,7 +29,7 @@ fn paint_at(tab: BrowserTab, square: Square, grain: Grain) -> Paint {
 fn times(count: Int, paint: Paint) -> List<Paint> { List.filled(count, paint) }
 
 // The first round of board 1, after some taps. The page's grains land in the same places.
-fn tapped(taps: Int) -> Round {
+fn tapped(taps: u8) -> Round {
   var round = Turn { seed: 1, position: 0 }.round()
   for _ in 0..taps {
     round.set_hand(:pouring)
