@@ -118,3 +118,19 @@ test "the canvas keeps its size from the order to the tally, and the controls st
   _ = announced_count(tab)
   expect tab.bounding_box(css("canvas")) == canvas
 }
+
+test "the rice stays in view when the canvas changes size by less than a pixel" {
+  tab = open_board(1, [])
+  tab.resize(544, 700)
+  before = tab.bounding_box(css("canvas"))
+
+  // A test's window has whole pixels, but the page's margins change between these two widths.
+  tab.resize(565, 704)
+  after = tab.bounding_box(css("canvas"))
+  expect 0.0 < after.width - before.width < 0.5 and after.height == before.height
+
+  wait(1s)
+  round = tapped(0)
+  square = stage_of(tab, round).sample
+  expect round.sample.grains.map(grain => paint_at(tab, square, grain)) == times(25, :rice)
+}
