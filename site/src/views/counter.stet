@@ -45,6 +45,8 @@ fn fit_pixels(canvas: HTMLCanvasElement) -> Extent {
 }
 
 fn paint(canvas: HTMLCanvasElement, extent: Extent) {
+  claim after fit_pixels returned _ { paint_scene called }
+
   pen = canvas.get_context("2d") else return
   pen.set_transform(extent.pixel_ratio, 0, 0, extent.pixel_ratio, 0, 0)
   pen.clear_rect(0, 0, extent.width, extent.height)
