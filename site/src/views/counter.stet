@@ -4,15 +4,15 @@ import ../game
 import ../paint/scene { paint_scene }
 import ../paint/stage { Stage }
 
-data Extent { width: F64, height: F64, pixel_ratio: F64 }
+data Extent { width: F64, height: F64 }
 
 pub view Counter() {
   var canvas: HTMLCanvasElement? = none
-  var extent = Extent { width: 0.0, height: 0.0, pixel_ratio: 1.0 }
+  var extent = Extent { width: 0.0, height: 0.0 }
 
   fn watch(element: HTMLCanvasElement) {
     @canvas = element
-    ResizeObserver(_ => @extent = fit_pixels(element)).observe(element)
+    ResizeObserver(_ => @extent = extent_of(element)).observe(element)
   }
 
   task repaint {
@@ -35,20 +35,25 @@ pub view Counter() {
   </div>
 }
 
+fn extent_of(canvas: HTMLCanvasElement) -> Extent {
+  Extent { width: F64(canvas.client_width), height: F64(canvas.client_height) }
+}
+
 // Gives the canvas one pixel for each of the screen's, so that small grains stay sharp.
-fn fit_pixels(canvas: HTMLCanvasElement) -> Extent {
-  (width, height) = (F64(canvas.client_width), F64(canvas.client_height))
-  pixel_ratio = window.device_pixel_ratio
-  canvas.width = (width * pixel_ratio).round().to_int_clamped(0, 16_000)
-  canvas.height = (height * pixel_ratio).round().to_int_clamped(0, 16_000)
-  Extent { width, height, pixel_ratio }
+fn fit_pixels(canvas: HTMLCanvasElement, extent: Extent, pixel_ratio: F64) {
+  width = (extent.width * pixel_ratio).round().to_int_clamped(0, 16_000)
+  height = (extent.height * pixel_ratio).round().to_int_clamped(0, 16_000)
+  if canvas.width != width { canvas.width = width }
+  if canvas.height != height { canvas.height = height }
 }
 
 fn paint(canvas: HTMLCanvasElement, extent: Extent) {
   claim after fit_pixels returned _ { paint_scene called }
 
   pen = canvas.get_context("2d") else return
-  pen.set_transform(extent.pixel_ratio, 0, 0, extent.pixel_ratio, 0, 0)
+  pixel_ratio = window.device_pixel_ratio
+  fit_pixels(canvas, extent, pixel_ratio)
+  pen.set_transform(pixel_ratio, 0, 0, pixel_ratio, 0, 0)
   pen.clear_rect(0, 0, extent.width, extent.height)
   stage = Stage.fit(extent.width, extent.height, game.round.order.look)
   paint_scene(pen, stage, game.round, game.march, game.tilt)
