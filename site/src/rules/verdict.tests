@@ -121,3 +121,9 @@ test "someone who's slow to let go pours more from a fast jar, but isn't taken f
 
   expect found == Survey { named: [100; 4], asked: [0; 4] }
 }
+
+test "one grain handed in by mistake doesn't cost a perfect player their first reading" {
+  var tallies = Player {}.play(1)[..16].list()
+  tallies[0].poured = 1
+  expect verdict_of(1, tallies) == :clear(:number)
+}
