@@ -1,3 +1,4 @@
+import random
 import ./board { paces_of }
 import ./players { Player, as_count, play_by, reading_of }
 
@@ -70,4 +71,21 @@ test "the margins for spacing and the square hold the truth as often" {
   }
 
   expect 552 <= spread_held <= 586 and 552 <= square_held <= 586
+}
+
+test "no part of a reading depends on how much more than four times off a pour was" {
+  seed = each(0..20)
+  var rng = random.new(seed), slight = Player { wobble: 0.25 }.play(seed)
+  var gross = copy slight
+  for _ in 0..8 {
+    position = rng.below(64)
+    asked = slight[position].order.asked()
+    is_over = 4 * asked < 400 and rng.below(2) == 0
+    slight[position].poured = if is_over { 4 * asked } else { asked / 4 }
+    gross[position].poured = if is_over { 400 } else { 1 + rng.below(asked / 4) }
+  }
+
+  for count in 16..=64 by 16 {
+    expect reading_of(seed, gross[..count]) == reading_of(seed, slight[..count])
+  }
 }
