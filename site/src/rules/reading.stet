@@ -110,11 +110,11 @@ fn fitted_miss(tallies: [Tally], tally: Tally) -> F64 {
   usual + Feature.all.sum(feature => slope(tallies, feature) * step(tally, feature))
 }
 
-// The slope of what was poured against what was asked, both in doublings.
+// The slope of what was poured against what was asked, both in doublings. It's found from the
+// misses, so that a slip weighs no more here than in the rest of the reading.
 fn tracking_of(tallies: [Tally]) -> F64 {
-  middle = mean(tallies.map(asked_doublings))
-  together = tallies.sum(tally => (asked_doublings(tally) - middle) * F64(tally.poured).log2())
-  together / tallies.sum(tally => (asked_doublings(tally) - middle).powi(2))
+  asked = centered(tallies.map(asked_doublings))
+  1.0 + dot(tallies.map(miss), asked) / dot(asked, asked)
 }
 
 fn pull_of(tallies: [Tally], paces: [F64]) -> Pull {
