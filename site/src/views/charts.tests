@@ -43,3 +43,9 @@ test "only the grain plot slopes for someone who matches coverage" {
   expect number(tab, first, "cx") > 220.0 and number(tab, first, "cy") == 72.0
   expect tab.count(css(".finding:first-child circle")) == 64
 }
+
+test "someone who hands in one grain every time isn't drawn on the mark for number" {
+  tab = open_played(play_by(1, _ => 1.0))
+  expect tab.texts(css(".verdict h2")) == ["I can’t tell what you judge by."]
+  expect tab.count(css(".map .you")) == 0
+}
