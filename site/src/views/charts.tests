@@ -1,6 +1,6 @@
 import test_tabs { BrowserTab, css }
 import ../playing { open_played }
-import ../rules/players { Player, play_by }
+import ../rules/players { Player, play_by, play_by_stopwatch }
 
 with test_tabs
 
@@ -48,4 +48,33 @@ test "someone who hands in one grain every time isn't drawn on the mark for numb
   tab = open_played(play_by(1, _ => 1.0))
   expect tab.texts(css(".verdict h2")) == ["I can’t tell what you judge by."]
   expect tab.count(css(".map .you")) == 0
+}
+
+// The judge whose mark is nearest to the player's, if the map has one for them.
+fn judge_on_map(tab: BrowserTab) -> Judge? {
+  if tab.count(css(".map :is(.you, .your-name, .margin)")) == 0 { return none }
+  (x, y) = (number(tab, ".you", "cx"), number(tab, ".you", "cy"))
+  Judge.all.min_by(judge => {
+    mark = ".{judge.name} circle"
+    (number(tab, mark, "cx") - x).hypot(number(tab, mark, "cy") - y).to_int_clamped()
+  })
+}
+
+test "the map puts a player by the judge that the clerk names, and nowhere if he names none" {
+  set_time_limit(120s)
+  tallies = match each(0..9) {
+    0 => Player { wobble: 0.25 }.play(1)
+    1 => Player { coverage: 0.7, crowding: 0.3, wobble: 0.25 }.play(1)
+    2 => Player { coverage: -0.7, wobble: 0.25 }.play(1)
+    3 => Player { crowding: 0.6, wobble: 0.35 }.play(1)
+    4 => Player { crowding: -0.8, wobble: 0.25 }.play(1)
+    5 => Player { wobble: 0.7 }.play(1)
+    6 => play_by(1, _ => 100.0)
+    7 => play_by(1, _ => 400.0)
+    else => play_by_stopwatch(1, _ => 3.0)
+  }
+
+  tab = open_played(tallies)
+  headline = tab.texts(css(".verdict h2")).join("")
+  expect judge_on_map(tab) == Judge.all.first_where(judge => headline.ends_with("by {judge.name}."))
 }
