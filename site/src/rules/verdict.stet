@@ -16,6 +16,8 @@ pub table Judge | grain: F64 | spread: F64 {
 // `timing` adds that the pours plainly followed the jar's pace.
 pub type Verdict = clear(Judge) | likely(Judge) | guessing | timing
 
+pub fn Verdict.names_a_judge(self) -> Bool { self is :clear(_) | :likely(_) }
+
 // Someone who isn't looking shows no distortion either, and mustn't be praised for it. A player who
 // pours the same for every order doesn't track at all. A stopwatch wobbles by about 0.6, but 16
 // orders often show much less, so it's known by the pull of the pace.

@@ -1,33 +1,41 @@
 // The report's drawings: a map of the ways to judge, and each order's miss against each feature.
 import ../findings
 import ../rules/look { Feature, Level }
-import ../rules/reading { Reading, miss }
+import ../rules/reading { Effect, Reading, miss }
 import ../rules/tally { Tally }
-import ../rules/verdict { Judge }
+import ../rules/verdict { Judge, verdict_on }
 
 // The map reaches a little past the five judges. Coverage is to the right, and crowding is up.
 fn map_x(grain: F64) -> F64 { -130.0 * grain.clamp(-1.45, 1.45) }
 
 fn map_y(spread: F64) -> F64 { -130.0 * spread.clamp(-1.35, 1.35) }
 
+// Someone who isn't looking shows no distortion, so their mark would land on number.
 pub view JudgeMap(reading: Reading) {
-  (grain, spread) = (reading.grain, reading.spread)
-  (left, right) = (map_x(grain.size + grain.margin), map_x(grain.size - grain.margin))
-  (top, bottom) = (map_y(spread.size + spread.margin), map_y(spread.size - spread.margin))
+  live has_mark = verdict_on(reading).names_a_judge()
 
   <svg
     class="map"
     viewBox="-195 -220 390 415"
     role="img"
-    aria-label="You, among five ways to judge"
+    aria-label={if @has_mark { "You, among five ways to judge" } else { "Five ways to judge" }}
   >
     <path class="border" d="M-65-65L-185-185M65-65L185-185M65 65L185 185M-65 65L-185 185"/>
     <rect class="home" x="-65" y="-65" width="130" height="130"/>
     for judge in Judge.all { <Landmark judge={judge}/> }
-    <rect class="margin" x={left} y={top} width={right - left} height={bottom - top} rx="5"/>
-    <circle class="you" cx={map_x(grain.size)} cy={map_y(spread.size)} r="6"/>
-    <text class="your-name" x={map_x(grain.size)} y={top - 6.0}>"You"</text>
+    if @has_mark {
+      <PlayerMark grain={reading.grain} spread={reading.spread}/>
+    }
   </svg>
+}
+
+view PlayerMark(grain: Effect, spread: Effect) {
+  (left, right) = (map_x(grain.size + grain.margin), map_x(grain.size - grain.margin))
+  (top, bottom) = (map_y(spread.size + spread.margin), map_y(spread.size - spread.margin))
+
+  <rect class="margin" x={left} y={top} width={right - left} height={bottom - top} rx="5"/>
+  <circle class="you" cx={map_x(grain.size)} cy={map_y(spread.size)} r="6"/>
+  <text class="your-name" x={map_x(grain.size)} y={top - 6.0}>"You"</text>
 }
 
 view Landmark(judge: Judge) {

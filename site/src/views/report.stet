@@ -23,7 +23,12 @@ pub view Report(reading: Reading) {
         <h3>"Five ways to see a heap"</h3>
         <JudgeMap reading={reading}/>
         <small>
-          "Each judge would call the two heaps equal. The box around you is the margin of error."
+          "Each judge would call the two heaps equal. "
+          if verdict_on(reading).names_a_judge() {
+            "The box around you is the margin of error."
+          } else {
+            "The clerk can’t place you among them."
+          }
         </small>
       </div>
       <div class="panel record">
