@@ -8,7 +8,14 @@ import ./round { spout_of }
 import ./tally { Count, Tally }
 
 // How much of a player's sense of "how many" comes from each cue, and how unsteady their hand is.
-pub data Player { coverage: F64 = 0.0, crowding: F64 = 0.0, frame: F64 = 0.0, wobble: F64 = 0.0 }
+// `bias` is what they add to every order, in doublings.
+pub data Player {
+  coverage: F64 = 0.0,
+  crowding: F64 = 0.0,
+  frame: F64 = 0.0,
+  wobble: F64 = 0.0,
+  bias: F64 = 0.0,
+}
 
 fn Player.worth_of_a_grain(self, look: Look) -> F64 {
   size = look.grain_size()
@@ -21,7 +28,7 @@ pub fn Player.play(self, seed: Int) -> List<Tally> {
   var rng = random.stream(seed, 99), tallies = List<Tally>()
   for order in deal(seed) {
     wanted = F64(order.asked()) * @worth_of_a_grain(order.look.opposite())
-    grains = wanted / @worth_of_a_grain(order.look) * (@wobble * rng.normal()).exp2()
+    grains = wanted / @worth_of_a_grain(order.look) * (@bias + @wobble * rng.normal()).exp2()
     tallies.push(Tally { order, poured: as_count(grains) })
   }
 

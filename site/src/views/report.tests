@@ -144,3 +144,11 @@ test "when another tab pours the last order, this one shows the verdict" {
   tab.store(:local, "board", saved_board(1, counts))
   expect verdict(tab) == ["You judge by number."]
 }
+
+test "a range that the jar has cut short isn't called a 95% range" {
+  // Longer grains halve this player's pours, but nine of the others need more than the jar holds.
+  tab = open_played(Player { coverage: 1.0, bias: 0.6 }.play(1))
+  expect tab.texts(css(".finding strong"))[0] == "−47%"
+  expect tab.texts(css(".finding > small"))[0]
+    == "Rough range: −49% to −46%. It can’t allow for 9 pours that emptied the jar or missed fourfold."
+}
