@@ -68,8 +68,14 @@ pub fn finding(feature: Feature, effect: Effect) -> Text {
   "When {contrast(feature)}, what would have been 200 becomes {instead}."
 }
 
-pub fn margin(effect: Effect) -> Text {
-  "95% range: {percent_of(effect.size - effect.margin)} to {percent_of(effect.size + effect.margin)}"
+// A pour that's off the scale hides part of its miss, which can shrink an effect by more than its
+// margin.
+pub fn margin(reading: Reading, feature: Feature) -> Text {
+  effect = reading.effect(feature)
+  range = "{percent_of(effect.size - effect.margin)} to {percent_of(effect.size + effect.margin)}"
+  if reading.off_the_scale == 0 { return "95% range: {range}" }
+  pours = reading.off_the_scale.with_noun("pour", "pours")
+  "Rough range: {range}. It can’t allow for {pours} that emptied the jar or missed fourfold."
 }
 
 // The result as text to send to someone, with the board drawn in colored squares.

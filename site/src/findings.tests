@@ -10,7 +10,7 @@ test "a range that's called 95% seldom misses the truth, however far off the pla
     for (feature, truth) in [(Feature.grain, -coverage), (Feature.spread, crowding)] {
       effect = reading.effect(feature)
       is_held = (effect.size - truth).abs() <= effect.margin
-      if margin(effect).starts_with("95%") and not is_held { misses += 1 }
+      if margin(reading, feature).starts_with("95%") and not is_held { misses += 1 }
     }
   }
 

@@ -131,6 +131,6 @@ view Finding(feature: Feature, reading: Reading, tallies: [Tally]) {
     </header>
     <p>{findings.finding(feature, @effect)}</p>
     <MissPlot feature={feature} reading={reading} tallies={tallies}/>
-    <small>{findings.margin(@effect)}</small>
+    <small>{findings.margin(reading, feature)}</small>
   </article>
 }

@@ -44,13 +44,22 @@ test "a smaller pull is named after the main one" {
 }
 
 test "one miss in a perfect board gives the range that's worked out by hand" {
-  // The slope is 1/48. The fit leaves 1 - 1/8 - 3/48 of the miss's square, over 53 degrees of
+  // The slope is -1/48. The fit leaves 1 - 1/8 - 3/48 of the miss's square, over 53 degrees of
   // freedom, so the margin is 2.006 × 0.1238 / √48, or 0.0358.
+  var tallies = Player {}.play(1)
+  tallies[0].poured = 100
+  tab = open_played(tallies)
+  expect tab.texts(css(".finding > small"))
+    == ["95% range: −4% to +1%", "95% range: −1% to +4%", "95% range: −4% to +1%"]
+}
+
+test "the same miss the other way empties the jar, so its range is only rough" {
   var tallies = Player {}.play(1)
   tallies[0].poured = 400
   tab = open_played(tallies)
+  why = "It can’t allow for 1 pour that emptied the jar or missed fourfold."
   expect tab.texts(css(".finding > small"))
-    == ["95% range: −1% to +4%", "95% range: −4% to +1%", "95% range: −1% to +4%"]
+    == ["−1% to +4%", "−4% to +1%", "−1% to +4%"].map(range => "Rough range: {range}. {why}")
 }
 
 test "the sixteenth order brings an early reading, and the game goes on from there" {
