@@ -126,6 +126,15 @@ test "a tab that missed a sweep doesn't bring the old board back, or add to the 
   expect tab.stored(:local, "board") == saved_board(2, [70])
 }
 
+test "a yes to sweeping an old board doesn't sweep the one that another tab has played since" {
+  tab = open_board(1, [190, 40])
+  tab.click("New board")
+  tab.store(:local, "board", saved_board(2, List.filled(40, 100)))
+  tab.click("Sweep the board")
+  expect tab.stored(:local, "board") == saved_board(2, List.filled(40, 100))
+  expect tab.is_visible("Another tab has moved the board on, so it hasn’t been swept.")
+}
+
 type Deed = pour_one | pour_two | reload | mute | refuse_a_sweep | sweep
 
 test "whatever two tabs do, the save has each tally since the last sweep, in order" {
