@@ -135,6 +135,26 @@ test "a yes to sweeping an old board doesn't sweep the one that another tab has 
   expect tab.is_visible("Another tab has moved the board on, so it hasn’t been swept.")
 }
 
+test "a sweep takes no tally that the tab hadn't shown when it asked" {
+  set_time_limit(120s)
+  newer = each(saved_board(1, [190, 40, 70]), saved_board(2, [190, 40]), saved_board(2, [70]))
+  (is_before_asking, is_heard) = (each(true, false), each(true, false))
+  tab = open_board(1, [190, 40])
+  if not is_before_asking { tab.click("New board") }
+  tab.store(:local, "board", newer, is_heard: is_heard)
+  if is_before_asking { tab.click("New board") }
+  tab.click("Sweep the board")
+
+  left = json.decode<Board>(tab.stored(:local, "board") else "")
+  if is_before_asking and is_heard {
+    expect left.poured.is_empty() and left.seed != json.decode<Board>(newer).seed
+  } else {
+    expect tab.stored(:local, "board") == newer
+  }
+
+  expect tab.is_visible("Order {left.poured.size + 1} of 64")
+}
+
 type Deed = pour_one | pour_two | reload | mute | refuse_a_sweep | sweep
 
 test "whatever two tabs do, the save has each tally since the last sweep, in order" {
