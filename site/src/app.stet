@@ -19,7 +19,7 @@ claim before game.record_tally(_, poured) {
 }
 
 // A board is swept away only once the player has agreed to that.
-claim before game.sweep_board() { dialog.confirm("Start a new board?") returned true }
+claim before game.sweep_board(_) { dialog.confirm("Start a new board?") returned true }
 
 // Sizing the canvas wipes it, so that's left to `paint`, which then draws the squares again.
 claim never uses counter.fit_pixels except [counter.paint]

@@ -1,7 +1,7 @@
 // The state of the game, and the ways that it can change.
 import storage
 import widgets/toasts
-import ./rules/board { Board, Turn, paces_of }
+import ./rules/board { Board, Turn, paces_of, sweep }
 import ./rules/march { March }
 import ./rules/orders { deal }
 import ./rules/reading { take_reading }
@@ -42,6 +42,7 @@ pub live tallies = {
   shown
 }
 
+pub live current_board = @saved.value
 pub live is_complete = @saved.value.is_complete()
 
 // Finding the paces lays out all 64 orders, so it's done once for a board.
@@ -123,8 +124,12 @@ pub fn close_report() {
   go_on()
 }
 
-pub fn start_over() {
-  sweep_board()
+// `shown` is the board as it was when the player was asked.
+pub fn start_over(shown: Board) {
+  if not sweep_board(shown) {
+    toasts.show("Another tab has moved the board on, so it hasn’t been swept.")
+  }
+
   take_up_order()
 }
 
@@ -138,7 +143,10 @@ fn record_tally(turn: Turn, poured: Count) -> Bool {
   })
 }
 
-fn sweep_board() { @saved.set(new_board()) }
+fn sweep_board(shown: Board) -> Bool {
+  fresh = new_board()
+  @saved.change(board => sweep(edit board, shown, fresh))
+}
 
 fn follow_other_tab() {
   if @march is none and (@turn != @saved.value.turn() or @is_complete) { take_up_order() }

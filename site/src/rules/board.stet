@@ -55,6 +55,17 @@ pub fn Board.record(edit self, turn: Turn, count: Count) -> Bool {
   true
 }
 
+// Returns false if the board isn't the one that the player was shown, as when another tab has played
+// on. It's not a method, since it's the one thing that may take tallies away.
+pub fn sweep(edit board: Board, shown: Board, fresh: Board) -> Bool {
+  claim result == (old board == shown)
+  claim board == if result { fresh } else { old board }
+
+  if board != shown { return false }
+  board = fresh
+  true
+}
+
 pub fn Board.tallies(self) -> List<Tally> {
   claim result.size == @poured.size
   claim every i, tally in result { tally.poured == @poured[i] and tally.order == deal(@seed)[i] }

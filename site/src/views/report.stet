@@ -85,6 +85,7 @@ pub view NewBoardButton(is_primary: Bool = false) {
 
 fn ask_to_start_over() {
   game.release_all()
+  shown = game.current_board
   detail = "The clerk will sweep away this board and its results."
   if await dialog.confirm(
     "Start a new board?",
@@ -92,7 +93,7 @@ fn ask_to_start_over() {
     accept: "Sweep the board",
     is_destructive: true,
   ) {
-    game.start_over()
+    game.start_over(shown)
     Window.scroll_to("app")
   }
 }
