@@ -1,5 +1,5 @@
 import test_tabs { BrowserTab, css, role }
-import ../playing { open_played }
+import ../playing { open_board, open_played }
 import ../rules/players { Player }
 
 with test_tabs
@@ -15,4 +15,11 @@ test "the ledger lists each order, and sorts by the miss" {
     == ["a1", "25 × 8", "longer grains, a tighter scatter, a larger square", "200", "230", "+15%"]
   tab.click(role(:button, "Miss"))
   expect first_row(tab)[0] == "b2"
+}
+
+test "the keyboard can look up an order before there's a reading" {
+  tab = open_board(1, [190])
+  expect tab.attribute(css(".chessboard .token"), "title") == "a1: 190 for 200"
+  tab.press_in("The ledger", "enter")
+  expect first_row(tab)[3..] == ["200", "190", "−5%"]
 }
