@@ -23,3 +23,17 @@ test "the keyboard can look up an order before there's a reading" {
   tab.press_in("The ledger", "enter")
   expect first_row(tab)[3..] == ["200", "190", "−5%"]
 }
+
+test "whatever a mouse learns by resting on something, the keyboard can read in the ledger" {
+  set_time_limit(120s)
+  tab = open_played(Player { wobble: 0.3 }.play(2)[..each(3, 21, 63)])
+  tips = List
+    .filled_by(64, n => ".chessboard > :nth-child({n + 1}) [title]")
+    .filter(selector => tab.count(css(selector)) == 1)
+    .map(selector => tab.attribute(css(selector), "title") else "")
+  expect tips.size == tab.count(css("[title]"))
+
+  tab.press_in("The ledger", "enter")
+  rows = tab.texts(css(".ledger tbody td")).chunks(6).map(row => "{row[0]}: {row[4]} for {row[3]}")
+  expect rows.sorted() == tips.sorted()
+}
