@@ -34,11 +34,14 @@ html, body { background: var(--baize) }
 dialog, .toast { background: #16332f; color: var(--ivory) }
 dialog h2 { font: 500 1.5rem var(--font-heading) }
 .help p { font-size: 1rem; color: var(--ivory) }
+.ledger-dialog { width: 60rem; text-align: start }
+.ledger-dialog .ledger { max-height: 55dvh; margin-top: 0.75rem }
+.ledger-dialog .ledger :is(table, thead, tr, th, td) { background: #16332f }
 
 .app button:not(.primary, .danger, .ghost, th *) { background: rgb(246 239 220 / 0.1) }
 .app button:not(.primary, .danger, th *, :disabled):hover { background: rgb(246 239 220 / 0.18) }
 
-.office { display: grid; grid-template-columns: minmax(0, 1fr) auto; gap: 0 2rem; padding: 0 1.25rem }
+.office { display: grid; grid-template-columns: minmax(0, 1fr) auto; align-items: start; gap: 0 2rem; padding: 0 1.25rem }
 
 .desk {
   display: grid;

@@ -134,3 +134,10 @@ test "the rice stays in view when the canvas changes size by less than a pixel" 
   square = stage_of(tab, round).sample
   expect round.sample.grains.map(grain => paint_at(tab, square, grain)) == times(25, :rice)
 }
+
+test "the board's buttons don't push the controls out of a wide, low window" {
+  tab = open_board(1, List.filled(20, 100))
+  tab.resize(1280, 500)
+  button = tab.bounding_box("Hand it in")
+  expect button.y + button.height <= 500.0
+}

@@ -1,4 +1,4 @@
-import test_tabs { BrowserTab, css, role }
+import test_tabs { BrowserTab, css, role, wait }
 import ../playing { open_board, open_played }
 import ../rules/players { Player }
 
@@ -36,4 +36,19 @@ test "whatever a mouse learns by resting on something, the keyboard can read in 
   tab.press_in("The ledger", "enter")
   rows = tab.texts(css(".ledger tbody td")).chunks(6).map(row => "{row[0]}: {row[4]} for {row[3]}")
   expect rows.sorted() == tips.sorted()
+}
+
+test "the ledger leaves a pour as it was, and doesn't tell a tally before it's counted" {
+  tab = open_board(1, [190])
+  tab.key_down("space")
+  tab.click("The ledger")
+  expect tab.count(css(".held")) == 0
+  tab.key_up("space")
+  tab.press("backspace")
+  tab.click("To the rice")
+  tab.click("Hand it in")
+  tab.click("The ledger")
+  expect tab.count(css(".ledger tbody tr")) == 1
+  wait(2s)
+  expect tab.count(css(".ledger tbody tr")) == 2
 }

@@ -1,8 +1,10 @@
 // The chessboard that fills up with the player's results.
+import widgets/dialog { Dialog }
 import ../game
 import ../rules/board { square_name }
 import ../rules/orders { orders_in_board, orders_in_quarter }
 import ../rules/tally { Tally }
+import ./ledger { Ledger }
 import ./report { NewBoardButton }
 
 pub view Progress() {
@@ -21,8 +23,32 @@ pub view Progress() {
     } else if not game.is_complete {
       <button disabled={game.is_counting} on.click={game.open_report()}>"Early reading"</button>
     }
-    if not game.tallies.is_empty() { <NewBoardButton/> }
+    if not game.tallies.is_empty() {
+      <LedgerButton/>
+      <NewBoardButton/>
+    }
   </aside>
+}
+
+// Only a mouse can rest on a token to read its numbers, so this has them for keys and fingers.
+view LedgerButton() {
+  var is_open = false
+
+  <button
+    on.click={
+      game.release_all()
+      @is_open = true
+    }
+  >
+    "The ledger"
+  </button>
+  if @is_open {
+    <Dialog class="ledger-dialog" aria-label="Your orders so far" on.close={@is_open = false}>
+      <h2>"Your orders so far"</h2>
+      <Ledger tallies={game.tallies}/>
+      <footer><button class="primary" on.click={@is_open = false}>"To the rice"</button></footer>
+    </Dialog>
+  }
 }
 
 // As in chess, a1 is dark and at the bottom left.
