@@ -5,7 +5,9 @@ import http.server
 import json
 import os
 import shutil
+import signal
 import subprocess
+import sys
 import tempfile
 import threading
 
@@ -60,6 +62,26 @@ class Tab:
             width=width, height=height, deviceScaleFactor=pixel_ratio, mobile=False,
         )
 
+    def play_for(self, seconds):
+        """Lets the game's own time pass. It counts a stalled frame as a tenth of a second."""
+        self.run("""(async () => {
+          let last = await new Promise(requestAnimationFrame);
+          for (let left = %d; left > 0;) {
+            const now = await new Promise(requestAnimationFrame);
+            left -= Math.min(now - last, 100);
+            last = now;
+          }
+        })()""" % (1000 * seconds))
+
+    def open_board(self, address, poured):
+        """Opens the game on board 1, with some orders already poured."""
+        board = json.dumps({"seed": 1, "poured": poured})
+        script = self.send("Page.addScriptToEvaluateOnNewDocument", source=f"localStorage.board = '{board}'")
+        self.visit(address)
+        self.send("Page.removeScriptToEvaluateOnNewDocument", **script)
+        while not self.run("!!document.querySelector('canvas')"):
+            self.play_for(0.1)
+
 
 def find_chromium():
     names = [os.environ.get("CHROME"), os.environ.get("CHROME_PATH")]
@@ -72,6 +94,8 @@ def find_chromium():
 @contextlib.contextmanager
 def open_site():
     """Gives a blank tab, and the site's address."""
+    signal.signal(signal.SIGALRM, lambda *_: sys.exit("the test took too long"))
+    signal.alarm(300)
     handler = functools.partial(QuietHandler, directory=os.environ["SITE"])
     server = http.server.ThreadingHTTPServer(("127.0.0.1", 0), handler)
     threading.Thread(target=server.serve_forever, daemon=True).start()

@@ -3,7 +3,6 @@
 grain on the canvas. A page test reads one pixel at a time, which is too slow for that."""
 import pathlib
 import re
-import signal
 import statistics
 import sys
 
@@ -15,18 +14,6 @@ SCREENS = [(1280, 800, 2), (320, 568, 3), (568, 320, 3)]
 
 # These cover a surplus, a shortfall, a single grain, the whole jar and each number of blocks.
 POURS = [400, 120, 1, 201, 99, 101, 37, 200]
-
-
-def play_for(tab, seconds):
-    """Lets the game's own time pass. It counts a stalled frame as a tenth of a second."""
-    tab.run("""(async () => {
-      let last = await new Promise(requestAnimationFrame);
-      for (let left = %d; left > 0;) {
-        const now = await new Promise(requestAnimationFrame);
-        left -= Math.min(now - last, 100);
-        last = now;
-      }
-    })()""" % (1000 * seconds))
 
 
 def said(tab, tag):
@@ -42,7 +29,7 @@ def look_on_each_screen(tab, shown, poured):
     """Gives the grains of each square, having checked that they're all there and all whole."""
     for screen in SCREENS:
         tab.resize(*screen)
-        play_for(tab, 0.15)
+        tab.play_for(0.15)
         found = tab.run(FIND_GRAINS)
         heaps = [[grain for grain in found["grains"] if is_on(square, grain)] for square in found["squares"]]
         counts = [len(heap) for heap in heaps]
@@ -93,14 +80,14 @@ def play_order(tab, poured):
       tap("Backspace");
       tap(" ");
     }""" % poured)
-    play_for(tab, 0.6)
+    tab.play_for(0.6)
     for clerks, players in look_on_each_screen(tab, shown, poured):
         areas = [statistics.mean(grain["area"] for grain in heap) for heap in [clerks, players]]
         assert abs(areas[1] / areas[0] / size - 1) < 0.1, f"the grains' areas are {areas}"
 
     tab.press("Enter")
     while not said(tab, "h2").startswith("You poured"):
-        play_for(tab, 0.1)
+        tab.play_for(0.1)
     assert said(tab, "h2").startswith(f"You poured {poured}."), said(tab, "h2")
     for clerks, players in look_on_each_screen(tab, shown, poured):
         for heap in [clerks, players]:
@@ -110,17 +97,12 @@ def play_order(tab, poured):
         assert surplus == max(0, poured - asked), f"{surplus} are marked as too many"
 
     tab.press("Enter")
-    play_for(tab, 0.05)
+    tab.play_for(0.05)
     return caution
 
 
-signal.signal(signal.SIGALRM, lambda *_: sys.exit("the test took too long"))
-signal.alarm(300)
 with open_site() as (tab, address):
-    tab.send("Page.addScriptToEvaluateOnNewDocument", source="""localStorage.board = '{"seed":1,"poured":[]}'""")
     tab.resize(*SCREENS[0])
-    tab.visit(address)
-    while not tab.run("!!document.querySelector('canvas')"):
-        play_for(tab, 0.1)
+    tab.open_board(address, [])
     looks = {play_order(tab, poured) for poured in POURS}
     assert len(looks) == 8, looks
