@@ -1,0 +1,38 @@
+#!/usr/bin/env python3
+"""Checks that the words on the built game's canvas can be read on a small screen. A page test can't
+tell where the browser's font puts them."""
+import sys
+
+sys.dont_write_bytecode = True
+from chromium import open_site
+
+# Keeps the box around each text of the latest frame, in CSS pixels.
+WATCH_TEXT = """{
+  const pen = CanvasRenderingContext2D.prototype, { clearRect, fillText } = pen;
+  pen.clearRect = function (...area) {
+    window.texts = [];
+    clearRect.apply(this, area);
+  };
+  pen.fillText = function (text, x, y, widest) {
+    const size = this.measureText(text), half = Math.min(size.width, widest ?? Infinity) / 2;
+    const [top, bottom] = [y - size.actualBoundingBoxAscent, y + size.actualBoundingBoxDescent];
+    texts.push({ text, left: x - half, right: x + half, top, bottom });
+    fillText.apply(this, arguments);
+  };
+}"""
+
+
+def check_screen(tab, screen):
+    tab.resize(*screen, 1)
+    tab.play_for(0.1)
+    width, height, texts = tab.run("(c => [c.clientWidth, c.clientHeight, texts])(document.querySelector('canvas'))")
+    assert any(box["text"].startswith("The clerk’s square") for box in texts), texts
+    for box in texts:
+        is_whole = 0 <= box["left"] and box["right"] <= width and 0 <= box["top"] and box["bottom"] <= height
+        assert is_whole, f"{screen}: {box} is cut off"
+
+
+with open_site() as (tab, address):
+    tab.send("Page.addScriptToEvaluateOnNewDocument", source=WATCH_TEXT)
+    tab.open_board(address, [])
+    check_screen(tab, (375, 553))
