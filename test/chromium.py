@@ -56,6 +56,12 @@ class Tab:
         for kind in ["keyDown", "keyUp"]:
             self.send("Input.dispatchKeyEvent", type=kind, key=key)
 
+    def tap(self, key, times):
+        """The taps all come within one frame, so each moves just one grain."""
+        self.run("""for (let i = 0; i < %d; i++) for (const type of ["keydown", "keyup"])
+          document.querySelector("#app").dispatchEvent(new KeyboardEvent(type, { key: "%s", bubbles: true }))
+        """ % (times, key))
+
     def resize(self, width, height, pixel_ratio):
         self.send(
             "Emulation.setDeviceMetricsOverride",

@@ -72,14 +72,9 @@ def play_order(tab, poured):
     asked = shown * {"Double": 2, "Triple": 3, "Eight": 8}[multiple]
     size = 2 if "longer grains" in caution else 0.5 if "shorter grains" in caution else 1
 
-    # These all come within one frame, so each tap moves just one grain.
-    tab.run("""{
-      const tap = key => ["keydown", "keyup"].forEach(type =>
-        document.querySelector("#app").dispatchEvent(new KeyboardEvent(type, { key, bubbles: true })));
-      for (let i = 0; i < %d; i++) tap(" ");
-      tap("Backspace");
-      tap(" ");
-    }""" % poured)
+    tab.tap(" ", poured)
+    tab.tap("Backspace", 1)
+    tab.tap(" ", 1)
     tab.play_for(0.6)
     for clerks, players in look_on_each_screen(tab, shown, poured):
         areas = [statistics.mean(grain["area"] for grain in heap) for heap in [clerks, players]]

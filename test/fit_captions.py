@@ -1,10 +1,13 @@
 #!/usr/bin/env python3
 """Checks that the words on the built game's canvas can be read on a small screen. A page test can't
 tell where the browser's font puts them."""
+import itertools
 import sys
 
 sys.dont_write_bytecode = True
 from chromium import open_site
+
+SCREENS = [(320, 480), (320, 568), (375, 553), (390, 664), (568, 320), (667, 331), (1280, 720)]
 
 # Keeps the box around each text of the latest frame, in CSS pixels.
 WATCH_TEXT = """{
@@ -30,9 +33,23 @@ def check_screen(tab, screen):
     for box in texts:
         is_whole = 0 <= box["left"] and box["right"] <= width and 0 <= box["top"] and box["bottom"] <= height
         assert is_whole, f"{screen}: {box} is cut off"
+    for a, b in itertools.combinations(texts, 2):
+        are_apart = (a["right"] <= b["left"] or b["right"] <= a["left"]
+                     or a["bottom"] <= b["top"] or b["bottom"] <= a["top"])
+        assert are_apart, f"{screen}: {a} runs into {b}"
 
 
 with open_site() as (tab, address):
     tab.send("Page.addScriptToEvaluateOnNewDocument", source=WATCH_TEXT)
+    tab.send("Emulation.setEmulatedMedia", features=[{"name": "prefers-reduced-motion", "value": "reduce"}])
     tab.open_board(address, [])
-    check_screen(tab, (375, 553))
+
+    # A rank has all eight looks. Each is seen with an empty square, and with its tally.
+    for poured in [400, 120, 1, 201, 99, 101, 37, 200]:
+        for screen in SCREENS:
+            check_screen(tab, screen)
+        tab.tap(" ", poured)
+        tab.press("Enter")
+        for screen in SCREENS:
+            check_screen(tab, screen)
+        tab.press("Enter")
