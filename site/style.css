@@ -118,6 +118,8 @@ dialog h2 { font: 500 1.5rem var(--font-heading) }
   .masthead .tagline { display: none }
   .masthead, .office { padding-inline: 0.6rem }
   .speech { gap: 0.6rem; height: 5.75rem }
+  .speech h2 { font-size: min(1.15rem, 4.8vw) }
+  .speech p { font-size: min(0.95rem, 4vw) }
   .controls { gap: 0.4rem }
   .controls button { flex: 1; padding-inline: 0.5rem; font-size: 0.95rem }
   .controls button svg { display: none }
@@ -128,6 +130,7 @@ dialog h2 { font: 500 1.5rem var(--font-heading) }
   .desk { grid-template: auto minmax(10rem, 1fr) / minmax(0, 1fr) 9rem; gap: 0 1rem; padding-bottom: 0.25rem }
   .speech { grid-column: span 2; height: 3.25rem }
   .speech .clerk { width: 2.5rem }
+  .speech h2 { font-size: min(1.15rem, 2.7vw) }
   .controls { flex-direction: column; padding: 0 }
   .controls button.primary { min-width: 0 }
   .controls .shortcut, .controls svg { display: none }

@@ -1,6 +1,6 @@
 #!/usr/bin/env python3
-"""Checks that the words on the built game's canvas can be read on a small screen. A page test can't
-tell where the browser's font puts them."""
+"""Checks that the words on and above the built game's canvas can be read on a small screen. A page
+test can't tell where the browser's font puts them."""
 import itertools
 import sys
 
@@ -37,6 +37,10 @@ def check_screen(tab, screen):
         are_apart = (a["right"] <= b["left"] or b["right"] <= a["left"]
                      or a["bottom"] <= b["top"] or b["bottom"] <= a["top"])
         assert are_apart, f"{screen}: {a} runs into {b}"
+
+    spill = tab.run("""document.querySelector(".speech p").getBoundingClientRect().bottom
+      - document.querySelector("canvas").getBoundingClientRect().top""")
+    assert spill <= 0, f"{screen}: the canvas covers {spill} pixels of what the clerk says"
 
 
 with open_site() as (tab, address):

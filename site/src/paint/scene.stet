@@ -56,7 +56,7 @@ fn paint_hint(pen: CanvasRenderingContext2D, stage: Stage) {
   for line, words in ["Press and hold to pour.", "Go by eye: no counting."] {
     var center = stage.poured.center
     center.y += (F64(line) - 0.5) * 1.4 * size
-    paint_text(pen, words, center, size, "#b59b78")
+    paint_text(pen, words, center, size, "#b59b78", widest: 1.9 * stage.poured.half_side)
   }
 }
 

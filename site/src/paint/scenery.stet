@@ -53,12 +53,15 @@ fn paint_wood_grain(pen: CanvasRenderingContext2D, half: F64) {
 
 pub fn paint_caption(pen: CanvasRenderingContext2D, square: Square, caption: Str) {
   below = square.half_side + rim * square.scale + caption_height / 2.0
+  center = Point { x: square.center.x, y: square.center.y + below }
+  size = (1000.0 * square.scale).clamp(11.0, 17.0)
   paint_text(
     pen,
     caption,
-    Point { x: square.center.x, y: square.center.y + below },
-    17.0,
+    center,
+    size,
     parchment,
+    widest: 2.0 * (square.half_side + rim * square.scale),
   )
 }
 
@@ -76,10 +79,18 @@ pub fn paint_sign(pen: CanvasRenderingContext2D, stage: Stage, times: Int) {
   paint_text(pen, "×{times}", stage.sign, radius * 0.95, brass)
 }
 
-pub fn paint_text(pen: CanvasRenderingContext2D, text: Str, center: Point, size: F64, color: Str) {
+// Text that would be wider than `widest` is squeezed to fit.
+pub fn paint_text(
+  pen: CanvasRenderingContext2D,
+  text: Str,
+  center: Point,
+  size: F64,
+  color: Str,
+  widest: F64? = none,
+) {
   pen.font = "{size.to_fixed(1)}px {serif}"
   pen.text_align = :center
   pen.text_baseline = :middle
   pen.fill_style = color
-  pen.fill_text(text, center.x, center.y + size * 0.06)
+  pen.fill_text(text, center.x, center.y + size * 0.06, widest else pen.measure_text(text).width)
 }

@@ -55,8 +55,8 @@ pub fn Board.record(edit self, turn: Turn, count: Count) -> Bool {
   true
 }
 
-// Returns false if the board isn't the one that the player was shown, as when another tab has played
-// on. It's not a method, since it's the one thing that may take tallies away.
+// Returns false if the board isn't the one that the player was shown, as when another tab has
+// played on. It's not a method, since it's the one thing that may take tallies away.
 pub fn sweep(edit board: Board, shown: Board, fresh: Board) -> Bool {
   claim result == (old board == shown)
   claim board == if result { fresh } else { old board }
