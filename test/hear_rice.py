@@ -15,14 +15,28 @@ COUNT_TICKS = """{
   };
 }"""
 
+# Every frame takes a sixtieth of a second of the game's time, however busy the machine is.
+STEADY_FRAMES = """{
+  const request = requestAnimationFrame;
+  let frames = 0, last;
+  window.requestAnimationFrame = callback => request(now => {
+    if (now !== last) [frames, last] = [frames + 1, now];
+    callback(frames * 1000 / 60);
+  });
+}"""
+
 
 def pour_for(tab, seconds):
     """Gives the ticks that were heard, and the grains that the clerk then counts."""
-    tab.run("window.ticks = 0")
-    tab.send("Input.dispatchKeyEvent", type="keyDown", key=" ")
-    tab.play_for(seconds)
-    tab.send("Input.dispatchKeyEvent", type="keyUp", key=" ")
-    ticks = tab.run("ticks")
+    ticks = tab.run("""(async () => {
+      const send = type =>
+        document.querySelector("#app").dispatchEvent(new KeyboardEvent(type, { key: " ", bubbles: true }));
+      window.ticks = 0;
+      send("keydown");
+      for (let frame = 0; frame < %d; frame++) await new Promise(requestAnimationFrame);
+      send("keyup");
+      return ticks;
+    })()""" % (60 * seconds))
     tab.press("Enter")
     tab.play_for(0.1)
     grains = int(re.search(r"\d+", tab.run("document.querySelector('.speech h2').textContent"))[0])
@@ -32,8 +46,11 @@ def pour_for(tab, seconds):
 
 
 with open_site() as (tab, address):
-    tab.send("Page.addScriptToEvaluateOnNewDocument", source=COUNT_TICKS)
+    tab.send("Page.addScriptToEvaluateOnNewDocument", source=COUNT_TICKS + STEADY_FRAMES)
     tab.send("Emulation.setEmulatedMedia", features=[{"name": "prefers-reduced-motion", "value": "reduce"}])
-    tab.open_board(address, [200, 120, 36])
-    ticks, grains = pour_for(tab, 2)
-    assert abs(ticks - grains) > 5, f"{ticks} ticks for {grains} grains"
+    tab.open_board(address, [])
+
+    # A rank has all eight requests, and each of its jars has a pace of its own.
+    ticks, grains = zip(*[pour_for(tab, 1.5) for _ in range(8)])
+    assert max(grains) > 2 * min(grains), grains
+    assert 0 < min(ticks) >= max(ticks) - 2, f"there were {ticks} ticks for {grains} grains"
