@@ -166,9 +166,9 @@ task animate {
 }
 
 fn advance(seconds: F64) {
-  grains = @round.poured.grains.size
+  began = @round.seconds
   @round.advance(seconds)
-  if @round.poured.grains.size != grains { sound.patter() }
+  if @round.is_flowing() and sound.is_tick_due(began, @round.seconds) { sound.patter() }
   if @is_counting { advance_march(seconds) }
   tipping = if @round.hand == :pouring { 9.0 } else { -4.0 }
   @tilt = (@tilt + tipping * seconds).clamp(0.0, 1.0)

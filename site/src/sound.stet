@@ -11,10 +11,17 @@ var audio: AudioContext? = none
 
 pub fn toggle() { @muted.set(not @muted.value) }
 
-// One tick stands for any number of grains, so they can't be counted by ear.
+// Rice patters at one rate however fast it runs, so the ear learns neither the count nor the pace.
+const ticks_per_second = 24.0
+
+pub fn is_tick_due(from_seconds: F64, to_seconds: F64) -> Bool {
+  (to_seconds * ticks_per_second).floor() > (from_seconds * ticks_per_second).floor()
+}
+
+// Each tick is a little late, so that the beat doesn't sound like a machine's.
 pub fn patter() {
   pitch = 2200.0 + F64(Random.below(2600))
-  ring(pitch, volume: 0.035, seconds: 0.025, delay: F64(Random.below(12)) / 1000.0)
+  ring(pitch, volume: 0.035, seconds: 0.025, delay: F64(Random.below(40)) / 1000.0)
 }
 
 // The steps rise in pitch as the rows fill.

@@ -2,7 +2,7 @@
 import random { Rng }
 import ./grain { Grain }
 import ./orders { Order }
-import ./scatter { Scatter }
+import ./scatter { Scatter, most_grains }
 import ./spout { Spout }
 import ./tally { Count, Tally }
 
@@ -45,6 +45,14 @@ pub fn Round.new(order: Order, take chance: Rng) -> Round {
 }
 
 pub fn Round.pace(self) -> F64 { @spout.pace }
+
+pub fn Round.is_flowing(self) -> Bool {
+  match @hand {
+    :pouring => @poured.grains.size < most_grains
+    :lifting => not @poured.grains.is_empty()
+    :idle => false
+  }
+}
 
 // However short a press is, it moves one grain.
 pub fn Round.set_hand(edit self, hand: Hand) {

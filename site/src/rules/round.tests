@@ -42,3 +42,15 @@ test "pressing again while pouring adds nothing" {
   round.set_hand(:pouring)
   expect round.tally()?.poured == 1
 }
+
+test "rice flows only while a hand is held and has some to move" {
+  var round = new_round()
+  for hand in [Hand.pouring, Hand.lifting] {
+    expect not round.is_flowing()
+    round.set_hand(hand)
+    expect round.is_flowing()
+    for _ in 0..1200 { round.advance(0.05) }
+  }
+
+  expect not round.is_flowing()
+}
