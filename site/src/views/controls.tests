@@ -1,5 +1,5 @@
 import test_tabs { css, open_blank_tab, open_tab, wait }
-import ../playing { announced_count, heading, hold_key, tap_key }
+import ../playing { announced_count, heading, hold_key, open_board, saved_board, tap_key }
 
 with test_tabs
 
@@ -78,4 +78,13 @@ test "Space works the button that has the focus, and Enter there hands in" {
   tab.press("enter")
   wait(3s)
   expect heading(tab).starts_with("You poured 2.")
+}
+
+test "a reading isn't offered once another tab has swept its board away" {
+  tab = open_board(1, List.filled(15, 100))
+  tab.press("space")
+  _ = announced_count(tab)
+  expect tab.is_enabled("How am I doing?")
+  tab.store(:local, "board", saved_board(2, []))
+  expect tab.is_disabled("How am I doing?")
 }
