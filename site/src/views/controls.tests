@@ -88,3 +88,20 @@ test "a reading isn't offered once another tab has swept its board away" {
   tab.store(:local, "board", saved_board(2, []))
   expect tab.is_disabled("How am I doing?")
 }
+
+test "a button that offers a reading opens one, whatever another tab has done to the board" {
+  set_time_limit(120s)
+  (seed, size) = each((1, 17), (2, 3), (2, 16))
+  button = each("How am I doing?", "Early reading")
+  tab = open_board(1, List.filled(15, 100))
+  tab.set_reduced_motion(true)
+  tab.press("space")
+  tab.press("enter")
+  tab.store(:local, "board", saved_board(seed, List.filled(size, 100)))
+  is_offered = tab.is_visible(button) and tab.is_enabled(button)
+  expect is_offered == (size >= 16)
+  if is_offered {
+    tab.click(button)
+    expect tab.is_visible("An early reading, from 16 orders")
+  }
+}
