@@ -35,7 +35,7 @@ view NextButtons() {
     {@label}<Icon name={icons.arrow_right}/><KeyCaps keys="enter"/>
   </button>
   if @ends_quarter and not game.is_complete {
-    <button disabled={game.is_counting} on.click={game.open_report()}>
+    <button disabled={game.is_counting or game.reading is none} on.click={game.open_report()}>
       <Icon name={icons.scroll_text}/>"How am I doing?"
     </button>
   }
