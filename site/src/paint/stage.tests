@@ -20,3 +20,18 @@ test "the scale is the same for every order" (width: Pixels, height: Pixels, a: 
   (first, second) = (Stage.fit(F64(width), F64(height), a), Stage.fit(F64(width), F64(height), b))
   expect first.sample.scale == second.poured.scale
 }
+
+test "the player's square is drawn larger or smaller just as the clerk says" (
+  width: Pixels,
+  height: Pixels,
+  look: Look,
+) {
+  stage = Stage.fit(F64(width), F64(height), look)
+  times = match look.square {
+    :low => 0.8
+    :middle => 1.0
+    :high => 1.25
+  }
+
+  expect (stage.poured.half_side / stage.sample.half_side).is_near(times, 1e-9)
+}
