@@ -1,16 +1,22 @@
 // A count of taps mustn't stand in for looking.
+import random
 import ./board { Turn }
+import ./look { Look }
+import ./orders { Order, Request }
 import ./players { reading_of }
 import ./round { Hand, Round }
 import ./tally { Tally }
 import ./verdict { verdict_on }
 
-// A press of a twentieth of a second, five times a second.
-fn tap(edit round: Round, hand: Hand) {
+// How long each press lasts and the rest after it, in frames of `frame_seconds`.
+data Beat { frames_down: Int = 1, frames_up: Int = 3, frame_seconds: F64 = 0.05 }
+
+fn tap(edit round: Round, hand: Hand, beat: Beat = Beat {}) {
   round.set_hand(hand)
-  round.advance(0.05)
+  for _ in 0..beat.frames_down { round.advance(beat.frame_seconds) }
+
   round.set_hand(:idle)
-  round.advance(0.15)
+  round.advance(F64(beat.frames_up) * beat.frame_seconds)
 }
 
 fn empty_the_jar(edit round: Round) {
@@ -47,5 +53,40 @@ test "tapping once for each grain that's asked isn't judging number" {
 
   for count in 16..=64 by 16 {
     expect verdict_on(reading_of(seed, tallies[..count])) == :timing
+  }
+}
+
+// The jar is never told the look, and this one has the most room, so it's the quickest to fill.
+const roomy = Look { grain: :low, spread: :high, square: :high }
+
+test "no number of taps at any beat gets within a tenth on one pour in four, for any request" {
+  set_time_limit(120s)
+  order = Order { request: Request.all[each(0..8)], look: roomy }
+  hand = each(Hand.pouring, Hand.lifting)
+  asked = order.asked()
+  starts: List<Round> = List.filled_by(200, seed => {
+    var round = Round(order, random.new(seed))
+    if hand == :lifting { empty_the_jar(edit round) }
+    round
+  })
+
+  // The presses last from less than a frame to a whole second.
+  for frames_down in [0, 1, 2, 3, 4, 5, 7, 10, 20] {
+    var hits_by_taps = Map<Int, Int>()
+    for start in starts {
+      var round = copy start, taps = 0
+      loop {
+        tap(edit round, hand, Beat { frames_down })
+        taps += 1
+        surplus = round.poured.grains.size - asked
+        if surplus.abs() * 10 <= asked {
+          hits_by_taps.get_or_insert(taps, 0) += 1
+        } else if (surplus > 0) == (hand == :pouring) {
+          break
+        }
+      }
+    }
+
+    expect hits_by_taps.values().max() is some(hits) and hits < 50
   }
 }
