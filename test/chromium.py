@@ -12,6 +12,20 @@ import tempfile
 import threading
 
 
+# Keeps the number of grains in the latest frame of a pour, by the color that paint/ gives them.
+WATCH_GRAINS = """{
+  const pen = CanvasRenderingContext2D.prototype, { clearRect, ellipse } = pen;
+  pen.clearRect = function (...area) {
+    window.grains = 0;
+    clearRect.apply(this, area);
+  };
+  pen.ellipse = function (...shape) {
+    if (this.fillStyle === "#e9dfc6") window.grains += 1;
+    ellipse.apply(this, shape);
+  };
+}"""
+
+
 class QuietHandler(http.server.SimpleHTTPRequestHandler):
     def log_message(self, *_):
         pass
@@ -24,6 +38,7 @@ class Tab:
         target = self.send("Target.createTarget", url="about:blank")
         self.session = self.send("Target.attachToTarget", flatten=True, **target)
         self.send("Page.enable")
+        self.send("Page.addScriptToEvaluateOnNewDocument", source=WATCH_GRAINS)
 
     def receive(self):
         while b"\0" not in self.unread:
@@ -57,10 +72,20 @@ class Tab:
             self.send("Input.dispatchKeyEvent", type=kind, key=key)
 
     def tap(self, key, times):
-        """The taps all come within one frame, so each moves just one grain."""
+        """The taps all come within one frame, so the jar never starts to stream."""
         self.run("""for (let i = 0; i < %d; i++) for (const type of ["keydown", "keyup"])
           document.querySelector("#app").dispatchEvent(new KeyboardEvent(type, { key: "%s", bubbles: true }))
         """ % (times, key))
+
+    def pour(self, count):
+        """Taps until the square holds just `count`, as a player who counts the grains would."""
+        shown = self.run("+document.querySelector('.speech h2').textContent.match(/\\d+/)")
+        self.play_for(0.01)
+        while missing := shown + count - self.run("grains"):
+            self.tap(" " if missing > 0 else "Backspace", max(1, abs(missing) // 2))
+
+            # A grain that's taken back is still drawn until it reaches the jar.
+            self.play_for(0.01 if missing > 0 else 0.4)
 
     def resize(self, width, height, pixel_ratio):
         self.send(

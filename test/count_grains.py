@@ -72,9 +72,10 @@ def play_order(tab, poured):
     asked = shown * {"Double": 2, "Triple": 3, "Eight": 8}[multiple]
     size = 2 if "longer grains" in caution else 0.5 if "shorter grains" in caution else 1
 
-    tab.tap(" ", poured)
-    tab.tap("Backspace", 1)
-    tab.tap(" ", 1)
+    tab.pour(poured)
+    tab.tap("Backspace", 3)
+    tab.play_for(0.4)
+    tab.pour(poured)
     tab.play_for(0.6)
     for clerks, players in look_on_each_screen(tab, shown, poured):
         areas = [statistics.mean(grain["area"] for grain in heap) for heap in [clerks, players]]

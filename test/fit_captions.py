@@ -52,7 +52,7 @@ with open_site() as (tab, address):
     for poured in [400, 120, 1, 201, 99, 101, 37, 200]:
         for screen in SCREENS:
             check_screen(tab, screen)
-        tab.tap(" ", poured)
+        tab.pour(poured)
         tab.press("Enter")
         for screen in SCREENS:
             check_screen(tab, screen)

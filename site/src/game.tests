@@ -1,15 +1,15 @@
 import json
 import random
 import test_tabs { BrowserTab, css, open_blank_tab, open_tab, wait }
-import ./playing { announced_count, heading, open_board, saved_board, tap_key }
+import ./playing { announced_count, heading, open_board, pour_grains, saved_board, tap_key }
 
 with test_tabs
 
 fn progress(tab: BrowserTab) -> List<Text> { tab.texts(css(".progress h2, .progress .score")) }
 
 test "a result reaches the chessboard only after the count, and then the next order comes" {
-  tab = open_tab("/")
-  tap_key(tab, "space", 5)
+  tab = open_board(1, [])
+  pour_grains(tab, 5)
   tab.press("enter")
   expect tab.count(css(".chessboard .token")) == 0
   wait(2s)
@@ -51,11 +51,11 @@ test "a key that's still down from the last order doesn't pour the next" {
 
 test "a reload keeps the board, even in the middle of a count" {
   tab = open_tab("/")
-  tap_key(tab, "space", 2)
+  tab.press("space")
   tab.press("enter")
   tab.reload()
   expect progress(tab) == ["Order 2 of 64", "0 of 1 within a tenth"]
-  expect tab.name_of(css(".chessboard .token")) == "a1: 2 for 200"
+  expect tab.name_of(css(".chessboard .token")) == "a1: 1 for 200"
 }
 
 test "two tabs that pour the same order record it once" {
@@ -169,7 +169,7 @@ test "whatever two tabs do, the save has each tally since the last sweep, in ord
     match deed {
       :pour_one | :pour_two => {
         grains = if deed == :pour_one { 1 } else { 2 }
-        tap_key(tab, "space", grains)
+        pour_grains(tab, grains)
         tap_key(tab, "enter", 2)
         counts.push(grains)
       }

@@ -1,5 +1,8 @@
 // Steps that the page tests share.
+import json
 import test_tabs { BrowserTab, css, open_blank_tab, wait }
+import ./rules/board { Board }
+import ./rules/round { Hand, tap_to }
 import ./rules/tally { Tally }
 
 // Opens the page with a board that's partly poured.
@@ -20,6 +23,19 @@ pub fn saved_board(seed: Int, poured: [Int]) -> Text {
 
 pub fn tap_key(tab: BrowserTab, key: Str, times: Int) {
   for _ in 0..times { tab.press(key) }
+}
+
+pub fn tap_keys(tab: BrowserTab, taps: [Hand]) {
+  for hand in taps {
+    tab.press(if hand == :pouring { "space" } else { "backspace" })
+  }
+}
+
+// Pours just `count` grains for the saved board's next order. The page doesn't tell how many it
+// has, so the taps are found on a round like its own.
+pub fn pour_grains(tab: BrowserTab, count: Int) {
+  var round = json.decode<Board>(tab.stored(:local, "board") else "").turn().round()
+  tap_keys(tab, tap_to(edit round, count))
 }
 
 pub fn hold_key(tab: BrowserTab, key: Str, time: Duration) {

@@ -6,6 +6,13 @@ fn grains_in_three_seconds(turn: Turn) -> Int {
   round.poured.grains.size
 }
 
+// A save has no paces, and a reading needs them to know a stopwatch.
+test "a seed gives the same paces as it did when the board was saved" {
+  paces = paces_of(2).map(pace => pace.to_fixed(3))
+  expect paces[..4] == ["-0.865", "-0.093", "0.211", "-0.454"]
+  expect paces[60..] == ["0.869", "-0.811", "0.527", "0.778"]
+}
+
 test "the same request pours at different paces on one board" {
   seed = each(0..5)
   var counts = List<Int>()

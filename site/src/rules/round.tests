@@ -4,6 +4,19 @@ import ./orders { deal }
 // A round's own jar, for tests that pour so much that they can't wait for each grain to be placed.
 pub fn spout_of(round: Round) -> Spout { round.spout }
 
+// Taps until the square holds just `count`, as a player who counts the grains would. Returns the
+// taps.
+pub fn tap_to(edit round: Round, count: Int) -> List<Hand> {
+  var taps = List<Hand>()
+  while round.poured.grains.size != count {
+    hand: Hand = if round.poured.grains.size < count { :pouring } else { :lifting }
+    hold(edit round, hand, 0)
+    taps.push(hand)
+  }
+
+  taps
+}
+
 fn new_round() -> Round { Round(deal(1)[0], random.new(1)) }
 
 fn hold(edit round: Round, hand: Hand, frames: Int) {

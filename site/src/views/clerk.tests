@@ -1,11 +1,11 @@
 import test_tabs { css, open_tab, wait }
-import ../playing { announced_count, heading, tap_key }
+import ../playing { announced_count, heading, open_board, pour_grains }
 
 with test_tabs
 
 test "the tally is announced once the grains have marched" {
-  tab = open_tab("/")
-  tap_key(tab, "space", 30)
+  tab = open_board(1, [])
+  pour_grains(tab, 30)
   tab.press("enter")
   expect heading(tab) == "Rows of ten, if you please!"
   wait(2s)
@@ -14,9 +14,9 @@ test "the tally is announced once the grains have marched" {
 }
 
 test "with reduced motion, the tally comes at once" {
-  tab = open_tab("/")
+  tab = open_board(1, [])
   tab.set_reduced_motion(true)
-  tap_key(tab, "space", 3)
+  pour_grains(tab, 3)
   tab.press("enter")
   expect heading(tab) == "You poured 3. That’s 197 too few."
 }
@@ -25,7 +25,8 @@ test "handing in ends a pour, and no rice can be added afterward" {
   tab = open_tab("/")
   tab.key_down("space")
   tab.press("enter")
-  tab.click(css("canvas"))
+  for _ in 0..3 { tab.click(css("canvas")) }
+
   wait(3s)
   expect heading(tab) == "You poured 1. That’s 199 too few."
 }

@@ -1,5 +1,7 @@
 import test_tabs { css, open_blank_tab, open_tab, wait }
-import ../playing { announced_count, heading, hold_key, open_board, saved_board, tap_key }
+import ../playing {
+  announced_count, heading, hold_key, open_board, pour_grains, saved_board, tap_key,
+}
 
 with test_tabs
 
@@ -72,8 +74,8 @@ test "with two keys down the later one counts, and then the other again" {
 }
 
 test "Space works the button that has the focus, and Enter there hands in" {
-  tab = open_tab("/")
-  tap_key(tab, "space", 3)
+  tab = open_board(1, [])
+  pour_grains(tab, 3)
   tab.press_in("Take back", "space")
   tab.press("enter")
   wait(3s)

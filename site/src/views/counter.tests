@@ -1,10 +1,10 @@
 // These read the canvas back, pixel by pixel.
 import test_tabs { BrowserTab, TestColor, css, wait }
 import ../paint/stage { Square }
-import ../playing { announced_count, hold_key, open_board, tap_key }
+import ../playing { announced_count, hold_key, open_board, pour_grains, tap_keys }
 import ../rules/board { Turn }
 import ../rules/grain { Grain }
-import ../rules/round { Round }
+import ../rules/round { Round, tap_to }
 import ../rules/rows { Rows }
 
 with test_tabs
@@ -28,14 +28,10 @@ fn paint_at(tab: BrowserTab, square: Square, grain: Grain) -> Paint {
 
 fn times(count: Int, paint: Paint) -> List<Paint> { List.filled(count, paint) }
 
-// The first round of board 1, after some taps. The page's grains land in the same places.
-fn tapped(taps: u8) -> Round {
+// The first round of board 1, with some grains poured. The page's land in the same places.
+fn holding(count: Int) -> Round {
   var round = Turn { seed: 1, position: 0 }.round()
-  for _ in 0..taps {
-    round.set_hand(:pouring)
-    round.set_hand(:idle)
-  }
-
+  _ = tap_to(edit round, count)
   round
 }
 
@@ -43,13 +39,14 @@ test "the canvas shows the clerk's grains and those that were poured, and not on
   tab = open_board(1, [])
   (width, height, ratio) = each((1280, 800, 1.0), (390, 760, 3.0))
   tab.resize(width, height, pixel_ratio: ratio)
-  tap_key(tab, "space", 12)
-  tab.press("backspace")
+  var round = holding(0)
+  tap_keys(tab, tap_to(edit round, 12))
+  grains = copy round.poured.grains
+  tap_keys(tab, tap_to(edit round, 11))
   wait(1s)
-  round = tapped(12)
   stage = stage_of(tab, round)
   expect round.sample.grains.map(grain => paint_at(tab, stage.sample, grain)) == times(25, :rice)
-  expect round.poured.grains.map(grain => paint_at(tab, stage.poured, grain))
+  expect grains.map(grain => paint_at(tab, stage.poured, grain))
     == times(11, :rice) + times(1, :wood)
 }
 
@@ -64,9 +61,9 @@ fn nudged(grain: Grain, along: Int, across: Int) -> Grain {
 test "a grain is drawn at its own size and angle, inside the box that keeps it from the others" {
   tab = open_board(1, [])
   tab.resize(1280, 800, pixel_ratio: 3.0)
-  tap_key(tab, "space", 4)
+  pour_grains(tab, 4)
   wait(1s)
-  round = tapped(4)
+  round = holding(4)
   square = stage_of(tab, round).poured
   for grain in round.poured.grains {
     seen = [(75, 0), (-75, 0), (0, 60), (100, 0), (-100, 0), (0, 110), (0, -110)].map(
@@ -85,7 +82,7 @@ test "the rows hold just the number that's announced, with any surplus in anothe
   count = announced_count(tab)
   expect (count > 200) == is_over and count < 400
 
-  (stage, rows) = (stage_of(tab, tapped(0)), Rows(max(count, 200), :high))
+  (stage, rows) = (stage_of(tab, holding(0)), Rows(max(count, 200), :high))
   seen = List
     .filled_by(count + 1, place => place)
     .map(place => paint_at(tab, stage.poured, rows.grain_at(place)))
@@ -97,10 +94,10 @@ test "the clerk's grains are counted too, and each missing grain is outlined" {
   tab = open_board(1, [])
   tab.resize(1280, 800, pixel_ratio: 3.0)
   tab.set_reduced_motion(true)
-  tap_key(tab, "space", 2)
+  pour_grains(tab, 2)
   tab.press("enter")
   wait(100ms)
-  stage = stage_of(tab, tapped(0))
+  stage = stage_of(tab, holding(0))
   clerks = List.filled_by(26, place => Rows(25, :low).grain_at(place))
   expect clerks.map(grain => paint_at(tab, stage.sample, grain))
     == times(25, :rice) + times(1, :wood)
@@ -130,7 +127,7 @@ test "the rice stays in view when the canvas changes size by less than a pixel" 
   expect 0.0 < after.width - before.width < 0.5 and after.height == before.height
 
   wait(1s)
-  round = tapped(0)
+  round = holding(0)
   square = stage_of(tab, round).sample
   expect round.sample.grains.map(grain => paint_at(tab, square, grain)) == times(25, :rice)
 }

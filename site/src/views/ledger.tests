@@ -1,5 +1,5 @@
 import test_tabs { BrowserTab, css, role, wait }
-import ../playing { open_board, open_played }
+import ../playing { open_board, open_played, tap_key }
 import ../rules/players { Player }
 
 with test_tabs
@@ -44,7 +44,7 @@ test "the ledger leaves a pour as it was, and doesn't tell a tally before it's c
   tab.click("The ledger")
   expect tab.count(css(".held")) == 0
   tab.key_up("space")
-  tab.press("backspace")
+  tap_key(tab, "backspace", 3)
   tab.click("To the rice")
   tab.click("Hand it in")
   tab.click("The ledger")

@@ -1,5 +1,5 @@
 import test_tabs { css, open_tab, role, wait }
-import ../playing { tap_key }
+import ../playing { open_board, pour_grains, tap_key }
 
 with test_tabs
 
@@ -9,15 +9,15 @@ test "opening the help stops a pour, and the game goes on afterward" {
   tab.click("How it works")
   expect tab.is_visible(role(:dialog)) and tab.count(css(".held")) == 0
   tab.key_up("space")
-  tab.press("backspace")
+  tap_key(tab, "backspace", 3)
   tab.click("To the rice")
   expect tab.is_enabled("Hand it in")
 }
 
 test "Space pours and Enter hands in, even just after the sound button was used" {
-  tab = open_tab("/")
+  tab = open_board(1, [])
   tab.click("Turn sound off")
-  tap_key(tab, "space", 3)
+  pour_grains(tab, 3)
   tab.press("enter")
   wait(2s)
   expect tab.texts(css(".speech h2")) == ["You poured 3. That’s 197 too few."]

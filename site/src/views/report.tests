@@ -1,5 +1,7 @@
 import test_tabs { BrowserTab, css, open_tab, wait }
-import ../playing { announced_count, heading, open_board, open_played, saved_board, tap_key }
+import ../playing {
+  announced_count, heading, open_board, open_played, pour_grains, saved_board, tap_key,
+}
 import ../rules/players { Player, play_by }
 
 with test_tabs
@@ -92,9 +94,9 @@ test "a very unsteady player isn't asked about counting seconds" {
 
 test "a look at the reading leaves a pour as it was, and keys there don't pour" {
   tab = open_played(Player {}.play(1)[..20])
-  tap_key(tab, "space", 3)
+  pour_grains(tab, 3)
   tab.click("Early reading")
-  tab.press("space")
+  tap_key(tab, "space", 3)
   tab.press("enter")
   expect tab.texts(css(".figures dd"))[0] == "16 of 16"
   tab.click("Carry on pouring")
