@@ -52,7 +52,8 @@ pub fn play_at_jar(seed: Int, is_enough: fn(F64, F64, F64) -> Bool) -> List<Tall
   var tallies = List<Tally>()
   for position in 0..64 {
     round = Turn { seed, position }.round()
-    var spout = spout_of(round), frames = 0, grains = 1
+    var spout = spout_of(round), frames = 0
+    var grains = spout.open()
     while not is_enough(F64(round.order.asked()), F64(frames) / 20.0, F64(grains)) {
       grains += spout.run(0.05)
       frames += 1

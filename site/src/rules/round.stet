@@ -54,15 +54,17 @@ pub fn Round.is_flowing(self) -> Bool {
   }
 }
 
-// However short a press is, it moves one grain.
+// However short a press is, it moves a tap's worth of rice.
 pub fn Round.set_hand(edit self, hand: Hand) {
   // Letting go moves none, so the square that's handed in is the one that was seen.
   claim if hand == :idle { @poured.grains == old @poured.grains }
 
+  // A press moves few enough to serve for the last few grains.
+  claim (@poured.grains.size - old @poured.grains.size).abs() <= 2
+
   if hand == @hand { return }
   @hand = hand
-  @spout.open()
-  @move_grain()
+  if hand != :idle { @move_grains(@spout.open()) }
 }
 
 pub fn Round.advance(edit self, seconds: F64) {
@@ -75,8 +77,11 @@ pub fn Round.advance(edit self, seconds: F64) {
   if @hand == :idle { return }
 
   // Taking back is for small corrections, so it's slower.
-  due = @spout.run(if @hand == :lifting { seconds / 2.0 } else { seconds })
-  for _ in 0..due { @move_grain() }
+  @move_grains(@spout.run(if @hand == :lifting { seconds / 2.0 } else { seconds }))
+}
+
+fn Round.move_grains(edit self, count: Int) {
+  for _ in 0..count { @move_grain() }
 }
 
 fn Round.move_grain(edit self) {

@@ -1,8 +1,19 @@
 import random
+import ./look { Look }
 import ./orders { deal }
 
 // A round's own jar, for tests that pour so much that they can't wait for each grain to be placed.
 pub fn spout_of(round: Round) -> Spout { round.spout }
+
+// The jar is never told the look, and this one has the most room, so it's the quickest to fill.
+pub const roomy = Look { grain: :low, spread: :high, square: :high }
+
+// The same request and jar, with that look.
+pub fn with_room(round: Round) -> Round {
+  var twin = Round(Order { ..round.order, look: roomy }, random.new(0))
+  twin.spout = round.spout
+  twin
+}
 
 // Taps until the square holds just `count`, as a player who counts the grains would. Returns the
 // taps.
@@ -32,12 +43,21 @@ test "the clerk can lay out his square for every order" {
   }
 }
 
-test "a tap moves one grain, in either direction" {
+test "a tap moves as much in either direction" {
+  // This jar's taps are 1.245 grains, so 20 of them move 25, and 30 move 38.
   var round = new_round()
-  for _ in 0..3 { hold(edit round, :pouring, 0) }
+  for _ in 0..20 { hold(edit round, :pouring, 0) }
 
-  hold(edit round, :lifting, 0)
-  expect round.tally()?.poured == 2
+  expect round.tally()?.poured == 25
+  for _ in 0..10 { hold(edit round, :lifting, 0) }
+
+  expect round.tally()?.poured == 12
+}
+
+test "an order's first tap pours one grain, whatever its pace" (seed: Int) {
+  var round = Round(deal(seed)[0], random.new(seed))
+  hold(edit round, :pouring, 1)
+  expect round.tally()?.poured == 1
 }
 
 test "a long pour ends when the jar is empty, and all of it can be taken back" {

@@ -1,10 +1,9 @@
 // A count of taps mustn't stand in for looking.
 import random
 import ./board { Turn }
-import ./look { Look }
 import ./orders { Order, Request }
 import ./players { reading_of }
-import ./round { Hand, Round }
+import ./round { Hand, Round, roomy, tap_to, with_room }
 import ./tally { Tally }
 import ./verdict { verdict_on }
 
@@ -26,19 +25,22 @@ fn empty_the_jar(edit round: Round) {
   round.set_hand(:idle)
 }
 
-test "200 taps pour about 200 on fewer than 50 boards in 200, from an empty square or a full one" {
+test "no number of taps fills the opening order on 50 boards in 200, pouring or taking back" {
   set_time_limit(120s)
   hand = each(Hand.pouring, Hand.lifting)
-  var hits = 0
+  var hits_by_taps = List.filled(600, 0)
   for seed in 0..200 {
-    var round = Turn { seed, position: 0 }.round()
+    var round = with_room(Turn { seed, position: 0 }.round())
     if hand == :lifting { empty_the_jar(edit round) }
-    for _ in 0..200 { tap(edit round, hand) }
+    for edit hits in hits_by_taps {
+      tap(edit round, hand)
+      if 180 <= round.poured.grains.size <= 220 { hits += 1 }
+    }
 
-    if 180 <= round.poured.grains.size <= 220 { hits += 1 }
+    expect (round.poured.grains.size - 200).abs() > 20
   }
 
-  expect hits < 50
+  expect hits_by_taps.all(hits => hits < 50)
 }
 
 test "tapping once for each grain that's asked isn't judging number" {
@@ -55,9 +57,6 @@ test "tapping once for each grain that's asked isn't judging number" {
     expect verdict_on(reading_of(seed, tallies[..count])) == :timing
   }
 }
-
-// The jar is never told the look, and this one has the most room, so it's the quickest to fill.
-const roomy = Look { grain: :low, spread: :high, square: :high }
 
 test "no number of taps at any beat gets within a tenth on one pour in four, for any request" {
   set_time_limit(120s)
@@ -88,5 +87,34 @@ test "no number of taps at any beat gets within a tenth on one pour in four, for
     }
 
     expect hits_by_taps.values().max() is some(hits) and hits < 50
+  }
+}
+
+test "a tap moves three grains at most, and three in a row move some, on any order of a board" {
+  set_time_limit(120s)
+  hand = each(Hand.pouring, Hand.lifting)
+
+  // A twentieth of a second may have no frame in it, or four, or a stalled one and then more.
+  beat = each(
+    Beat {},
+    Beat { frames_down: 0 },
+    Beat { frames_down: 4, frame_seconds: 1.0 / 60.0 },
+    Beat { frames_down: 2, frame_seconds: 0.075 },
+  )
+
+  // This board's paces run from 0.50 to 1.98 times the usual one.
+  for position in 0..64 {
+    var round = Turn { seed: 2, position }.round(), sizes: List<Int> = [100]
+    _ = tap_to(edit round, 100)
+    for _ in 0..20 {
+      tap(edit round, hand, beat)
+      sizes.push(round.poured.grains.size)
+    }
+
+    direction = if hand == :pouring { 1 } else { -1 }
+    for i in 1..=20 { expect 0 <= direction * (sizes[i] - sizes[i - 1]) <= 3 }
+    for i in 3..=20 { expect sizes[i] != sizes[i - 3] }
+
+    expect round.tally()?.poured == round.poured.grains.size
   }
 }

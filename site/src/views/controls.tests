@@ -5,14 +5,38 @@ import ../playing {
 
 with test_tabs
 
-test "each tap pours one grain or takes one back, by key, button or canvas" {
-  tab = open_tab("/")
-  tap_key(tab, "space", 4)
-  tab.click("Hold to pour")
-  tab.click(css("canvas"))
-  tab.click("Take back")
-  tab.press("backspace")
-  expect announced_count(tab) == 4
+test "taps pour or take back at the jar's pace, by key, button or canvas" {
+  set_time_limit(120s)
+
+  // Taps of 0.439 move 8 grains in 18 and 3 in the next 6. Taps of 1.582 move 28 and 10.
+  (position, left) = each((0, 5), (8, 18))
+  tab = open_board(2, List.filled(position, 100))
+  for _ in 0..6 {
+    tab.press("space")
+    tab.click("Hold to pour")
+    tab.click(css("canvas"))
+  }
+
+  for _ in 0..3 {
+    tab.click("Take back")
+    tab.press("backspace")
+  }
+
+  expect announced_count(tab) == left
+}
+
+test "a twentieth of a second is only a tap on the fastest order, however slow the frames are" {
+  set_time_limit(120s)
+  tab = open_board(2, List.filled(8, 100))
+  tab.set_reduced_motion(true)
+  tab.set_frame_rate(each(60, 10))
+  for key in List.filled(7, "space") + List.filled(3, "backspace") {
+    hold_key(tab, key, 50ms)
+    wait(20ms)
+  }
+
+  // Taps of 1.582 move 11 grains in 7, and 5 in the next 3.
+  expect announced_count(tab) == 6
 }
 
 test "holding pours a stream, which stops on letting go" {

@@ -45,7 +45,8 @@ view Help(on.close) {
     </p>
     <p>
       <strong>"Don’t count."</strong>
-      " Timing won’t help either, since the jar runs at a different pace for every order."
+      " Timing won’t help, and nor will counting taps, since the jar runs at a different pace for "
+      "every order."
     </p>
     <p>
       "Your grains, your scatter and your square may differ from his. Every number comes with every "
