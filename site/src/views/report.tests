@@ -3,6 +3,7 @@ import ../playing {
   announced_count, heading, open_board, open_played, pour_grains, saved_board, tap_key,
 }
 import ../rules/players { Player, play_by }
+import ../rules/tally { Tally }
 
 with test_tabs
 
@@ -162,4 +163,20 @@ test "a range that the jar has cut short isn't called a 95% range" {
   expect tab.texts(css(".finding strong"))[0] == "−47%"
   expect tab.texts(css(".finding > small"))[0]
     == "Rough range: −49% to −46%. It can’t allow for 9 pours that emptied the jar or missed fourfold."
+}
+
+// Pours `times` what's asked on a larger square, and that much less on a smaller one.
+fn by_the_square(times: F64) -> List<Tally> {
+  play_by(1, order => F64(order.asked()) * times.powi(order.look.square.step))
+}
+
+test "someone who pours more on a larger square, or less, is told that they judge by the square" {
+  (times, figure, way) = each((1.5625, "+56%", "more"), (0.64, "−36%", "less"))
+  tab = open_played(by_the_square(times))
+  expect tab.texts(css(".finding strong")) == ["0%", "0%", figure]
+  expect verdict(tab) == ["You judge by the square."]
+  expect tab.has_text(css(".explanation"), "you pour {way} on a larger square")
+  expect tab.count(css(".map :is(.you, .your-name, .margin)")) == 0
+  tab.click("Copy the result")
+  expect (tab.copied() else "").starts_with("Pour Me Two Hundred: “You judge by the square.”\n")
 }
