@@ -17,3 +17,22 @@ test "a range that's called 95% seldom misses the truth, however far off the pla
   // Ten of the 200 are to be expected, give or take three.
   expect misses <= 19
 }
+
+// The words by which the clerk may speak of a feature.
+table names_for(feature: Feature) -> List<Text> {
+  :grain  => ["coverage", "fineness"]
+  :spread => ["crowding", "breadth"]
+  :square => ["the square"]
+}
+
+test "a clerk who names a judge speaks of each feature that plainly sways the player, and no other" {
+  set_time_limit(120s)
+  (coverage, crowding) = (each(-0.7, 0.0, 0.2), each(-0.2, 0.0, 0.7))
+  player = Player { coverage, crowding, frame: each(-0.6, -0.2, 0.0, 0.2, 0.6) }
+  reading = reading_of(1, player.play(1))
+  speech = "{headline(verdict_on(reading))} {explanation(reading)}"
+  for feature in Feature.all {
+    expect names_for(feature).any(name => speech.contains(name))
+      == reading.effect(feature).is_clear()
+  }
+}

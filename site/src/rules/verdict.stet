@@ -1,5 +1,5 @@
 // What the player is really judging, found by comparing their reading with five one-minded judges.
-import ./reading { Reading }
+import ./reading { Reading, as_percent }
 
 // `grain` and `spread` are the effects that each judge would show. One who goes by coverage pours
 // half as many grains when they're twice the size, and one who goes by crowding pours twice as many
@@ -29,6 +29,11 @@ const most_pull = 0.5
 const telltale_share = 0.5
 
 pub fn verdict_on(reading: Reading) -> Verdict {
+  // Nobody is told that they judge by number while their report shows the square adding over a
+  // quarter, or taking off over a fifth.
+  spec shown = as_percent(reading.square.size)
+  claim if shown > 25.0 or shown < -20.0 { result is not (:clear(:number) | :likely(:number)) }
+
   if reading.pull.size > most_pull {
     return if reading.pull.share > telltale_share { :timing } else { :guessing }
   }
