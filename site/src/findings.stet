@@ -3,12 +3,12 @@ import ./rules/look { Feature }
 import ./rules/reading { Effect, Reading, as_percent }
 import ./rules/tally { Tally }
 import ./rules/verdict { Judge, Verdict, leanings, verdict_on }
-import ./words { signed_percent }
+import ./words { listed, signed_percent }
 
 pub fn headline(verdict: Verdict) -> Text {
   match verdict {
-    :clear(judge) => "You judge by {judge.name}."
-    :likely(judge) => "You seem to judge by {judge.name}."
+    :clear(judge) => "You judge by {judge.title}."
+    :likely(judge) => "You seem to judge by {judge.title}."
     :guessing | :timing => "I can’t tell what you judge by."
   }
 }
@@ -29,23 +29,27 @@ pub fn explanation(reading: Reading) -> Text {
 fn aside(reading: Reading, main_judge: Judge) -> Text {
   others = leanings(reading).filter(judge => judge != main_judge)
   if others.is_empty() { return "" }
-  " You also lean toward {others.map(judge => "{judge.name} ({motto(judge)})").join(" and ")}."
+  " You also lean toward {listed(others.map(judge => "{judge.title} ({motto(judge)})"))}."
 }
 
 table portrait(judge: Judge) -> Text {
-  :number   => "Change the grains or the scatter, and you still go mostly by how many there are."
-  :coverage => "You go mostly by how much of the wood is hidden, so a few long grains pass for many short ones."
-  :crowding => "You go mostly by how closely the rice is packed, so a tight scatter passes for a great many."
-  :fineness => "Small grains look like a multitude to you, so you stop early when they’re short."
-  :breadth  => "You go mostly by how far the rice spreads, so a wide scatter passes for a great many."
+  :number         => "Change the grains or the scatter, and you still go mostly by how many there are."
+  :coverage       => "You go mostly by how much of the wood is hidden, so a few long grains pass for many short ones."
+  :crowding       => "You go mostly by how closely the rice is packed, so a tight scatter passes for a great many."
+  :fineness       => "Small grains look like a multitude to you, so you stop early when they’re short."
+  :breadth        => "You go mostly by how far the rice spreads, so a wide scatter passes for a great many."
+  :more_on_larger => "You go mostly by how full the square looks, so you pour more on a larger square."
+  :less_on_larger => "A grand setting makes any heap look grand to you, so you pour less on a larger square."
 }
 
 pub table motto(judge: Judge) -> Str {
-  :number   => "only how many"
-  :coverage => "long looks like more"
-  :crowding => "tight looks like more"
-  :fineness => "short looks like more"
-  :breadth  => "wide looks like more"
+  :number         => "only how many"
+  :coverage       => "long looks like more"
+  :crowding       => "tight looks like more"
+  :fineness       => "short looks like more"
+  :breadth        => "wide looks like more"
+  :more_on_larger => "you pour more on a larger one"
+  :less_on_larger => "you pour less on a larger one"
 }
 
 pub table title(feature: Feature) -> Str {

@@ -36,3 +36,42 @@ test "a clerk who names a judge speaks of each feature that plainly sways the pl
       == reading.effect(feature).is_clear()
   }
 }
+
+// An effect whose figure and the top of whose range are these percents.
+fn effect_of(percent: F64, up_to: F64) -> Effect {
+  size = (1.0 + percent / 100.0).log2()
+  Effect { size, margin: (1.0 + up_to / 100.0).log2() - size }
+}
+
+test "the square takes number's place past +25% or −20%, and it's close if a range crosses a limit" {
+  (grain, square, said) = each(
+    (effect_of(0.0, 5.0), effect_of(20.0, 29.0), "You seem to judge by number."),
+    (effect_of(0.0, 5.0), effect_of(30.0, 40.0), "You seem to judge by the square."),
+    (effect_of(0.0, 5.0), effect_of(-17.0, -12.0), "You seem to judge by number."),
+    (effect_of(0.0, 5.0), effect_of(-23.0, -18.0), "You seem to judge by the square."),
+    (effect_of(0.0, 5.0), effect_of(0.0, 30.0), "You seem to judge by number."),
+    // These are shown as +25% and −20%.
+    (effect_of(0.0, 5.0), effect_of(24.9, 24.9), "You judge by number."),
+    (effect_of(0.0, 5.0), effect_of(25.1, 25.1), "You judge by the square."),
+    (effect_of(0.0, 5.0), effect_of(-19.9, -19.9), "You judge by number."),
+    (effect_of(0.0, 5.0), effect_of(-20.1, -20.1), "You judge by the square."),
+    // Fineness begins at +41%.
+    (effect_of(35.0, 50.0), effect_of(56.0, 60.0), "You seem to judge by the square."),
+    (effect_of(100.0, 110.0), effect_of(30.0, 40.0), "You judge by fineness."),
+  )
+  reading = Reading { ..reading_of(1, Player {}.play(1)), grain, square }
+  expect headline(verdict_on(reading)) == said
+  expect explanation(reading).contains("It’s a close call") == said.contains("seem to")
+}
+
+test "other leanings are listed after the square, and the square after them" {
+  by_square = reading_of(1, Player { coverage: 0.2, frame: 0.5 }.play(1))
+  expect explanation(by_square)
+    == "You go mostly by how full the square looks, so you pour more on a larger square. You also "
+      + "lean toward coverage (long looks like more)."
+  by_number = reading_of(1, Player { coverage: 0.2, crowding: 0.2, frame: -0.2 }.play(1))
+  expect explanation(by_number).ends_with(
+    "toward coverage (long looks like more), crowding (tight looks like more) and the square (you "
+      + "pour less on a larger one)."
+  )
+}

@@ -35,7 +35,7 @@ pub table describe(feature: Feature, level: Level) -> Text {
 
 pub fn caution(order: Order) -> Text { "Mind, you have {listed(differences(order))}." }
 
-fn listed(items: [Text]) -> Text {
+pub fn listed(items: [Text]) -> Text {
   last = items.last() else return ""
   before = items[..items.size - 1]
   if before.is_empty() { last } else { "{before.join(", ")} and {last}" }

@@ -1,22 +1,32 @@
-// What the player is really judging, found by comparing their reading with five one-minded judges.
-import ./reading { Reading, as_percent }
+// What the player is really judging, found by comparing their reading with one-minded judges.
+import ./reading { Effect, Reading, as_percent }
 
 // `grain` and `spread` are the effects that each judge would show. One who goes by coverage pours
 // half as many grains when they're twice the size, and one who goes by crowding pours twice as many
-// when they have twice the room. The last two are their opposites.
-pub table Judge | grain: F64 | spread: F64 {
-  number        | 0.0        | 0.0
-  coverage      | -1.0       | 0.0
-  crowding      | 0.0        | 1.0
-  fineness      | 1.0        | 0.0
-  breadth       | 0.0        | -1.0
+// when they have twice the room. The next two are their opposites. The last two show neither
+// effect, but pour more on a larger square, or on a smaller one.
+pub table Judge  | title: Str   | grain: F64 | spread: F64 {
+  number         | "number"     | 0.0        | 0.0
+  coverage       | "coverage"   | -1.0       | 0.0
+  crowding       | "crowding"   | 0.0        | 1.0
+  fineness       | "fineness"   | 1.0        | 0.0
+  breadth        | "breadth"    | 0.0        | -1.0
+  more_on_larger | "the square" | 0.0        | 0.0
+  less_on_larger | "the square" | 0.0        | 0.0
 }
+
+pub fn Judge.goes_by_square(self) -> Bool { self is :more_on_larger | :less_on_larger }
 
 // `likely` means that another judge is within the margin of error. The last two name no judge, and
 // `timing` adds that the pours plainly followed the jar's pace.
 pub type Verdict = clear(Judge) | likely(Judge) | guessing | timing
 
-pub fn Verdict.names_a_judge(self) -> Bool { self is :clear(_) | :likely(_) }
+pub fn Verdict.judge(self) -> Judge? {
+  match self {
+    :clear(judge) | :likely(judge) => judge
+    :guessing | :timing => none
+  }
+}
 
 // Someone who isn't looking shows no distortion either, and mustn't be praised for it. A player who
 // pours the same for every order doesn't track at all. A stopwatch wobbles by about 0.6, but 16
@@ -43,14 +53,20 @@ pub fn verdict_on(reading: Reading) -> Verdict {
   // Pours that are off the scale all look alike, and would pass for a steady eye.
   if 4 * reading.off_the_scale > reading.order_count { return :guessing }
 
-  (grain, spread) = (reading.grain, reading.spread)
-  judge = nearest_judge(grain.size, spread.size)
-  for (across, up) in [(-1.0, -1.0), (-1.0, 1.0), (1.0, -1.0), (1.0, 1.0)] {
-    rival = nearest_judge(grain.size + across * grain.margin, spread.size + up * spread.margin)
-    if rival != judge { return :likely(judge) }
+  judge = nearest_judge(reading.grain.size, reading.spread.size, reading.square.size)
+  for grain in ends_of(reading.grain) {
+    for spread in ends_of(reading.spread) {
+      for square in ends_of(reading.square) {
+        if nearest_judge(grain, spread, square) != judge { return :likely(judge) }
+      }
+    }
   }
 
   :clear(judge)
+}
+
+fn ends_of(effect: Effect) -> [F64; 2] {
+  [effect.size - effect.margin, effect.size + effect.margin]
 }
 
 // The judges that the player is measurably pulled toward, however slightly.
@@ -58,11 +74,14 @@ pub fn leanings(reading: Reading) -> List<Judge> {
   var judges = List<Judge>()
   if reading.grain.is_clear() { judges.push(judge_toward(reading.grain.size, 0.0)) }
   if reading.spread.is_clear() { judges.push(judge_toward(0.0, reading.spread.size)) }
+  if reading.square.is_clear() { judges.push(judge_of_square(reading.square.size)) }
   judges
 }
 
-fn nearest_judge(grain: F64, spread: F64) -> Judge {
-  if max(grain.abs(), spread.abs()) <= 0.5 { :number } else { judge_toward(grain, spread) }
+// The square only ever takes the place of number.
+fn nearest_judge(grain: F64, spread: F64, square: F64) -> Judge {
+  if max(grain.abs(), spread.abs()) > 0.5 { return judge_toward(grain, spread) }
+  if -20.0 <= as_percent(square) <= 25.0 { :number } else { judge_of_square(square) }
 }
 
 fn judge_toward(grain: F64, spread: F64) -> Judge {
@@ -71,4 +90,8 @@ fn judge_toward(grain: F64, spread: F64) -> Judge {
   }
 
   if spread > 0.0 { :crowding } else { :breadth }
+}
+
+fn judge_of_square(square: F64) -> Judge {
+  if square > 0.0 { :more_on_larger } else { :less_on_larger }
 }

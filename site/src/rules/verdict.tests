@@ -125,5 +125,26 @@ test "someone who's slow to let go pours more from a fast jar, but isn't taken f
 test "one grain handed in by mistake doesn't cost a perfect player their first reading" {
   var tallies = Player {}.play(1)[..16].list()
   tallies[0].poured = 1
-  expect verdict_of(1, tallies) == :clear(:number)
+
+  // It's a close call, since the slip stretches the square's range past −20%.
+  expect verdict_of(1, tallies) == :likely(:number)
+}
+
+test "the square changes no verdict but number" (seed: Int, quarters: Quarters) {
+  var rng = random.new(seed)
+  player = Player {
+    coverage: 0.5 * rng.normal(),
+    crowding: 0.5 * rng.normal(),
+    frame: 0.4 * rng.normal(),
+    wobble: 0.6 * rng.float(),
+  }
+
+  reading = reading_of(seed, player.play(seed)[..16 * quarters])
+  without = verdict_on(Reading { ..reading, square: Effect { size: 0.0, margin: 0.0 } })
+  if without.judge() == :number {
+    expect verdict_on(reading).judge() is some(:number | :more_on_larger | :less_on_larger)
+    if without is :likely(_) { expect verdict_on(reading) is :likely(_) }
+  } else {
+    expect verdict_on(reading) == without
+  }
 }

@@ -10,9 +10,10 @@ fn map_x(grain: F64) -> F64 { -130.0 * grain.clamp(-1.45, 1.45) }
 
 fn map_y(spread: F64) -> F64 { -130.0 * spread.clamp(-1.35, 1.35) }
 
-// Someone who isn't looking shows no distortion, so their mark would land on number.
+// Someone who isn't looking shows no distortion, and the map has no direction for the square, so
+// either one's mark would land on number.
 pub view JudgeMap(reading: Reading) {
-  live has_mark = verdict_on(reading).names_a_judge()
+  live has_mark = verdict_on(reading).judge() is some(judge) and not judge.goes_by_square()
 
   <svg
     class="map"
@@ -39,8 +40,8 @@ view PlayerMark(grain: Effect, spread: Effect) {
 }
 
 view Landmark(judge: Judge) {
+  (left, right) = look_alikes(judge) else return
   (x, y) = (map_x(judge.grain), map_y(judge.spread))
-  (left, right) = look_alikes(judge)
 
   // Names keep away from the lines between the marks, which is where most players land.
   name_y = if judge == :crowding { y - 75.0 } else { y + 44.0 }
@@ -50,20 +51,21 @@ view Landmark(judge: Judge) {
     <MiniSquare heap={left} x={x - 27.0} y={y - 33.0}/>
     <text x={x} y={y - 29.0}>"="</text>
     <MiniSquare heap={right} x={x + 27.0} y={y - 33.0}/>
-    <text class="name" x={x} y={name_y}>{judge.name}</text>
+    <text class="name" x={x} y={name_y}>{judge.title}</text>
     <text x={x} y={name_y + 15.0}>{findings.motto(judge)}</text>
   </g>
 }
 
 data Sketch { count: Int, length: F64 = 2.4, radius: F64 = 15.5 }
 
-// Two heaps that this judge would call equal.
-table look_alikes(judge: Judge) -> (Sketch, Sketch) {
+// Two heaps that this judge would call equal, if the map has a place for the judge.
+table look_alikes(judge: Judge) -> (Sketch, Sketch)? {
   :number   => (Sketch { count: 7 }, Sketch { count: 7, length: 3.6, radius: 12.0 })
   :coverage => (Sketch { count: 12 }, Sketch { count: 6, length: 3.6 })
   :crowding => (Sketch { count: 12 }, Sketch { count: 6, radius: 9.5 })
   :fineness => (Sketch { count: 6 }, Sketch { count: 12, length: 3.6 })
   :breadth  => (Sketch { count: 6 }, Sketch { count: 12, radius: 10.5 })
+  else      => none
 }
 
 // The grains are set out as a sunflower's seeds are, which spaces any number of them evenly.

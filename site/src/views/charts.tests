@@ -54,7 +54,7 @@ test "someone who hands in one grain every time isn't drawn on the mark for numb
 fn judge_on_map(tab: BrowserTab) -> Judge? {
   if tab.count(css(".map :is(.you, .your-name, .margin)")) == 0 { return none }
   (x, y) = (number(tab, ".you", "cx"), number(tab, ".you", "cy"))
-  Judge.all.min_by(judge => {
+  Judge.all.filter(judge => not judge.goes_by_square()).min_by(judge => {
     mark = ".{judge.name} circle"
     (number(tab, mark, "cx") - x).hypot(number(tab, mark, "cy") - y).to_int_clamped()
   })

@@ -24,10 +24,12 @@ pub view Report(reading: Reading) {
         <JudgeMap reading={reading}/>
         <small>
           "Each judge would call the two heaps equal. "
-          if verdict_on(reading).names_a_judge() {
-            "The box around you is the margin of error."
-          } else {
-            "The clerk can’t place you among them."
+          match verdict_on(reading).judge() {
+            some(judge) if judge.goes_by_square() => {
+              "The map has no place for the square, so it has no mark for you."
+            }
+            some(_) => "The box around you is the margin of error."
+            none => "The clerk can’t place you among them."
           }
         </small>
       </div>

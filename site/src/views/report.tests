@@ -177,6 +177,35 @@ test "someone who pours more on a larger square, or less, is told that they judg
   expect verdict(tab) == ["You judge by the square."]
   expect tab.has_text(css(".explanation"), "you pour {way} on a larger square")
   expect tab.count(css(".map :is(.you, .your-name, .margin)")) == 0
+  expect tab.count(css(".map .landmark")) == 5
+  expect tab.texts(css(".ways small")) == [
+    "Each judge would call the two heaps equal. The map has no place for the square, so it has no "
+      + "mark for you.",
+  ]
   tab.click("Copy the result")
   expect (tab.copied() else "").starts_with("Pour Me Two Hundred: “You judge by the square.”\n")
+}
+
+test "a slight pull of the square is only a leaning, and with none it isn't mentioned" {
+  (times, figure, aside) = each(
+    (1.15, "+15%", " You also lean toward the square (you pour more on a larger one)."),
+    (0.87, "−13%", " You also lean toward the square (you pour less on a larger one)."),
+    (1.0, "0%", ""),
+  )
+  tab = open_played(by_the_square(times))
+  expect tab.texts(css(".finding strong")) == ["0%", "0%", figure]
+  expect verdict(tab) == ["You judge by number."]
+  expect tab.texts(css(".explanation"))
+    == ["Change the grains or the scatter, and you still go mostly by how many there are.{aside}"]
+  expect tab.texts(css(".map .your-name")) == ["You"]
+}
+
+test "someone who goes by coverage and by the square is still told coverage" {
+  tab = open_played(play_by(1, order => {
+    F64(order.asked()) / F64(order.look.grain.step).exp2() * 1.5625.powi(order.look.square.step)
+  }))
+
+  expect verdict(tab) == ["You judge by coverage."]
+  expect tab.has_text(css(".explanation"), "the square (you pour more on a larger one)")
+  expect tab.texts(css(".map .your-name")) == ["You"]
 }
