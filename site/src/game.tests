@@ -89,6 +89,20 @@ test "a damaged save gives a fresh board" {
   expect progress(tab) == ["Order 1 of 64"]
 }
 
+const lost_board = "Your saved board couldn’t be read, so this is a new one."
+
+test "a save that can't be read is announced, until an order is handed in on the new board" {
+  tab = open_blank_tab()
+  tab.store(:local, "board", "garbage")
+  tab.visit("/")
+  expect tab.is_visible("Order 1 of 64") and tab.is_visible(lost_board)
+  tab.press("space")
+  tab.press("enter")
+  tab.reload()
+  expect tab.is_visible("Order 2 of 64") and not tab.is_visible(lost_board)
+  expect tab.stored(:local, "board.unread") == "garbage"
+}
+
 test "the game goes on when nothing can be saved" {
   tab = open_tab("/")
   tab.set_storage_full(true)
