@@ -103,6 +103,33 @@ test "a save that can't be read is announced, until an order is handed in on the
   expect tab.stored(:local, "board.unread") == "garbage"
 }
 
+test "whatever is saved, the page shows that board or says that it couldn't be read" {
+  set_time_limit(120s)
+  (save, order) = each<(Text, Int?)>(
+    (saved_board(1, []), 1),
+    (saved_board(1, [190, 40]), 3),
+    (saved_board(1, [190, 40]).first_bytes(20), none),
+    (saved_board(1, [190, 401]), none),
+    (saved_board(1, List.filled(65, 9)), none),
+    (`{"poured":[190]}`, none),
+    ("null", none),
+    ("", none),
+  )
+
+  // The save is there as the page opens, or another tab writes it under a board that's in play.
+  tab = open_board(2, [70])
+  tab.store(:local, "board", save)
+  if each(true, false) { tab.reload() }
+  expect tab.is_visible("Order {order else 1} of 64")
+  expect tab.is_visible(lost_board) == (order is none)
+  expect tab.stored(:local, "board") == save
+}
+
+test "a first visit says nothing of a save" {
+  tab = open_tab("/")
+  expect tab.is_visible("Order 1 of 64") and not tab.is_visible(lost_board)
+}
+
 test "the game goes on when nothing can be saved" {
   tab = open_tab("/")
   tab.set_storage_full(true)
