@@ -152,6 +152,17 @@ fn follow_other_tab() {
   if @march is none and (@turn != @saved.value.turn() or @is_complete) { take_up_order() }
 }
 
+// A tab that has already read a board keeps it, and so has lost nothing.
+live is_board_lost = @saved.is_unreadable and @saved.found is none
+
+// The notice waits for the player, but goes once rice moves, since it may lie over their square.
+task announce_lost_board {
+  run while @is_board_lost and @round.seconds == 0.0
+
+  notice = "Your saved board couldn’t be read, so this is a new one."
+  _ = await toasts.show_with_button(notice, "OK", kind: :warning, duration: 0s)
+}
+
 task animate {
   run while @is_rice_moving or @is_counting or @tilt > 0.0
 

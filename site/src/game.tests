@@ -116,13 +116,29 @@ test "whatever is saved, the page shows that board or says that it couldn't be r
     ("", none),
   )
 
-  // The save is there as the page opens, or another tab writes it under a board that's in play.
+  // A board that's in play outlasts a save that it can't read, so there's nothing to announce yet.
   tab = open_board(2, [70])
   tab.store(:local, "board", save)
-  if each(true, false) { tab.reload() }
+  expect tab.is_visible("Order {order else 2} of 64") and not tab.is_visible(lost_board)
+  tab.reload()
   expect tab.is_visible("Order {order else 1} of 64")
   expect tab.is_visible(lost_board) == (order is none)
   expect tab.stored(:local, "board") == save
+}
+
+test "the notice waits for the player, and then covers no rice, even if nothing can be saved" {
+  tab = open_blank_tab()
+  tab.store(:local, "board", "garbage")
+  tab.visit("/")
+  tab.set_storage_full(each(false, true))
+  wait(1m)
+  expect tab.is_visible(lost_board)
+  tab.press("space")
+  wait(1s)
+  expect not tab.is_visible(lost_board)
+  _ = announced_count(tab)
+  tab.press("enter")
+  expect tab.is_visible("Order 2 of 64") and not tab.is_visible(lost_board)
 }
 
 test "a first visit says nothing of a save" {
