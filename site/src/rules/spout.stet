@@ -64,6 +64,9 @@ pub fn Spout.run(edit self, seconds: F64) -> Int {
   // A tap moves nothing but what came out at once.
   claim if @seconds_open <= 0.15 { result == 0 }
 
+  // However many frames a press lasts, the next tap is the same.
+  claim @tap_size == old @tap_size and @left_by_taps == old @left_by_taps
+
   @seconds_run += seconds
   @seconds_open += seconds
   if @seconds_open <= tap_seconds { return 0 }
