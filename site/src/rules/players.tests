@@ -1,6 +1,6 @@
 // Made-up players for tests. They go by what's on the two squares, as a person would.
 import random
-import ./board { Turn, paces_of }
+import ./board { Board, Turn, paces_of }
 import ./look { Look }
 import ./orders { Order, deal }
 import ./reading { Reading, take_reading }
@@ -68,3 +68,18 @@ pub fn play_at_jar(seed: Int, is_enough: fn(F64, F64, F64) -> Bool) -> List<Tall
 pub fn reading_of(seed: Int, tallies: [Tally]) -> Reading {
   take_reading(tallies, paces_of(seed)) else panic("too few orders")
 }
+
+// Pours `times` what's asked for longer grains, that much less for shorter ones, and is otherwise
+// exact.
+pub fn play_at(times: F64, seed: Int) -> List<Tally> {
+  play_by(seed, order => F64(order.asked()) * times.powi(order.look.grain.step))
+}
+
+pub fn board_of(seed: Int, tallies: [Tally]) -> Board {
+  var board = Board(seed)
+  for tally in tallies { _ = board.record(board.turn(), tally.poured) }
+
+  board
+}
+
+pub fn board_at(times: F64, seed: Int) -> Board { board_of(seed, play_at(times, seed)) }
