@@ -2,6 +2,7 @@ import widgets/dialog { ConfirmDialog }
 import widgets/toasts { ToastList }
 import ./game
 import ./rules/march { March }
+import ./shelf
 import ./sound
 import ./views/clerk { Speech }
 import ./views/controls { Controls, key_down, key_up }
@@ -10,8 +11,8 @@ import ./views/masthead { Masthead }
 import ./views/progress { Progress }
 import ./views/report { Report }
 
-// Nothing is saved but a tally, a new board and the sound switch.
-claim never uses Storage.set except [game.record_tally, game.sweep_board, sound.toggle]
+// Nothing is saved but a tally, a new board, a finished one and the sound switch.
+claim never uses Storage.set except [game.record_tally, game.sweep_board, shelf.keep, sound.toggle]
 
 // The number that's saved is that of the grains which have just been sent marching.
 claim before game.record_tally(_, poured) {
@@ -20,6 +21,9 @@ claim before game.record_tally(_, poured) {
 
 // A board is swept away only once the player has agreed to that.
 claim before game.sweep_board(_) { dialog.confirm("Start a new board?") returned true }
+
+// It's first offered to the archive.
+claim before game.sweep_board(shown) { shelf.keep(board: shown) returned _ }
 
 // Sizing the canvas wipes it, so that's left to `paint`, which then draws the squares again.
 claim never uses counter.fit_pixels except [counter.paint]

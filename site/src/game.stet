@@ -1,4 +1,5 @@
 // The state of the game, and the ways that it can change.
+import locale
 import storage
 import widgets/toasts
 import ./rules/board { Board, Turn, paces_of, sweep }
@@ -7,6 +8,7 @@ import ./rules/orders { deal }
 import ./rules/reading { take_reading }
 import ./rules/round { Hand, flight_seconds }
 import ./rules/tally { Count }
+import ./shelf
 import ./sound
 
 // What a player is holding down. There may be several at once, and the latest one counts.
@@ -99,6 +101,8 @@ pub fn hand_in() {
   @march = count
   if not record_tally(@turn, poured) {
     toasts.show("Another tab has moved the board on, so this pour isn’t recorded.")
+  } else if @is_complete {
+    _ = shelf.keep(@saved.value, date: locale.local_date(Clock.now()))
   }
 }
 
@@ -124,9 +128,11 @@ pub fn close_report() {
   go_on()
 }
 
-// `shown` is the board as it was when the player was asked.
-pub fn start_over(shown: Board) {
-  if not sweep_board(shown) {
+// `shown` is the board as it was when the player was asked. The archive may have been damaged since.
+pub fn start_over(shown: Board, was_called_kept: Bool) {
+  if shelf.keep(shown) is :missing and was_called_kept {
+    toasts.show("This board couldn’t be stored after all, so it hasn’t been swept.", kind: :error)
+  } else if not sweep_board(shown) {
     toasts.show("Another tab has moved the board on, so it hasn’t been swept.")
   }
 
@@ -150,6 +156,19 @@ fn sweep_board(shown: Board) -> Bool {
 
 fn follow_other_tab() {
   if @march is none and (@turn != @saved.value.turn() or @is_complete) { take_up_order() }
+  if @is_complete { keep_for_other_tab(@saved.value) }
+}
+
+// The board may be from before the archive, or there may have been no room for it.
+task keep_found_board { _ = shelf.keep(@saved.value) }
+
+// A tab that finishes a board stores it next, with its date. A browser has no lock on storage, so
+// this one waits, and doesn't write over that.
+action keep_for_other_tab(board: Board) {
+  overlap if running
+
+  await sleep(1s)
+  _ = shelf.keep(board)
 }
 
 // A tab that has already read a board keeps it, and so has lost nothing.

@@ -1,7 +1,9 @@
 // Steps that the page tests share.
 import json
 import test_tabs { BrowserTab, css, open_blank_tab, wait }
+import ./rules/archive { Archive, Entry, archive_of }
 import ./rules/board { Board }
+import ./rules/players { board_of, play_at }
 import ./rules/round { Hand, tap_to }
 import ./rules/tally { Tally }
 
@@ -15,6 +17,48 @@ pub fn open_board(seed: Int, poured: [Int]) -> BrowserTab {
 
 pub fn open_played(tallies: [Tally]) -> BrowserTab {
   open_board(1, tallies.map(tally => Int(tally.poured)))
+}
+
+// Opens the page with one board on the table, and others in the archive.
+pub fn open_with(table: Board, archived: [Board]) -> BrowserTab {
+  tab = open_blank_tab()
+  tab.store(:local, "board", json.encode(table))
+  tab.store(:local, "archive", json.encode(archive_of(archived)))
+  tab.visit("/")
+  tab
+}
+
+// Puts all but the last order of a board on the table, as another tab might, and hands that one in.
+pub fn finish(tab: BrowserTab, board: Board) {
+  tab.store(:local, "board", saved_board(board.seed, board.poured[..63].map(count => Int(count))))
+  pour_grains(tab, board.poured[63])
+  tab.click("Hand it in")
+}
+
+// Every tap takes a test some time. This seed's last order needs about 25, and this board's one.
+pub const quick_seed = 22
+
+pub fn quick_board(seed: Int) -> Board {
+  var tallies = play_at(1.0, seed)
+  tallies[63].poured = 1
+  board_of(seed, tallies)
+}
+
+pub fn stored_entries(tab: BrowserTab) -> List<Entry> {
+  json.decode<Archive>(tab.stored(:local, "archive") else return []).kept()
+}
+
+// What the clerk says will become of the board, which is then left on the table.
+pub fn sweep_warning(tab: BrowserTab) -> Text {
+  tab.click("New board")
+  warning = tab.texts(css("dialog.confirm p")).first() else ""
+  tab.click("Cancel")
+  warning
+}
+
+pub fn sweep_table(tab: BrowserTab) {
+  tab.click("New board")
+  tab.click("Sweep the board")
 }
 
 pub fn saved_board(seed: Int, poured: [Int]) -> Text {

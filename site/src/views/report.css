@@ -5,7 +5,7 @@
 .verdict { display: flex; align-items: center; gap: 2rem; padding: 0.5rem 0 1rem }
 .verdict :global(.clerk) { width: clamp(3.5rem, 12vw, 8rem) }
 .verdict h2 { margin: 0.2rem 0 0.4rem; font: 500 clamp(1.7rem, 5vw, 3.2rem) / 1.1 var(--font-heading); outline: none }
-.verdict .row { margin-top: 1rem }
+.verdict :is(.row, .alert) { margin-top: 1rem }
 .eyebrow { color: var(--brass); font-size: 0.8rem; letter-spacing: 0.08em; text-transform: uppercase }
 .explanation { max-width: 46rem; font: italic 1.2rem / 1.3 var(--font-heading); color: var(--parchment) }
 

@@ -3,11 +3,13 @@ import widgets/dialog
 import widgets/toasts
 import ../findings
 import ../game
+import ../rules/archive { Standing }
 import ../rules/look { Feature }
 import ../rules/orders { orders_in_board }
 import ../rules/reading { Reading }
 import ../rules/tally { Tally }
 import ../rules/verdict { Verdict, verdict_on }
+import ../shelf
 import ./charts { JudgeMap, MissPlot }
 import ./clerk { Clerk, Mood }
 import ./ledger { Ledger }
@@ -64,6 +66,11 @@ view Headline(reading: Reading) {
       </p>
       <h2 tabindex="-1" autofocus>{findings.headline(@verdict)}</h2>
       <p class="explanation">{findings.explanation(reading)}</p>
+      if shelf.is_refused(game.current_board) {
+        <p class="alert warning" role="alert">
+          "This board couldn’t be stored in the archive. The browser’s storage is full or switched off."
+        </p>
+      }
       <div class="row">
         if not @is_final {
           <button class="primary" on.click={game.close_report()}>"Carry on pouring"</button>
@@ -88,15 +95,24 @@ pub view NewBoardButton(is_primary: Bool = false) {
 fn ask_to_start_over() {
   game.release_all()
   shown = game.current_board
-  detail = "The clerk will sweep away this board and its results."
+  standing = shelf.keep(shown)
   if await dialog.confirm(
     "Start a new board?",
-    detail,
+    fate(standing),
     accept: "Sweep the board",
     is_destructive: true,
   ) {
-    game.start_over(shown)
+    game.start_over(shown, standing is :kept(_))
     Window.scroll_to("app")
+  }
+}
+
+fn fate(standing: Standing) -> Text {
+  match standing {
+    :kept(entry) => "This one is kept in the archive, as board {entry.number}."
+    :unfinished => "This one isn’t finished, so it will be lost."
+    :struck => "This one has been struck out of the archive, so it will be lost."
+    :missing => "This one couldn’t be stored in the archive, so it will be lost."
   }
 }
 

@@ -1,0 +1,62 @@
+// Where the archive is stored. It isn't a slot, since a slot goes on showing a change that it
+// couldn't save, and the clerk mustn't call a board kept unless it is.
+import json
+import storage
+import time { Date }
+import ./rules/archive { Archive, Standing }
+import ./rules/board { Board }
+
+const archive_key = "archive"
+
+var stored = Storage.get(:local, archive_key)
+live other_tabs = storage.watch(archive_key, on.outside_change: read_again())
+live found = if @stored is some(text) { json.try_decode<Archive>(text) } else { Archive() }
+
+// A new archive stands in for one that can't be read.
+pub live archive = @found else Archive()
+
+// The last board that couldn't be stored, with the date for another try.
+data Refusal { board: Board, date: Date? }
+var refusal: Refusal? = none
+
+pub fn is_refused(board: Board) -> Bool {
+  @refusal?.board == board and @archive.standing_of(board) is :missing
+}
+
+fn read_again() { @stored = Storage.get(:local, archive_key) }
+
+// Puts a finished board in the archive, unless it has been there, and says where it then stands.
+pub fn keep(board: Board, date: Date? = none) -> Standing {
+  read_again()
+  first_date = if @refusal is some(refusal) and refusal.board == board {
+    refusal.date
+  } else {
+    date
+  }
+
+  var changed = copy @archive
+  if changed.enter(board, first_date) and not save(changed) {
+    @refusal = Refusal { board, date: first_date }
+  }
+
+  @archive.standing_of(board)
+}
+
+fn save(changed: Archive) -> Bool {
+  if @found is none and @stored is some(text) and not set_aside(text) { return false }
+  is_saved = Storage.set(:local, archive_key, json.encode(changed))
+  read_again()
+  is_saved
+}
+
+// Each text that couldn't be read gets a key of its own, so that none replaces an earlier one.
+fn set_aside(text: Str) -> Bool {
+  var copies = 1, name = "{archive_key}.unread"
+  while Storage.get(:local, name) is some(earlier) {
+    if earlier == text { return true }
+    copies += 1
+    name = "{archive_key}.unread.{copies}"
+  }
+
+  Storage.set(:local, name, text)
+}

@@ -1,0 +1,94 @@
+import test_tabs { css, open_blank_tab, open_tab, role, wait }
+import ./playing {
+  finish, open_board, open_played, open_with, quick_board, quick_seed, stored_entries, sweep_table,
+  sweep_warning,
+}
+import ./rules/archive { Entry }
+import ./rules/players { board_at, board_of, play_at }
+
+with test_tabs
+
+// The tests' clock starts on this day.
+const today = Date.of(2027, 3, 1)
+
+test "a board is kept as its last order is handed in, and an unfinished one is lost" {
+  set_time_limit(120s)
+  tab = open_board(1, [])
+  finish(tab, board_at(0.6, quick_seed))
+  tab.reload()
+  kept = [Entry { number: 1, board: board_at(0.6, quick_seed), date: today }]
+  expect stored_entries(tab) == kept
+  expect sweep_warning(tab) == "This one is kept in the archive, as board 1."
+  sweep_table(tab)
+
+  tab.store(:local, "board", json.encode(board_of(2, play_at(0.6, 2)[..20])))
+  expect sweep_warning(tab) == "This one isn’t finished, so it will be lost."
+  sweep_table(tab)
+  expect tab.is_visible("Order 1 of 64") and stored_entries(tab) == kept
+}
+
+test "a board's date is the player's own" {
+  tab = open_blank_tab()
+  tab.set_time_zone("Pacific/Honolulu")
+  tab.visit("/")
+  finish(tab, quick_board(1))
+  expect stored_entries(tab)[0].date == Date.of(2027, 2, 28)
+}
+
+test "a board that was finished before the archive enters once, undated, however many tabs open it" {
+  tab = open_played(play_at(0.6, 1))
+  before = tab.stored(:local, "board")
+  for _ in 0..2 { open_tab("/").reload() }
+
+  wait(2s)
+  expect stored_entries(tab) == [Entry { number: 1, board: board_at(0.6, 1) }]
+  expect tab.stored(:local, "board") == before
+}
+
+test "a tab that hears of a finished board gives the other time to store it, and then does so" {
+  tab = open_board(1, [])
+  tab.store(:local, "board", json.encode(board_at(0.6, 1)))
+  expect stored_entries(tab).is_empty() and not tab.is_visible(role(:alert))
+  wait(2s)
+  expect stored_entries(tab) == [Entry { number: 1, board: board_at(0.6, 1) }]
+}
+
+test "a tab that missed another's board doesn't write over it, or take its number" {
+  tab = open_with(Board(3), [board_at(0.6, 1)])
+  var newer = json.decode<Archive>(tab.stored(:local, "archive") else "")
+  _ = newer.enter(board_at(0.8, 2), today)
+  tab.store(:local, "archive", json.encode(newer), is_heard: false)
+  finish(tab, quick_board(3))
+  expect stored_entries(tab).map(entry => (entry.number, entry.board.seed))
+    == [(1, 1), (2, 2), (3, 3)]
+}
+
+test "a board that can't be stored is said to be, and keeps its date until there's room" {
+  tab = open_with(Board(2), [board_at(0.8, 1)])
+  tab.store(:local, "board", json.encode(board_of(2, play_at(0.6, 2)[..63])))
+  tab.set_storage_full(true)
+  tab.press("space")
+  tab.press("enter")
+  wait(3s)
+  tab.click("Hear the verdict")
+  expect tab.has_text(css(".verdict .alert"), "This board couldn’t be stored in the archive.")
+  expect sweep_warning(tab) == "This one couldn’t be stored in the archive, so it will be lost."
+  expect stored_entries(tab).size == 1
+
+  tab.set_storage_full(false)
+  expect sweep_warning(tab) == "This one is kept in the archive, as board 2."
+  expect stored_entries(tab)[1].date == today and not tab.is_visible(css(".verdict .alert"))
+}
+
+test "a board that was called kept isn't swept unless it still is" {
+  is_full = each(false, true)
+  tab = open_played(play_at(0.6, 1))
+  tab.click("New board")
+  tab.store(:local, "archive", none, is_heard: false)
+  tab.set_storage_full(is_full)
+  tab.click("Sweep the board")
+  expect tab.is_visible("This board couldn’t be stored after all, so it hasn’t been swept.")
+    == is_full
+  expect tab.is_visible("You judge by coverage.") == is_full
+  expect stored_entries(tab).size == if is_full { 0 } else { 1 }
+}
