@@ -62,6 +62,7 @@ fn new_board() -> Board { Board(Random.below(1_000_000_000)) }
 
 pub fn press(grip: Grip, hand: Hand) {
   if @march is not none { return }
+  if @is_archive_notice_up { shelf.mark_loss_told() }
   @holds.retain(hold => hold.grip != grip)
   @holds.push(Hold { grip, hand })
   @round.set_hand(hand)
@@ -180,6 +181,16 @@ task announce_lost_board {
 
   notice = "Your saved board couldn’t be read, so this is a new one."
   _ = await toasts.show_with_button(notice, "OK", kind: :warning, duration: 0s)
+}
+
+live is_archive_notice_up = shelf.is_loss_untold and @round.seconds == 0.0
+
+task announce_lost_archive {
+  run while @is_archive_notice_up
+
+  notice = "The archive couldn’t be read, so the clerk has put its text aside and begun another."
+  _ = await toasts.show_with_button(notice, "OK", kind: :warning, duration: 0s)
+  shelf.mark_loss_told()
 }
 
 task animate {

@@ -23,7 +23,17 @@ pub fn is_refused(board: Board) -> Bool {
   @refusal?.board == board and @archive.standing_of(board) is :missing
 }
 
-fn read_again() { @stored = Storage.get(:local, archive_key) }
+// This outlasts the new archive's first save, which may come before the player has been told.
+pub var is_loss_untold = @found is none
+
+pub fn mark_loss_told() { @is_loss_untold = false }
+
+fn read_again() {
+  text = Storage.get(:local, archive_key)
+  if text == @stored { return }
+  @stored = text
+  if @found is none { @is_loss_untold = true }
+}
 
 // Puts a finished board in the archive, unless it has been there, and says where it then stands.
 pub fn keep(board: Board, date: Date? = none) -> Standing {

@@ -1,7 +1,7 @@
-import test_tabs { css, open_blank_tab, open_tab, role, wait }
+import test_tabs { BrowserTab, css, open_blank_tab, open_tab, role, wait }
 import ./playing {
-  finish, open_board, open_played, open_with, quick_board, quick_seed, stored_entries, sweep_table,
-  sweep_warning,
+  announced_count, finish, open_board, open_played, open_with, quick_board, quick_seed,
+  stored_entries, sweep_table, sweep_warning,
 }
 import ./rules/archive { Entry }
 import ./rules/players { board_at, board_of, play_at }
@@ -91,4 +91,68 @@ test "a board that was called kept isn't swept unless it still is" {
     == is_full
   expect tab.is_visible("You judge by coverage.") == is_full
   expect stored_entries(tab).size == if is_full { 0 } else { 1 }
+}
+
+const lost_archive =
+  "The archive couldn’t be read, so the clerk has put its text aside and begun another."
+
+fn open_damaged(table: Board, text: Str) -> BrowserTab {
+  tab = open_blank_tab()
+  tab.store(:local, "board", json.encode(table))
+  tab.store(:local, "archive", text)
+  tab.visit("/")
+  tab
+}
+
+test "an archive that can't be read is announced and its text kept, and the board goes on" {
+  set_time_limit(120s)
+  text = each("garbage", "", "null", `{"entries":[{"number":1}]}`)
+  tab = open_damaged(board_of(1, play_at(1.0, 1)[..20]), text)
+  wait(1m)
+  expect tab.is_visible(lost_archive) and tab.is_visible("Order 21 of 64")
+
+  // The notice goes once rice moves, and doesn't come back with the next order.
+  tab.press("space")
+  _ = announced_count(tab)
+  tab.press("enter")
+  expect tab.is_visible("Order 22 of 64") and not tab.is_visible(lost_archive)
+
+  finish(tab, quick_board(1))
+  tab.reload()
+  expect stored_entries(tab) == [Entry { number: 1, board: quick_board(1), date: today }]
+  expect tab.stored(:local, "archive.unread") == text and not tab.is_visible(lost_archive)
+}
+
+test "it's announced even if a finished board starts another at once, and no unread text is lost" {
+  tab = open_damaged(board_at(0.6, 1), "garbage")
+  expect tab.is_visible(lost_archive) and stored_entries(tab).size == 1
+  tab.click("OK")
+  wait(1s)
+  expect not tab.is_visible(lost_archive)
+  tab.store(:local, "archive", "worse")
+  expect tab.is_visible(lost_archive)
+  tab.reload()
+  expect ["archive.unread", "archive.unread.2"].map(name => tab.stored(:local, name) else "")
+    == ["garbage", "worse"]
+}
+
+test "an unread text stays where it is if there's no room to put it aside" {
+  tab = open_damaged(board_of(1, play_at(1.0, 1)[..63]), "garbage")
+  tab.set_storage_full(true)
+  tab.press("space")
+  tab.press("enter")
+  expect sweep_warning(tab) == "This one couldn’t be stored in the archive, so it will be lost."
+  expect tab.stored(:local, "archive") == "garbage"
+}
+
+test "a board in play that can't be read costs the archive nothing" {
+  tab = open_with(Board(3), [board_at(0.6, 1), board_at(0.8, 2)])
+  before = tab.stored(:local, "archive")
+  tab.store(:local, "board", "garbage")
+  tab.reload()
+  expect tab.is_visible("Your saved board couldn’t be read, so this is a new one.")
+  expect not tab.is_visible(lost_archive)
+  tab.press("space")
+  tab.press("enter")
+  expect tab.stored(:local, "archive") == before
 }
