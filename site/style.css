@@ -107,10 +107,31 @@ dialog h2 { font: 500 1.5rem var(--font-heading) }
 .legend li { margin: 0 }
 .legend .token { width: 0.65rem; margin-inline-end: 0.35rem }
 
+/* A report and the archive share these. */
+.report { display: grid; gap: 1.25rem; width: min(70rem, 100%); margin: 0 auto; padding: 1rem 1.25rem 4rem }
+.report > * { min-width: 0 }
+.report p { margin: 0 }
+
+.panel {
+  display: flex;
+  flex-direction: column;
+  gap: 0.6rem;
+  padding: 1.1rem 1.25rem;
+  border: 1px solid var(--line);
+  border-radius: var(--radius);
+  background: rgb(0 0 0 / 0.2);
+}
+.panel h3 { margin: 0; font: 500 1.35rem var(--font-heading) }
+.panel small { color: var(--parchment) }
+
 @media (max-width: 62rem) {
   .masthead .place { display: block }
   .office { grid-template-columns: minmax(0, 1fr) }
   .progress { justify-self: center; width: 16rem; padding-top: 1rem }
+}
+
+@media (max-width: 54rem) {
+  .report { max-width: 36rem; padding-inline: 0.75rem }
 }
 
 @media (max-width: 34rem) {

@@ -4,12 +4,13 @@ import ./game
 import ./rules/march { March }
 import ./shelf
 import ./sound
+import ./views/archive_room { ArchiveRoom }
 import ./views/clerk { Speech }
 import ./views/controls { Controls, key_down, key_up }
 import ./views/counter { Counter }
 import ./views/masthead { Masthead }
 import ./views/progress { Progress }
-import ./views/report { Report }
+import ./views/report { TableReport }
 
 // Nothing is saved but a tally, a new board, a finished one and the sound switch.
 claim never uses Storage.set except [game.record_tally, game.sweep_board, shelf.keep, sound.toggle]
@@ -37,7 +38,13 @@ view Page() {
     on.keyup={key_up(event)}
   >
     <Masthead/>
-    if game.report is some(reading) { <Report reading={reading}/> } else { <Office/> }
+    if game.is_archive_open {
+      <ArchiveRoom/>
+    } else if game.report is some(reading) {
+      <TableReport reading={reading}/>
+    } else {
+      <Office/>
+    }
     <ConfirmDialog/>
     <ToastList/>
   </div>

@@ -25,6 +25,7 @@ pub var round = @turn.round()
 pub var march: March? = none
 var holds: List<Hold> = []
 var is_report_open = @saved.value.is_complete()
+pub var is_archive_open = false
 
 // The jar is upright at 0 and fully tipped at 1.
 pub var tilt = 0.0
@@ -44,6 +45,11 @@ pub live tallies = {
   shown
 }
 
+// Nor is the board that it finishes.
+pub live archived = shelf.archive.kept().filter(entry => {
+  not (@is_counting and entry.board.seed == @turn.seed)
+})
+
 pub live current_board = @saved.value
 pub live is_complete = @saved.value.is_complete()
 
@@ -53,6 +59,7 @@ live paces = paces_of(@seed)
 
 pub live reading = take_reading(@tallies, @paces)
 pub live report = if @is_report_open { @reading } else { none }
+pub live is_at_counter = @report is none and not @is_archive_open
 
 live is_rice_moving = @round.hand != :idle
   or not @round.lifted.is_empty()
@@ -128,6 +135,13 @@ pub fn close_report() {
   @is_report_open = false
   go_on()
 }
+
+pub fn open_archive() {
+  release_all()
+  @is_archive_open = true
+}
+
+pub fn close_archive() { @is_archive_open = false }
 
 // `shown` is the board as it was when the player was asked. The archive may have been damaged since.
 pub fn start_over(shown: Board, was_called_kept: Bool) {

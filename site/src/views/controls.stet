@@ -64,7 +64,7 @@ view HoldButton(hand: Hand, name: Str, children: view()) {
 }
 
 pub fn key_down(event: KeyEvent) {
-  if game.report is not none or event.ctrl or event.meta or event.alt { return }
+  if not game.is_at_counter or event.ctrl or event.meta or event.alt { return }
   match event.key {
     " " if game.march is none or event.target_is_self => {
       hold_by_key(event, :pouring)

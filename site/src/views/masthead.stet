@@ -11,7 +11,7 @@ pub view Masthead() {
   <header class="masthead">
     <h1>"Pour Me Two Hundred"</h1>
     <p class="tagline">"Do you see number, coverage or crowding?"</p>
-    if game.report is none {
+    if game.is_at_counter {
       <p class="place">"{game.turn.position + 1}/{orders_in_board}"</p>
     }
     <button
@@ -51,7 +51,8 @@ view Help(on.close) {
     <p>
       "Your grains, your scatter and your square may differ from his. Every number comes with every "
       "look, so the clerk can work out which of them fools you. He gives an early reading after 16 "
-      "orders, and his verdict after 64. Your board is saved in this browser as you go."
+      "orders, and his verdict after 64. Your board is saved in this browser as you go, and "
+      "goes into his archive once it’s finished."
     </p>
     <footer><button class="primary" on.click={on.close()}>"To the rice"</button></footer>
   </Dialog>

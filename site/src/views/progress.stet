@@ -4,6 +4,7 @@ import ../game
 import ../rules/board { square_name }
 import ../rules/orders { orders_in_board, orders_in_quarter }
 import ../rules/tally { Tally }
+import ./archive_room { ArchiveButton }
 import ./ledger { Ledger }
 import ./report { NewBoardButton }
 
@@ -27,6 +28,7 @@ pub view Progress() {
       <LedgerButton/>
       <NewBoardButton/>
     }
+    <ArchiveButton/>
   </aside>
 }
 

@@ -1,7 +1,3 @@
-.report { display: grid; gap: 1.25rem; width: min(70rem, 100%); margin: 0 auto; padding: 1rem 1.25rem 4rem }
-.report > * { min-width: 0 }
-.report p { margin: 0 }
-
 .verdict { display: flex; align-items: center; gap: 2rem; padding: 0.5rem 0 1rem }
 .verdict :global(.clerk) { width: clamp(3.5rem, 12vw, 8rem) }
 .verdict h2 { margin: 0.2rem 0 0.4rem; font: 500 clamp(1.7rem, 5vw, 3.2rem) / 1.1 var(--font-heading); outline: none }
@@ -10,18 +6,6 @@
 .explanation { max-width: 46rem; font: italic 1.2rem / 1.3 var(--font-heading); color: var(--parchment) }
 
 .overview, .effects { display: grid; gap: 1.25rem; grid-template-columns: repeat(3, minmax(0, 1fr)) }
-
-.panel {
-  display: flex;
-  flex-direction: column;
-  gap: 0.6rem;
-  padding: 1.1rem 1.25rem;
-  border: 1px solid var(--line);
-  border-radius: var(--radius);
-  background: rgb(0 0 0 / 0.2);
-}
-.panel h3 { margin: 0; font: 500 1.35rem var(--font-heading) }
-.panel small { color: var(--parchment) }
 
 .ways { grid-column: span 2 }
 .record > div { display: grid; gap: 0.6rem; align-self: center; width: min(100%, 19rem) }
@@ -38,7 +22,6 @@
 .report :global(.ledger :is(table, thead, tr, th, td)) { background: #0c1d1b }
 
 @media (max-width: 54rem) {
-  .report { max-width: 36rem; padding-inline: 0.75rem }
   .overview, .effects { grid-template-columns: minmax(0, 1fr) }
   .ways { grid-column: auto }
   .verdict { align-items: start; gap: 0.9rem }

@@ -10,16 +10,50 @@ import ../rules/reading { Reading }
 import ../rules/tally { Tally }
 import ../rules/verdict { Verdict, verdict_on }
 import ../shelf
+import ./archive_room { ArchiveButton }
 import ./charts { JudgeMap, MissPlot }
 import ./clerk { Clerk, Mood }
 import ./ledger { Ledger }
 import ./progress { Chessboard }
 
-pub view Report(reading: Reading) {
-  live tallies = game.tallies[..reading.order_count].list()
+// The report on the board that's on the table.
+pub view TableReport(reading: Reading) {
+  live is_final = reading.order_count == orders_in_board
 
+  <Report
+    title={if @is_final { "The clerk’s verdict" } else { "An early reading" }}
+    reading={reading}
+    tallies={game.tallies[..reading.order_count]}
+    is_refused={shelf.is_refused(game.current_board)}
+  >
+    if not @is_final {
+      <button class="primary" on.click={game.close_report()}>"Carry on pouring"</button>
+    }
+    <NewBoardButton is_primary={@is_final}/>
+    <ArchiveButton/>
+  </Report>
+}
+
+// `children` are the buttons that lead away from it.
+pub view Report(
+  title: Str,
+  reading: Reading,
+  tallies: [Tally],
+  is_refused: Bool = false,
+  children: view(),
+) {
   <main class="report">
-    <Headline reading={reading}/>
+    <Headline eyebrow="{title}, from {reading.order_count} orders" reading={reading}>
+      if is_refused {
+        <p class="alert warning" role="alert">
+          "This board couldn’t be stored in the archive. The browser’s storage is full or switched off."
+        </p>
+      }
+      <div class="row">
+        children()
+        <button on.click={await copy_result(reading, tallies)}>"Copy the result"</button>
+      </div>
+    </Headline>
     <section class="overview">
       <div class="panel ways">
         <h3>"Five ways to see a heap"</h3>
@@ -37,47 +71,32 @@ pub view Report(reading: Reading) {
       </div>
       <div class="panel record">
         <h3>"Your board"</h3>
-        <div><Chessboard tallies={@tallies}/></div>
-        <Figures reading={reading} tallies={@tallies}/>
+        <div><Chessboard tallies={tallies}/></div>
+        <Figures reading={reading} tallies={tallies}/>
       </div>
     </section>
     <section class="effects">
       for feature in Feature.all {
-        <Finding feature={feature} reading={reading} tallies={@tallies}/>
+        <Finding feature={feature} reading={reading} tallies={tallies}/>
       }
     </section>
     <section class="panel">
       <h3>"The ledger"</h3>
-      <Ledger tallies={@tallies}/>
+      <Ledger tallies={tallies}/>
     </section>
   </main>
 }
 
-view Headline(reading: Reading) {
+view Headline(eyebrow: Str, reading: Reading, children: view()) {
   live verdict = verdict_on(reading)
-  live is_final = reading.order_count == orders_in_board
 
   <header class="verdict">
     <Clerk mood={mood_at(@verdict)}/>
     <div>
-      <p class="eyebrow">
-        if @is_final { "The clerk’s verdict" } else { "An early reading" }
-        ", from {reading.order_count} orders"
-      </p>
+      <p class="eyebrow">{eyebrow}</p>
       <h2 tabindex="-1" autofocus>{findings.headline(@verdict)}</h2>
       <p class="explanation">{findings.explanation(reading)}</p>
-      if shelf.is_refused(game.current_board) {
-        <p class="alert warning" role="alert">
-          "This board couldn’t be stored in the archive. The browser’s storage is full or switched off."
-        </p>
-      }
-      <div class="row">
-        if not @is_final {
-          <button class="primary" on.click={game.close_report()}>"Carry on pouring"</button>
-        }
-        <NewBoardButton is_primary={@is_final}/>
-        <button on.click={await copy_result(reading)}>"Copy the result"</button>
-      </div>
+      children()
     </div>
   </header>
 }
@@ -116,8 +135,8 @@ fn fate(standing: Standing) -> Text {
   }
 }
 
-fn copy_result(reading: Reading) {
-  if await Clipboard.write(findings.postcard(reading, game.tallies[..reading.order_count])) {
+fn copy_result(reading: Reading, tallies: [Tally]) {
+  if await Clipboard.write(findings.postcard(reading, tallies)) {
     toasts.show("Copied. Paste it to a friend.", kind: :success)
   } else {
     toasts.show("This browser wouldn’t copy it.", kind: :error)

@@ -1,0 +1,123 @@
+// The clerk's archive: a list of the finished boards, and each one's report.
+import fields
+import locale
+import extra/data_table
+import ../findings
+import ../game
+import ../rules/archive { Entry }
+import ../rules/history { Record }
+import ../rules/look { Feature }
+import ../rules/orders { orders_in_board }
+import ../rules/verdict { verdict_on }
+import ./report { Report }
+
+// Like a reading, it waits for the rice to be counted.
+pub view ArchiveButton() {
+  if not game.archived.is_empty() {
+    <button disabled={game.is_counting} on.click={game.open_archive()}>"The archive"</button>
+  }
+}
+
+pub view ArchiveRoom() {
+  var opened: Entry? = none
+
+  // These are read here, so that going from a report to the list doesn't read them all again.
+  live records = game.archived.map(Record.of)
+
+  if @records.first_where(other => other.entry == @opened) is some(record) {
+    <Report
+      title="Board {record.entry.number} · {date_of(record.entry)} · The clerk’s verdict"
+      reading={record.reading}
+      tallies={record.entry.board.tallies()}
+    >
+      <button class="primary" on.click={@opened = none}>"The archive"</button>
+      <LeaveButton/>
+    </Report>
+  } else {
+    <main class="report archive">
+      <header class="row">
+        <h2 tabindex="-1" autofocus>"The archive"</h2>
+        <LeaveButton/>
+      </header>
+      <section class="panel">
+        <h3>"The boards"</h3>
+        <BoardList records={@records} on.open={@opened = value}/>
+      </section>
+    </main>
+  }
+}
+
+view LeaveButton() {
+  <button on.click={game.close_archive()}>"Back to the table"</button>
+}
+
+fn date_of(entry: Entry) -> Text { entry.date.map(day => locale.date(day)) else "Undated" }
+
+data Line {
+  number: Int,
+  name: Text,
+  date: Text,
+  verdict: Text,
+  grain: Text,
+  spread: Text,
+  square: Text,
+  close: Text,
+}
+
+Line is fields.Fields
+
+fn line_for(record: Record) -> Line {
+  (entry, reading) = (record.entry, record.reading)
+  close = entry.board.tallies().count(tally => tally.is_within_a_tenth())
+  Line {
+    number: entry.number,
+    name: "Board {entry.number}",
+    date: date_of(entry),
+    verdict: findings.headline(verdict_on(reading)),
+    grain: findings.percent_of(reading.grain.size),
+    spread: findings.percent_of(reading.spread.size),
+    square: findings.percent_of(reading.square.size),
+    close: "{close} of {orders_in_board}",
+  }
+}
+
+view BoardList(records: [Record], on.open: Entry) {
+  live lines = records.map(line_for).reversed()
+  live columns = [
+    data_table.column("name", "Board", sortable: false, width: 120),
+    data_table.column("date", "Date", sortable: false, width: 130),
+    data_table.column("verdict", "Verdict", sortable: false, cell_class: "wrap"),
+    data_table.column("grain", findings.title(:grain), sortable: false, width: 100, numeric: true),
+    data_table.column(
+      "spread",
+      findings.title(:spread),
+      sortable: false,
+      width: 100,
+      numeric: true,
+    ),
+    data_table.column(
+      "square",
+      findings.title(:square),
+      sortable: false,
+      width: 100,
+      numeric: true,
+    ),
+    data_table.column("close", "Within a tenth", sortable: false, width: 120, numeric: true),
+  ]
+  live table = data_table.table(@lines, line => line.name, @columns, is_paged: false)
+
+  <data_table.Table
+    table={@table}
+    label="The boards"
+    class="boards in-pane"
+    empty="The archive is empty."
+  >
+    view cell(line, field) {
+      entry = records.first_where(record => record.entry.number == line.number)?.entry else return
+      match field {
+        "name" => <button class="small" on.click={on.open(entry)}>{line.name}</button>
+        else => "{@table.cell_text(line, field)}"
+      }
+    }
+  </data_table.Table>
+}

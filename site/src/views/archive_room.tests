@@ -1,0 +1,123 @@
+import json
+import test_tabs { BrowserTab, css, open_blank_tab, role, wait }
+import ../playing {
+  announced_count, finish, hold_key, open_board, open_with, pour_grains, quick_board, quick_seed,
+  tap_key,
+}
+import ../rules/board { Board }
+import ../rules/players { board_at, board_of, play_at, play_by }
+
+with test_tabs
+
+fn rows(tab: BrowserTab) -> List<Text> { tab.texts(css(".boards tbody tr")) }
+
+fn all_stored(tab: BrowserTab) -> List<Text?> {
+  tab.stored_keys(:local).map(key => tab.stored(:local, key))
+}
+
+fn part_played(orders: Int) -> Board { board_of(1, play_at(1.0, 1)[..orders]) }
+
+test "a board that's reloaded during its last march is listed, with its date and figures" {
+  set_time_limit(120s)
+  tab = open_board(1, [])
+  finish(tab, board_at(0.6, quick_seed))
+  tab.reload()
+  tab.click("The archive")
+  expect rows(tab) == ["Board 1 Mar 1, 2027 You judge by coverage. −40% 0% 0% 16 of 64"]
+}
+
+test "the archive isn't offered until the count of its first board ends" {
+  tab = open_board(1, [])
+  finish(tab, quick_board(1))
+  expect tab.is_visible("Rows of ten, if you please!") and not tab.is_visible("The archive")
+  wait(3s)
+  expect tab.is_enabled("The archive")
+}
+
+test "nor does it open during a later board's" {
+  tab = open_with(Board(1), [board_at(0.6, 2)])
+  finish(tab, quick_board(1))
+  expect tab.is_disabled("The archive")
+  wait(3s)
+  tab.click("The archive")
+  expect rows(tab).size == 2
+  tab.click("Back to the table")
+  expect tab.is_visible("Hear the verdict")
+}
+
+test "boards are listed newest first, each figure in its own column" {
+  by_spacing = play_by(2, order => {
+    F64(order.asked()) * 1.5.powi(order.look.spread.step) * 0.9.powi(order.look.square.step)
+  })
+
+  tab = open_with(Board(9), [board_at(0.8, 1), board_of(2, by_spacing)])
+  tab.click("The archive")
+  expect tab.texts(css(".boards thead th"))[..7]
+    == ["Board", "Date", "Verdict", "Grain size", "Spacing", "The square", "Within a tenth"]
+
+  // Nine tenths of each request is within a tenth of it, but for 32 of 36 and 43 of 48.
+  expect rows(tab) == [
+    "Board 2 Undated You judge by crowding. 0% +50% −10% 6 of 64",
+    "Board 1 Undated You judge by number. −20% 0% 0% 16 of 64",
+  ]
+}
+
+test "keys open the archive from the counter and from any report, and lead back to the same place" {
+  set_time_limit(120s)
+  (orders, button) = each<(Int, Text?)>((0, none), (20, none), (20, "Early reading"), (64, none))
+  tab = open_with(part_played(orders), [board_at(0.6, 2)])
+  if button is some(name) { tab.click(name) }
+  before = tab.screen()
+  tab.press_in("The archive", "enter")
+  tab.press_in("Board 1", "enter")
+  expect tab.texts(css(".verdict h2")) == ["You judge by coverage."]
+  tab.press_in("The archive", "enter")
+  expect tab.is_focused(role(:heading, "The archive"))
+  tab.press_in("Back to the table", "enter")
+  expect tab.screen() == before
+}
+
+test "an archived board has the report that it had on the table" {
+  parts = css(".verdict h2, .explanation, .overview, .effects, .ledger")
+  tab = open_with(board_at(0.6, 2), [])
+  on_table = tab.texts(parts)
+  tab.store(:local, "board", json.encode(part_played(20)))
+  tab.click("The archive")
+  tab.click("Board 1")
+  expect tab.texts(css(".eyebrow")) == ["Board 1 · Undated · The clerk’s verdict, from 64 orders"]
+  expect on_table.size == 5 and tab.texts(parts) == on_table
+  expect not tab.is_visible("New board")
+}
+
+test "looking through the archive moves no rice and stores nothing" {
+  set_time_limit(120s)
+  tab = open_with(part_played(4), [board_at(0.6, 2), board_at(0.8, 3)])
+  before = all_stored(tab)
+  pour_grains(tab, 3)
+  tab.click("The archive")
+  tap_key(tab, "enter", 2)
+  hold_key(tab, "space", 500ms)
+  tab.click("Board 1")
+  hold_key(tab, "backspace", 1s)
+  hold_key(tab, "space", 500ms)
+  tab.click("Copy the result")
+  copy_of_board = tab.copied() else ""
+  expect copy_of_board.starts_with("Pour Me Two Hundred: “You judge by coverage.”\n")
+  expect copy_of_board.ends_with("\nGrain size −40% · Spacing 0% · The square 0%")
+  tab.click("Back to the table")
+  expect all_stored(tab) == before
+  expect tab.is_visible("Order 5 of 64") and announced_count(tab) == 3
+}
+
+test "opening the archive stops a pour, and a finger finds its top on a phone" {
+  tab = open_with(part_played(4), List.filled_by(5, seed => board_at(0.6, seed)))
+  tab.resize(360, 640)
+  tab.key_down("space")
+  tab.tap("The archive")
+  expect 0.0 <= tab.bounding_box(role(:heading, "The archive")).y < 100.0
+  tab.tap("Board 1")
+  expect 0.0 <= tab.bounding_box(css(".eyebrow")).y < 100.0
+  tab.tap("Back to the table")
+  expect tab.count(css(".held")) == 0
+  expect 0.0 <= tab.bounding_box(css(".speech")).y < 100.0
+}
