@@ -1,9 +1,11 @@
 // What the clerk says about a reading.
+import ./rules/change { change_in }
+import ./rules/history { Record }
 import ./rules/look { Feature }
 import ./rules/reading { Effect, Reading, as_percent }
 import ./rules/tally { Tally }
 import ./rules/verdict { Judge, Verdict, leanings, verdict_on }
-import ./words { listed, signed_percent }
+import ./words { listed, signed, signed_percent }
 
 pub fn headline(verdict: Verdict) -> Text {
   match verdict {
@@ -72,14 +74,26 @@ pub fn finding(feature: Feature, effect: Effect) -> Text {
   "When {contrast(feature)}, what would have been 200 becomes {instead}."
 }
 
-// A pour that's off the scale hides part of its miss, which can shrink an effect by more than its
-// margin.
 pub fn margin(reading: Reading, feature: Feature) -> Text {
-  effect = reading.effect(feature)
-  range = "{percent_of(effect.size - effect.margin)} to {percent_of(effect.size + effect.margin)}"
-  if reading.off_the_scale == 0 { return "95% range: {range}" }
+  ends = reading.effect(feature).range()
+  range = "{signed(ends.low)} to {signed(ends.high)}"
+  if not reading.is_rough() { return "95% range: {range}" }
   pours = reading.off_the_scale.with_noun("pour", "pours")
   "Rough range: {range}. It can’t allow for {pours} that emptied the jar or missed fourfold."
+}
+
+// How a figure compares with that of an earlier board.
+pub fn comparison(feature: Feature, earlier: Record, reading: Reading) -> Text {
+  (was, now) = (earlier.reading.effect(feature), reading.effect(feature))
+  is_rough = earlier.reading.is_rough() or reading.is_rough()
+  fools = "{title(feature)} {if is_rough { "seems to fool" } else { "fools" }} you"
+  figures = "from {percent_of(was.size)} to {percent_of(now.size)}"
+  match change_in(was, now) {
+    :chance => "{title(feature)} {if is_rough { "seems to show" } else { "shows" }} no clear change. Any difference could be chance."
+    :less => "{fools} less than on board {earlier.entry.number}, {figures}."
+    :more => "{fools} more than on board {earlier.entry.number}, {figures}."
+    :other_way => "{fools} the other way now, {figures}."
+  }
 }
 
 // The result as text to send to someone, with the board drawn in colored squares.

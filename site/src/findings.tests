@@ -1,4 +1,5 @@
-import ./rules/players { Player, reading_of }
+import ./rules/archive { Entry }
+import ./rules/players { Player, board_at, effect_between, reading_of }
 
 test "a range that's called 95% seldom misses the truth, however far off the player pours" {
   set_time_limit(120s)
@@ -74,4 +75,33 @@ test "other leanings are listed after the square, and the square after them" {
     "toward coverage (long looks like more), crowding (tight looks like more) and the square (you "
       + "pour less on a larger one)."
   )
+}
+
+test "a comparison gives both figures of a clear change, and says “seems” if either range is rough" {
+  (was_off, now_off) = (each(0, 1), each(0, 1))
+  (grain, plain, rough) = each(
+    (
+      effect_between(-19.0, -5.0),
+      "Grain size shows no clear change. Any difference could be chance.",
+      "Grain size seems to show no clear change. Any difference could be chance.",
+    ),
+    (
+      effect_between(-18.0, -4.0),
+      "Grain size fools you less than on board 7, from −25% to −11%.",
+      "Grain size seems to fool you less than on board 7, from −25% to −11%.",
+    ),
+    (
+      effect_between(-42.0, -38.0),
+      "Grain size fools you more than on board 7, from −25% to −40%.",
+      "Grain size seems to fool you more than on board 7, from −25% to −40%.",
+    ),
+  )
+  usual = reading_of(1, Player {}.play(1))
+  earlier = Record {
+    entry: Entry { number: 7, board: board_at(1.0, 1) },
+    reading: Reading { ..usual, grain: effect_between(-31.0, -19.0), off_the_scale: was_off },
+  }
+
+  expect comparison(:grain, earlier, Reading { ..usual, grain, off_the_scale: now_off })
+    == if was_off + now_off == 0 { plain } else { rough }
 }

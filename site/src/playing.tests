@@ -56,6 +56,8 @@ pub fn sweep_warning(tab: BrowserTab) -> Text {
   warning
 }
 
+pub fn comparison(tab: BrowserTab) -> List<Text> { tab.texts(css(".comparison :is(h3, p)")) }
+
 pub fn sweep_table(tab: BrowserTab) {
   tab.click("New board")
   tab.click("Sweep the board")

@@ -69,7 +69,8 @@ table remarks(grade: Grade, is_over: Bool) -> List<Text> {
 }
 
 // A miss of under half a percent is written 0%, with no sign.
-pub fn signed_percent(percent: F64) -> Text {
-  whole = percent.round().to_int_clamped()
+pub fn signed_percent(percent: F64) -> Text { signed(percent.round().to_int_clamped()) }
+
+pub fn signed(whole: Int) -> Text {
   if whole > 0 { "+{whole}%" } else if whole < 0 { "−{-whole}%" } else { "0%" }
 }

@@ -3,7 +3,7 @@ import random
 import ./board { Board, Turn, paces_of }
 import ./look { Look }
 import ./orders { Order, deal }
-import ./reading { Reading, take_reading }
+import ./reading { Effect, Reading, take_reading }
 import ./round { spout_of }
 import ./tally { Count, Tally }
 
@@ -83,3 +83,9 @@ pub fn board_of(seed: Int, tallies: [Tally]) -> Board {
 }
 
 pub fn board_at(times: F64, seed: Int) -> Board { board_of(seed, play_at(times, seed)) }
+
+// An effect whose range runs between these two percents.
+pub fn effect_between(low: F64, high: F64) -> Effect {
+  (from, to) = ((1.0 + low / 100.0).log2(), (1.0 + high / 100.0).log2())
+  Effect { size: (from + to) / 2.0, margin: (to - from) / 2.0 }
+}

@@ -52,6 +52,19 @@ pub fn Reading.effect(self, feature: Feature) -> Effect {
 // An effect of under about 1% is no more than rounding to whole grains can cause.
 pub fn Effect.is_clear(self) -> Bool { @size.abs() > max(@margin, 0.015) }
 
+// An effect's range as it's shown, in whole percents.
+pub data Range { low: Int, high: Int }
+
+pub fn Effect.range(self) -> Range {
+  Range { low: whole_percent(@size - @margin), high: whole_percent(@size + @margin) }
+}
+
+fn whole_percent(doublings: F64) -> Int { as_percent(doublings).round().to_int_clamped() }
+
+// A pour that's off the scale hides part of its miss, which can shrink an effect by more than its
+// margin.
+pub fn Reading.is_rough(self) -> Bool { @off_the_scale > 0 }
+
 // Reads the quarters that are finished. A part of a quarter would confuse number with look.
 pub fn take_reading(board: [Tally], paces: [F64]) -> Reading? {
   require board.size <= orders_in_board and paces.size == orders_in_board

@@ -28,7 +28,7 @@ pub view ArchiveRoom() {
     <Report
       title="Board {record.entry.number} · {date_of(record.entry)} · The clerk’s verdict"
       reading={record.reading}
-      tallies={record.entry.board.tallies()}
+      board={record.entry.board}
     >
       <button class="primary" on.click={@opened = none}>"The archive"</button>
       <LeaveButton/>

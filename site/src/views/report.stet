@@ -4,6 +4,8 @@ import widgets/toasts
 import ../findings
 import ../game
 import ../rules/archive { Standing }
+import ../rules/board { Board }
+import ../rules/history { Record, compared_with }
 import ../rules/look { Feature }
 import ../rules/orders { orders_in_board }
 import ../rules/reading { Reading }
@@ -23,8 +25,7 @@ pub view TableReport(reading: Reading) {
   <Report
     title={if @is_final { "The clerk’s verdict" } else { "An early reading" }}
     reading={reading}
-    tallies={game.tallies[..reading.order_count]}
-    is_refused={shelf.is_refused(game.current_board)}
+    board={game.current_board}
   >
     if not @is_final {
       <button class="primary" on.click={game.close_report()}>"Carry on pouring"</button>
@@ -35,25 +36,23 @@ pub view TableReport(reading: Reading) {
 }
 
 // `children` are the buttons that lead away from it.
-pub view Report(
-  title: Str,
-  reading: Reading,
-  tallies: [Tally],
-  is_refused: Bool = false,
-  children: view(),
-) {
+pub view Report(title: Str, reading: Reading, board: Board, children: view()) {
+  live tallies = board.tallies()[..reading.order_count].list()
+  live earlier = compared_with(game.archived, board)
+
   <main class="report">
     <Headline eyebrow="{title}, from {reading.order_count} orders" reading={reading}>
-      if is_refused {
+      if shelf.is_refused(board) {
         <p class="alert warning" role="alert">
           "This board couldn’t be stored in the archive. The browser’s storage is full or switched off."
         </p>
       }
       <div class="row">
         children()
-        <button on.click={await copy_result(reading, tallies)}>"Copy the result"</button>
+        <button on.click={await copy_result(reading, @tallies)}>"Copy the result"</button>
       </div>
     </Headline>
+    if @earlier is some(earlier) { <Comparison earlier={earlier} reading={reading}/> }
     <section class="overview">
       <div class="panel ways">
         <h3>"Five ways to see a heap"</h3>
@@ -71,18 +70,18 @@ pub view Report(
       </div>
       <div class="panel record">
         <h3>"Your board"</h3>
-        <div><Chessboard tallies={tallies}/></div>
-        <Figures reading={reading} tallies={tallies}/>
+        <div><Chessboard tallies={@tallies}/></div>
+        <Figures reading={reading} tallies={@tallies}/>
       </div>
     </section>
     <section class="effects">
       for feature in Feature.all {
-        <Finding feature={feature} reading={reading} tallies={tallies}/>
+        <Finding feature={feature} reading={reading} tallies={@tallies}/>
       }
     </section>
     <section class="panel">
       <h3>"The ledger"</h3>
-      <Ledger tallies={tallies}/>
+      <Ledger tallies={@tallies}/>
     </section>
   </main>
 }
@@ -141,6 +140,13 @@ fn copy_result(reading: Reading, tallies: [Tally]) {
   } else {
     toasts.show("This browser wouldn’t copy it.", kind: :error)
   }
+}
+
+view Comparison(earlier: Record, reading: Reading) {
+  <section class="panel comparison">
+    <h3>"Compared with board {earlier.entry.number}"</h3>
+    for feature in Feature.all { <p>{findings.comparison(feature, earlier, reading)}</p> }
+  </section>
 }
 
 view Figures(reading: Reading, tallies: [Tally]) {

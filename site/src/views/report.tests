@@ -1,8 +1,9 @@
 import test_tabs { BrowserTab, css, open_tab, wait }
 import ../playing {
-  announced_count, heading, open_board, open_played, pour_grains, saved_board, tap_key,
+  announced_count, comparison, heading, open_board, open_played, open_with, pour_grains,
+  saved_board, tap_key,
 }
-import ../rules/players { Player, play_by }
+import ../rules/players { Player, board_at, board_of, play_at, play_by }
 import ../rules/tally { Tally }
 
 with test_tabs
@@ -208,4 +209,49 @@ test "someone who goes by coverage and by the square is still told coverage" {
   expect verdict(tab) == ["You judge by coverage."]
   expect tab.has_text(css(".explanation"), "the square (you pour more on a larger one)")
   expect tab.texts(css(".map .your-name")) == ["You"]
+}
+
+fn open_archived(tab: BrowserTab, number: Int) {
+  tab.click("The archive")
+  tab.click("Board {number}")
+}
+
+test "each board is compared with the one before it, on the table and in the archive" {
+  boards = [board_at(0.6, 1), board_at(0.8, 2), board_at(1.25, 3)]
+  tab = open_with(board_at(0.5, 4), boards)
+  expect comparison(tab) == [
+    "Compared with board 3",
+    "Grain size seems to fool you the other way now, from +25% to −50%.",
+    "Spacing seems to show no clear change. Any difference could be chance.",
+    "The square seems to show no clear change. Any difference could be chance.",
+  ]
+
+  unchanged = ["Spacing", "The square"].map(
+    it => "{it} shows no clear change. Any difference could be chance."
+  )
+  open_archived(tab, 3)
+  expect comparison(tab)
+    == ["Compared with board 2", "Grain size fools you the other way now, from −20% to +25%."]
+      + unchanged
+  open_archived(tab, 2)
+  expect comparison(tab)
+    == ["Compared with board 1", "Grain size fools you less than on board 1, from −40% to −20%."]
+      + unchanged
+  open_archived(tab, 1)
+  expect comparison(tab).is_empty()
+}
+
+test "a board that the clerk can't judge compares nothing, and is passed over" {
+  boards = [board_at(0.6, 1), board_at(0.8, 2), board_of(3, play_by(3, _ => 100.0))]
+  tab = open_with(board_at(0.8, 4), boards)
+  expect comparison(tab)[0] == "Compared with board 2"
+  expect comparison(tab).count(line => line.contains("no clear change")) == 3
+  open_archived(tab, 3)
+  expect verdict(tab) == ["I can’t tell what you judge by."] and comparison(tab).is_empty()
+}
+
+test "an early reading compares nothing" {
+  tab = open_with(board_of(2, play_at(0.8, 2)[..48]), [board_at(0.6, 1)])
+  tab.click("Early reading")
+  expect verdict(tab) == ["You judge by number."] and comparison(tab).is_empty()
 }
