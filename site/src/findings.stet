@@ -96,6 +96,21 @@ pub fn comparison(feature: Feature, earlier: Record, reading: Reading) -> Text {
   }
 }
 
+// Names some boards, which are oldest first, as in "boards 2 and 4" or "boards 4 to 8".
+pub fn boards_named(records: [Record]) -> Text {
+  numbers = records.map(record => record.entry.number)
+  if numbers is [first, _, _, ..] and numbers.last() == first + numbers.size - 1 {
+    return "boards {first} to {first + numbers.size - 1}"
+  }
+
+  "boards {listed(numbers.map(number => "{number}"))}"
+}
+
+pub fn just_changed(was: Record, now: Record) -> Text {
+  has = if was.reading.is_rough() or now.reading.is_rough() { "seems to have" } else { "has" }
+  "Your eye {has} just changed, between {boards_named([was, now])}. I need another board like the last."
+}
+
 // The result as text to send to someone, with the board drawn in colored squares.
 pub fn postcard(reading: Reading, tallies: [Tally]) -> Text {
   ranks = tallies.chunks(8).map(rank => rank.map(emoji).join("")).reversed()

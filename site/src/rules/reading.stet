@@ -89,6 +89,36 @@ pub fn take_reading(board: [Tally], paces: [F64]) -> Reading? {
   }
 }
 
+// One reading from several boards, each of which counts alike. Effects are averaged in doublings,
+// so halving and doubling cancel.
+pub fn pooled(readings: [Reading]) -> Reading {
+  require not readings.is_empty()
+
+  Reading {
+    order_count: readings.sum(reading => reading.order_count),
+    grain: pooled_effect(readings, :grain),
+    spread: pooled_effect(readings, :spread),
+    square: pooled_effect(readings, :square),
+    bias: mean(readings.map(reading => reading.bias)),
+    wobble: mean(readings.map(reading => reading.wobble)),
+    tracking: mean(readings.map(reading => reading.tracking)),
+    pull: Pull {
+      size: mean(readings.map(reading => reading.pull.size)),
+      share: mean(readings.map(reading => reading.pull.share)),
+    },
+    off_the_scale: readings.sum(reading => reading.off_the_scale),
+  }
+}
+
+// The boards' errors are independent, so it's their squares that add up.
+fn pooled_effect(readings: [Reading], feature: Feature) -> Effect {
+  effects = readings.map(reading => reading.effect(feature))
+  Effect {
+    size: mean(effects.map(effect => effect.size)),
+    margin: effects.sum(effect => effect.margin.powi(2)).sqrt() / F64(effects.size),
+  }
+}
+
 pub fn miss(tally: Tally) -> F64 {
   (F64(tally.poured) / F64(tally.order.asked())).log2().clamp(-worst_miss, worst_miss)
 }

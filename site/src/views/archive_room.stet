@@ -9,7 +9,7 @@ import ../rules/history { Record }
 import ../rules/look { Feature }
 import ../rules/orders { orders_in_board }
 import ../rules/verdict { verdict_on }
-import ./report { Report }
+import ./report { JointVerdict, Report }
 
 // Like a reading, it waits for the rice to be counted.
 pub view ArchiveButton() {
@@ -39,6 +39,7 @@ pub view ArchiveRoom() {
         <h2 tabindex="-1" autofocus>"The archive"</h2>
         <LeaveButton/>
       </header>
+      <JointVerdict records={@records}/>
       <section class="panel">
         <h3>"The boards"</h3>
         <BoardList records={@records} on.open={@opened = value}/>

@@ -11,6 +11,8 @@ with test_tabs
 
 fn rows(tab: BrowserTab) -> List<Text> { tab.texts(css(".boards tbody tr")) }
 
+fn joint(tab: BrowserTab) -> List<Text> { tab.texts(css(".verdict :is(h2, p)")) }
+
 fn all_stored(tab: BrowserTab) -> List<Text?> {
   tab.stored_keys(:local).map(key => tab.stored(:local, key))
 }
@@ -24,6 +26,8 @@ test "a board that's reloaded during its last march is listed, with its date and
   tab.reload()
   tab.click("The archive")
   expect rows(tab) == ["Board 1 Mar 1, 2027 You judge by coverage. −40% 0% 0% 16 of 64"]
+  expect joint(tab)
+    == ["There’s no joint verdict.", "A joint verdict needs another board that I can judge."]
 }
 
 test "the archive isn't offered until the count of its first board ends" {
@@ -120,4 +124,48 @@ test "opening the archive stops a pour, and a finger finds its top on a phone" {
   tab.tap("Back to the table")
   expect tab.count(css(".held")) == 0
   expect 0.0 <= tab.bounding_box(css(".speech")).y < 100.0
+}
+
+// Opens the archive on boards at each of these. 0 stands for 100 grains for every order.
+fn open_archive(boards: [F64]) -> BrowserTab {
+  tab = open_with(
+    Board(0),
+    List.filled_by(boards.size, i => {
+      if boards[i] == 0.0 {
+        board_of(i + 1, play_by(i + 1, _ => 100.0))
+      } else {
+        board_at(boards[i], i + 1)
+      }
+    }),
+  )
+
+  tab.click("The archive")
+  tab
+}
+
+test "the clerk says why there's no joint verdict" {
+  (boards, why) = each<(List<F64>, Text)>(
+    ([0.0, 0.0], "A joint verdict needs two boards that I can judge, and I have none."),
+    ([0.8, 0.0], "A joint verdict needs another board that I can judge."),
+    ([0.6, 0.8, 1.25], "Your eye has just changed, between boards 2 and 3."),
+    ([0.6, 0.8, 1.25, 0.5], "Your eye seems to have just changed, between boards 3 and 4."),
+  )
+  said = joint(open_archive(boards))
+  expect said[0] == "There’s no joint verdict." and said[1].starts_with(why)
+}
+
+test "the joint verdict skips a board that isn't judged, and stops at a change or at five" {
+  (more, from) = each((0, "boards 2 and 4"), (2, "boards 2, 4, 5 and 6"), (4, "boards 4 to 8"))
+  var boards: List<F64> = [0.6, 0.8, 0.0, 0.8]
+  tab = open_archive(boards + List.filled(more, 0.8))
+  expect rows(tab)[more + 1].starts_with("Board 3 Undated I can’t tell what you judge by.")
+  expect joint(tab)[..2] == ["The joint verdict, from {from}", "You judge by number."]
+  expect tab.texts(css(".finding strong")) == ["−20%", "0%", "0%"]
+  expect tab.texts(css(".finding small"))[0] == "95% range: −20% to −20%"
+}
+
+test "joint ranges are rough if a board's are" {
+  // At 0.5, three pours of 200 shorter grains empty the jar.
+  expect open_archive([0.5, 0.5]).texts(css(".finding small"))[0]
+    == "Rough range: −50% to −50%. It can’t allow for 6 pours that emptied the jar or missed fourfold."
 }

@@ -1,14 +1,15 @@
-// The clerk's report on a board, or on the quarters of it that are done.
+// The clerk's report on a board, or on the quarters of it that are done, and his verdict on
+// several.
 import widgets/dialog
 import widgets/toasts
 import ../findings
 import ../game
 import ../rules/archive { Standing }
 import ../rules/board { Board }
-import ../rules/history { Record, compared_with }
+import ../rules/history { Record, compared_with, together }
 import ../rules/look { Feature }
 import ../rules/orders { orders_in_board }
-import ../rules/reading { Reading }
+import ../rules/reading { Reading, pooled }
 import ../rules/tally { Tally }
 import ../rules/verdict { Verdict, verdict_on }
 import ../shelf
@@ -41,7 +42,11 @@ pub view Report(title: Str, reading: Reading, board: Board, children: view()) {
   live earlier = compared_with(game.archived, board)
 
   <main class="report">
-    <Headline eyebrow="{title}, from {reading.order_count} orders" reading={reading}>
+    <Headline
+      eyebrow="{title}, from {reading.order_count} orders"
+      reading={reading}
+      takes_focus={true}
+    >
       if shelf.is_refused(board) {
         <p class="alert warning" role="alert">
           "This board couldn’t be stored in the archive. The browser’s storage is full or switched off."
@@ -76,7 +81,10 @@ pub view Report(title: Str, reading: Reading, board: Board, children: view()) {
     </section>
     <section class="effects">
       for feature in Feature.all {
-        <Finding feature={feature} reading={reading} tallies={@tallies}/>
+        <Finding feature={feature} reading={reading}>
+          <p>{findings.finding(feature, reading.effect(feature))}</p>
+          <MissPlot feature={feature} reading={reading} tallies={@tallies}/>
+        </Finding>
       }
     </section>
     <section class="panel">
@@ -86,14 +94,48 @@ pub view Report(title: Str, reading: Reading, board: Board, children: view()) {
   </main>
 }
 
-view Headline(eyebrow: Str, reading: Reading, children: view()) {
+// One verdict from the latest boards, or why there's none.
+pub view JointVerdict(records: [Record]) {
+  match together(records) {
+    :joint(boards) => {
+      reading = pooled(boards.map(record => record.reading))
+      <Headline
+        eyebrow="The joint verdict, from {findings.boards_named(boards)}"
+        reading={reading}
+      />
+      <section class="effects">
+        for feature in Feature.all { <Finding feature={feature} reading={reading}/> }
+      </section>
+    }
+    :just_changed(was, now) => <NoJointVerdict why={findings.just_changed(was, now)}/>
+    :one_judged => <NoJointVerdict why="A joint verdict needs another board that I can judge."/>
+    :none_judged => <NoJointVerdict why="A joint verdict needs two boards that I can judge, and I have none."/>
+  }
+}
+
+view NoJointVerdict(why: Str) {
+  <header class="verdict">
+    <Clerk mood={:waiting}/>
+    <div>
+      <h2>"There’s no joint verdict."</h2>
+      <p class="explanation">{why}</p>
+    </div>
+  </header>
+}
+
+view Headline(
+  eyebrow: Str,
+  reading: Reading,
+  takes_focus: Bool = false,
+  children: view() = view() {},
+) {
   live verdict = verdict_on(reading)
 
   <header class="verdict">
     <Clerk mood={mood_at(@verdict)}/>
     <div>
       <p class="eyebrow">{eyebrow}</p>
-      <h2 tabindex="-1" autofocus>{findings.headline(@verdict)}</h2>
+      <h2 tabindex="-1" autofocus={takes_focus}>{findings.headline(@verdict)}</h2>
       <p class="explanation">{findings.explanation(reading)}</p>
       children()
     </div>
@@ -165,7 +207,7 @@ view Figures(reading: Reading, tallies: [Tally]) {
   </dl>
 }
 
-view Finding(feature: Feature, reading: Reading, tallies: [Tally]) {
+view Finding(feature: Feature, reading: Reading, children: view() = view() {}) {
   live effect = reading.effect(feature)
 
   <article class="panel finding" class.clear={@effect.is_clear()}>
@@ -173,8 +215,7 @@ view Finding(feature: Feature, reading: Reading, tallies: [Tally]) {
       <h3>{findings.title(feature)}</h3>
       <strong>{findings.percent_of(@effect.size)}</strong>
     </header>
-    <p>{findings.finding(feature, @effect)}</p>
-    <MissPlot feature={feature} reading={reading} tallies={tallies}/>
+    children()
     <small>{findings.margin(reading, feature)}</small>
   </article>
 }
