@@ -12,8 +12,8 @@ import ./views/masthead { Masthead }
 import ./views/progress { Progress }
 import ./views/report { TableReport }
 
-// Nothing is saved but a tally, a new board, a finished one and the sound switch.
-claim never uses Storage.set except [game.record_tally, game.sweep_board, shelf.keep, sound.toggle]
+// Nothing is saved but a tally, a new board, a change to the archive and the sound switch.
+claim never uses Storage.set except [game.record_tally, game.sweep_board, shelf.keep, shelf.strike_out, sound.toggle]
 
 // The number that's saved is that of the grains which have just been sent marching.
 claim before game.record_tally(_, poured) {
@@ -25,6 +25,11 @@ claim before game.sweep_board(_) { dialog.confirm("Start a new board?") returned
 
 // It's first offered to the archive.
 claim before game.sweep_board(shown) { shelf.keep(board: shown) returned _ }
+
+// A board is struck out only after a yes to a question that names it.
+claim before shelf.strike_out(entry) {
+  dialog.confirm("Strike out board {entry.number}?") returned true
+}
 
 // Sizing the canvas wipes it, so that's left to `paint`, which then draws the squares again.
 claim never uses counter.fit_pixels except [counter.paint]

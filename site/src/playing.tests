@@ -58,6 +58,12 @@ pub fn sweep_warning(tab: BrowserTab) -> Text {
 
 pub fn comparison(tab: BrowserTab) -> List<Text> { tab.texts(css(".comparison :is(h3, p)")) }
 
+// The archive has to be open.
+pub fn strike_board(tab: BrowserTab, number: Int) {
+  tab.click("Strike out board {number}")
+  tab.click("Strike it out")
+}
+
 pub fn sweep_table(tab: BrowserTab) {
   tab.click("New board")
   tab.click("Sweep the board")

@@ -3,7 +3,7 @@
 import json
 import storage
 import time { Date }
-import ./rules/archive { Archive, Standing }
+import ./rules/archive { Archive, Entry, Standing }
 import ./rules/board { Board }
 
 const archive_key = "archive"
@@ -50,6 +50,13 @@ pub fn keep(board: Board, date: Date? = none) -> Standing {
   }
 
   @archive.standing_of(board)
+}
+
+// Returns false if the board is still there, since the change couldn't be stored.
+pub fn strike_out(entry: Entry) -> Bool {
+  read_again()
+  var changed = copy @archive
+  not changed.strike_out(entry.board) or save(changed)
 }
 
 fn save(changed: Archive) -> Bool {

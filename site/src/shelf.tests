@@ -1,7 +1,8 @@
+import random
 import test_tabs { BrowserTab, css, open_blank_tab, open_tab, role, wait }
 import ./playing {
   announced_count, finish, open_board, open_played, open_with, quick_board, quick_seed,
-  stored_entries, sweep_table, sweep_warning,
+  stored_entries, strike_board, sweep_table, sweep_warning,
 }
 import ./rules/archive { Entry }
 import ./rules/players { board_at, board_of, play_at }
@@ -155,4 +156,38 @@ test "a board in play that can't be read costs the archive nothing" {
   tab.press("space")
   tab.press("enter")
   expect tab.stored(:local, "archive") == before
+}
+
+type Deed = finish_a_board | reload | strike_the_newest | sweep
+
+test "whatever two tabs do, the archive has each finished board once, until it's struck out" {
+  set_time_limit(120s)
+  tabs = [open_board(0, [100]), open_tab("/")]
+  var expected = List<Entry>(), finished = 0
+  var rng = random.new(each(0..3))
+  for _ in 0..12 {
+    tab = tabs[rng.below(2)]
+    match Deed.all[rng.below(Deed.all.size)] {
+      :finish_a_board => {
+        finished += 1
+        finish(tab, quick_board(finished))
+        expected.push(Entry { number: finished, board: quick_board(finished), date: today })
+        wait(1.5s)
+        tab.click("Hear the verdict")
+      }
+      :reload => tab.reload()
+      :strike_the_newest => {
+        newest = expected.pop() else continue
+        tab.click("The archive")
+        strike_board(tab, newest.number)
+        tab.click("Back to the table")
+      }
+      :sweep => if tab.is_visible("New board") { sweep_table(tab) }
+    }
+
+    expect stored_entries(tab) == expected
+    expect tabs.all(other => other.is_visible("The archive") == not expected.is_empty())
+  }
+
+  expect finished > 0
 }

@@ -2,6 +2,8 @@
 import fields
 import locale
 import extra/data_table
+import widgets/dialog
+import widgets/toasts
 import ../findings
 import ../game
 import ../rules/archive { Entry }
@@ -9,6 +11,7 @@ import ../rules/history { Record }
 import ../rules/look { Feature }
 import ../rules/orders { orders_in_board }
 import ../rules/verdict { verdict_on }
+import ../shelf
 import ./report { JointVerdict, Report }
 
 // Like a reading, it waits for the rice to be counted.
@@ -104,6 +107,7 @@ view BoardList(records: [Record], on.open: Entry) {
       numeric: true,
     ),
     data_table.column("close", "Within a tenth", sortable: false, width: 120, numeric: true),
+    data_table.actions_column("Strike out", width: 110),
   ]
   live table = data_table.table(@lines, line => line.name, @columns, is_paged: false)
 
@@ -117,8 +121,30 @@ view BoardList(records: [Record], on.open: Entry) {
       entry = records.first_where(record => record.entry.number == line.number)?.entry else return
       match field {
         "name" => <button class="small" on.click={on.open(entry)}>{line.name}</button>
+        "actions" => <button
+          class="small ghost"
+          aria-label="Strike out board {line.number}"
+          on.click={await ask_to_strike_out(entry)}
+        >
+          "Strike out"
+        </button>
         else => "{@table.cell_text(line, field)}"
       }
     }
   </data_table.Table>
+}
+
+fn ask_to_strike_out(entry: Entry) {
+  if not await dialog.confirm(
+    "Strike out board {entry.number}?",
+    "It will leave the archive for good.",
+    accept: "Strike it out",
+    is_destructive: true,
+  ) {
+    return
+  }
+
+  if not shelf.strike_out(entry) {
+    toasts.show("That couldn’t be stored, so board {entry.number} is still here.", kind: :error)
+  }
 }

@@ -1,9 +1,10 @@
 import json
-import test_tabs { BrowserTab, css, open_blank_tab, role, wait }
+import test_tabs { BrowserTab, css, open_tab, role, wait }
 import ../playing {
-  announced_count, finish, hold_key, open_board, open_with, pour_grains, quick_board, quick_seed,
-  tap_key,
+  announced_count, comparison, finish, hold_key, open_board, open_with, pour_grains, quick_board,
+  quick_seed, stored_entries, strike_board, sweep_table, sweep_warning, tap_key,
 }
+import ../rules/archive { archive_of }
 import ../rules/board { Board }
 import ../rules/players { board_at, board_of, play_at, play_by }
 
@@ -25,7 +26,7 @@ test "a board that's reloaded during its last march is listed, with its date and
   finish(tab, board_at(0.6, quick_seed))
   tab.reload()
   tab.click("The archive")
-  expect rows(tab) == ["Board 1 Mar 1, 2027 You judge by coverage. −40% 0% 0% 16 of 64"]
+  expect rows(tab) == ["Board 1 Mar 1, 2027 You judge by coverage. −40% 0% 0% 16 of 64 Strike out"]
   expect joint(tab)
     == ["There’s no joint verdict.", "A joint verdict needs another board that I can judge."]
 }
@@ -61,8 +62,8 @@ test "boards are listed newest first, each figure in its own column" {
 
   // Nine tenths of each request is within a tenth of it, but for 32 of 36 and 43 of 48.
   expect rows(tab) == [
-    "Board 2 Undated You judge by crowding. 0% +50% −10% 6 of 64",
-    "Board 1 Undated You judge by number. −20% 0% 0% 16 of 64",
+    "Board 2 Undated You judge by crowding. 0% +50% −10% 6 of 64 Strike out",
+    "Board 1 Undated You judge by number. −20% 0% 0% 16 of 64 Strike out",
   ]
 }
 
@@ -168,4 +169,72 @@ test "joint ranges are rough if a board's are" {
   // At 0.5, three pours of 200 shorter grains empty the jar.
   expect open_archive([0.5, 0.5]).texts(css(".finding small"))[0]
     == "Rough range: −50% to −50%. It can’t allow for 6 pours that emptied the jar or missed fourfold."
+}
+
+fn listed(tab: BrowserTab) -> List<Text> { tab.texts(css(".boards tbody td:first-child")) }
+
+test "a board that's struck out leaves the comparisons and the table alone, and never comes back" {
+  set_time_limit(120s)
+  tab = open_with(board_at(1.25, 3), [board_at(0.6, 1), board_at(0.8, 2)])
+  (before, on_table) = (all_stored(tab), tab.stored(:local, "board"))
+  tab.click("The archive")
+  tab.click("Strike out board 2")
+  expect tab.is_visible("Strike out board 2?")
+  tab.click("Cancel")
+  expect all_stored(tab) == before and listed(tab) == ["Board 3", "Board 2", "Board 1"]
+
+  strike_board(tab, 2)
+  tab.click("Back to the table")
+  expect comparison(tab)[..2]
+    == ["Compared with board 1", "Grain size fools you the other way now, from −40% to +25%."]
+
+  tab.click("The archive")
+  strike_board(tab, 3)
+  tab.reload()
+  expect tab.texts(css(".finding strong")) == ["+25%", "0%", "0%"] and comparison(tab).is_empty()
+  expect tab.stored(:local, "board") == on_table
+  expect sweep_warning(tab) == "This one has been struck out of the archive, so it will be lost."
+  sweep_table(tab)
+  finish(tab, quick_board(4))
+  tab.reload()
+  tab.click("The archive")
+  expect listed(tab) == ["Board 4", "Board 1"]
+}
+
+test "striking out the only board leaves a way back, and no archive to open" {
+  tab = open_archive([0.6])
+  strike_board(tab, 1)
+  expect tab.is_visible("The archive is empty.")
+  tab.click("Back to the table")
+  expect tab.is_visible("Order 1 of 64") and not tab.is_visible("The archive")
+}
+
+test "a strike that can't be stored is said to have failed" {
+  tab = open_archive([0.6])
+  tab.set_storage_full(true)
+  strike_board(tab, 1)
+  expect tab.is_visible("That couldn’t be stored, so board 1 is still here.")
+  expect listed(tab) == ["Board 1"]
+}
+
+test "a yes strikes out no other board that has taken the number since" {
+  tab = open_archive([0.6])
+  tab.click("Strike out board 1")
+  tab.store(
+    :local,
+    "archive",
+    json.encode(archive_of([board_at(0.8, 7)])),
+    is_heard: each(true, false),
+  )
+  tab.click("Strike it out")
+  expect stored_entries(tab).map(entry => entry.board) == [board_at(0.8, 7)]
+}
+
+test "a report gives way to the list when another tab strikes its board out" {
+  tab = open_archive([0.6, 0.8])
+  tab.click("Board 1")
+  other = open_tab("/")
+  other.click("The archive")
+  strike_board(other, 1)
+  expect listed(tab) == ["Board 2"]
 }
