@@ -12,6 +12,7 @@ import ../rules/look { Feature }
 import ../rules/orders { orders_in_board }
 import ../rules/verdict { verdict_on }
 import ../shelf
+import ./charts { TrendPlot }
 import ./report { JointVerdict, Report }
 
 // Like a reading, it waits for the rice to be counted.
@@ -43,6 +44,7 @@ pub view ArchiveRoom() {
         <LeaveButton/>
       </header>
       <JointVerdict records={@records}/>
+      if not @records.is_empty() { <Trends records={@records}/> }
       <section class="panel">
         <h3>"The boards"</h3>
         <BoardList records={@records} on.open={@opened = value}/>
@@ -53,6 +55,26 @@ pub view ArchiveRoom() {
 
 view LeaveButton() {
   <button on.click={game.close_archive()}>"Back to the table"</button>
+}
+
+view Trends(records: [Record]) {
+  <section class="panel">
+    <h3>"From board to board"</h3>
+    <div class="trends">
+      for feature in Feature.all {
+        <figure>
+          <figcaption>{findings.title(feature)}</figcaption>
+          <TrendPlot feature={feature} records={records}/>
+        </figure>
+      }
+    </div>
+    <small>
+      "Each dot is a board’s figure, and its bar is the range."
+      if records.any(record => not record.is_judged()) {
+        " A hollow dot is a board that the clerk couldn’t judge."
+      }
+    </small>
+  </section>
 }
 
 fn date_of(entry: Entry) -> Text { entry.date.map(day => locale.date(day)) else "Undated" }
@@ -88,10 +110,10 @@ fn line_for(record: Record) -> Line {
 view BoardList(records: [Record], on.open: Entry) {
   live lines = records.map(line_for).reversed()
   live columns = [
-    data_table.column("name", "Board", sortable: false, width: 120),
-    data_table.column("date", "Date", sortable: false, width: 130),
+    data_table.column("name", "Board", sortable: false),
+    data_table.column("date", "Date", sortable: false),
     data_table.column("verdict", "Verdict", sortable: false, cell_class: "wrap"),
-    data_table.column("grain", findings.title(:grain), sortable: false, width: 100, numeric: true),
+    data_table.column("grain", findings.title(:grain), sortable: false, numeric: true),
     data_table.column(
       "spread",
       findings.title(:spread),
@@ -106,10 +128,14 @@ view BoardList(records: [Record], on.open: Entry) {
       width: 100,
       numeric: true,
     ),
-    data_table.column("close", "Within a tenth", sortable: false, width: 120, numeric: true),
+    data_table.column("close", "Within a tenth", sortable: false, numeric: true),
     data_table.actions_column("Strike out", width: 110),
   ]
-  live table = data_table.table(@lines, line => line.name, @columns, is_paged: false)
+
+  // They're all on one page. An unpaged table has only the rows that are in view, and a least
+  // width.
+  live one_page = data_table.Query { page_size: max(1, @lines.size) }
+  live table = data_table.table(@lines, line => line.name, @columns, query: @one_page)
 
   <data_table.Table
     table={@table}

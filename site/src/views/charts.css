@@ -18,3 +18,9 @@ text { fill: var(--parchment); font-size: 11.5px; text-anchor: middle }
 
 .order { fill: var(--ivory); opacity: 0.6 }
 .fit { stroke: var(--brass); stroke-width: 2.5; stroke-linecap: round }
+
+.course { fill: none; stroke: var(--brass); stroke-width: 1 }
+.board line { stroke: var(--ivory); opacity: 0.35 }
+.board circle { fill: var(--brass) }
+.board.unjudged line { opacity: 0.15 }
+.board.unjudged circle { fill: var(--baize); stroke: var(--parchment) }

@@ -1,5 +1,7 @@
-// The report's drawings: a map of the ways to judge, and each order's miss against each feature.
+// The clerk's drawings: a map of the ways to judge, each order's miss against each feature, and
+// each figure from board to board.
 import ../findings
+import ../rules/history { Record }
 import ../rules/look { Feature, Level }
 import ../rules/reading { Effect, Reading, miss }
 import ../rules/tally { Tally }
@@ -129,4 +131,63 @@ table level_name(feature: Feature, level: Level) -> Str {
   :spread | :high   => "wider"
   :square | :low    => "smaller"
   :square | :high   => "larger"
+}
+
+// How far a trend's scale may reach each way, in doublings: +25%, +50%, +100%, +300% or +700%.
+const trend_reaches = [0.3219, 0.585, 1.0, 2.0, 3.0]
+
+fn reach_for(ends: [F64]) -> F64 {
+  farthest = ends.max() else 0.0
+  trend_reaches.first_where(reach => reach >= farthest) else farthest
+}
+
+fn trend_x(position: Int, count: Int) -> F64 { 56.0 + 236.0 * (F64(position) + 0.5) / F64(count) }
+
+// One figure and its range, from the oldest board to the newest. All three share one scale.
+pub view TrendPlot(feature: Feature, records: [Record]) {
+  effects = records.flat_map(record => Feature.all.map(other => record.reading.effect(other)))
+  top = reach_for(effects.map(effect => effect.size + effect.margin))
+  bottom = -reach_for(effects.map(effect => effect.margin - effect.size))
+  unit = 180.0 / (top - bottom)
+  width = (190.0 / F64(records.size)).clamp(1.0, 10.0)
+
+  // Some of the boards are numbered, counting back from the newest.
+  label_step = records.size.ceil_div(6)
+  judged = List
+    .filled_by(records.size, position => position)
+    .filter(position => records[position].is_judged())
+  corners = judged.map(position => {
+    "{trend_x(position, records.size)},{-unit * records[position].reading.effect(feature).size}"
+  })
+
+  <svg
+    class="trend"
+    viewBox="0 {-unit * top - 14.0} 300 222"
+    role="img"
+    aria-label="{findings.title(feature)} and its range, from board to board"
+  >
+    for i, doublings in [bottom, 0.0, top] key i {
+      y = -unit * doublings
+      <line class="border" x1="52" x2="300" y1={y} y2={y}/>
+      <text class="tick" x="44" y={y + 4.0}>{findings.percent_of(doublings)}</text>
+    }
+    <polyline class="course" points={corners.join(" ")}/>
+    for position, record in records key record.entry.number {
+      effect = record.reading.effect(feature)
+      x = trend_x(position, records.size)
+      <g class="board" class.unjudged={not record.is_judged()}>
+        <line
+          x1={x}
+          x2={x}
+          y1={-unit * (effect.size + effect.margin)}
+          y2={-unit * (effect.size - effect.margin)}
+          stroke-width={width}
+        />
+        <circle cx={x} cy={-unit * effect.size} r={max(1.0, 0.3 * width)}/>
+      </g>
+      if (records.size - 1 - position) % label_step == 0 {
+        <text class="board-number" x={x} y={20.0 - unit * bottom}>"{record.entry.number}"</text>
+      }
+    }
+  </svg>
 }

@@ -1,6 +1,7 @@
 import test_tabs { BrowserTab, css }
-import ../playing { open_played }
-import ../rules/players { Player, play_by, play_by_stopwatch }
+import ../playing { open_played, open_with }
+import ../rules/board { Board }
+import ../rules/players { Player, board_at, board_of, play_by, play_by_stopwatch }
 
 with test_tabs
 
@@ -77,4 +78,33 @@ test "the map puts a player by the judge that the clerk names, and nowhere if he
   tab = open_played(tallies)
   headline = tab.texts(css(".verdict h2")).join("")
   expect judge_on_map(tab) == Judge.all.first_where(judge => headline.ends_with("by {judge.name}."))
+}
+
+test "the archive's chart follows each figure and its range, and its line skips an unjudged board" {
+  var one_miss = Player {}.play(1)
+  one_miss[0].poured = 100
+  boards = [
+    board_at(0.6, 2),
+    board_of(3, play_by(3, _ => 100.0)),
+    board_at(1.3, 4),
+    board_of(1, one_miss),
+  ]
+  tab = open_with(Board(5), boards)
+  tab.click("The archive")
+  grain = ".trends figure:first-child"
+  expect tab.texts(css("{grain} text")) == ["−50%", "0%", "+50%", "1", "2", "3", "4"]
+
+  // The scale's 1.585 doublings are 180 high, and −40% and +30% are −0.737 and 0.379 doublings.
+  dots = [1, 2, 3, 4].map(n => "{grain} g:nth-of-type({n}) circle")
+  expect dots.map(dot => number(tab, dot, "cy").round()) == [84.0, 0.0, -43.0, 2.0]
+  expect dots.map(dot => number(tab, dot, "cx")) == [85.5, 144.5, 203.5, 262.5]
+  course = tab.attribute(css("{grain} .course"), "points") else ""
+  expect course.words().list().map(corner => Text(corner.cut(',').0)) == ["85.5", "203.5", "262.5"]
+  expect tab.count(css("{grain} .unjudged")) == 1
+    and tab.count(css("{grain} g:nth-of-type(2).unjudged")) == 1
+
+  // The one miss makes each effect 0.0208 ± 0.0358, upward for spacing alone.
+  bars = [1, 2, 3].map(n => ".trends figure:nth-child({n}) g:nth-of-type(4) line")
+  expect bars.map(bar => ["y1", "y2"].map(end => number(tab, bar, end).to_fixed(1)).join(" "))
+    == ["-1.7 6.4", "-6.4 1.7", "-1.7 6.4"]
 }
