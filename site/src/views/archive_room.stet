@@ -28,6 +28,12 @@ pub view ArchiveRoom() {
   // These are read here, so that going from a report to the list doesn't read them all again.
   live records = game.archived.map(Record.of)
 
+  task start_at_top {
+    restart on @opened
+
+    Window.scroll_to("app")
+  }
+
   if @records.first_where(other => other.entry == @opened) is some(record) {
     <Report
       title="Board {record.entry.number} · {date_of(record.entry)} · The clerk’s verdict"
@@ -54,7 +60,14 @@ pub view ArchiveRoom() {
 }
 
 view LeaveButton() {
-  <button on.click={game.close_archive()}>"Back to the table"</button>
+  <button
+    on.click={
+      game.close_archive()
+      Window.scroll_to("app")
+    }
+  >
+    "Back to the table"
+  </button>
 }
 
 view Trends(records: [Record]) {

@@ -114,17 +114,18 @@ test "looking through the archive moves no rice and stores nothing" {
   expect tab.is_visible("Order 5 of 64") and announced_count(tab) == 3
 }
 
-test "opening the archive stops a pour, and a finger finds its top on a phone" {
+test "opening the archive stops a pour, and each screen begins at its top, on a phone too" {
+  (width, height) = each((360, 640), (1280, 800))
   tab = open_with(part_played(4), List.filled_by(5, seed => board_at(0.6, seed)))
-  tab.resize(360, 640)
+  tab.resize(width, height)
   tab.key_down("space")
-  tab.tap("The archive")
-  expect 0.0 <= tab.bounding_box(role(:heading, "The archive")).y < 100.0
-  tab.tap("Board 1")
-  expect 0.0 <= tab.bounding_box(css(".eyebrow")).y < 100.0
-  tab.tap("Back to the table")
-  expect tab.count(css(".held")) == 0
-  expect 0.0 <= tab.bounding_box(css(".speech")).y < 100.0
+  for button in ["The archive", "Board 1", "Back to the table"] {
+    tab.scroll_by(css("main"), 0.0, 100.0)
+    tab.tap(button)
+    expect tab.bounding_box(css(".masthead")).y == 0.0
+  }
+
+  expect tab.is_visible("Hold to pour") and tab.count(css(".held")) == 0
 }
 
 // Opens the archive on boards at each of these. 0 stands for 100 grains for every order.
