@@ -3,6 +3,7 @@ svg { display: block; width: 100%; overflow: visible }
 
 text { fill: var(--parchment); font-size: 11.5px; text-anchor: middle }
 .name { fill: var(--ivory); font: 17px var(--font-heading); text-transform: capitalize }
+.name, .motto { stroke: var(--baize); stroke-width: 3; stroke-linejoin: round; paint-order: stroke }
 .tick { text-anchor: end }
 
 .border { fill: none; stroke: var(--line) }

@@ -29,6 +29,14 @@ pub view JudgeMap(reading: Reading) {
     if @has_mark {
       <PlayerMark grain={reading.grain} spread={reading.spread}/>
     }
+
+    // The names come last, so that a wide margin lies under them.
+    for judge in Judge.all if not judge.goes_by_square() {
+      <Name
+        judge={judge}
+        mark={if @has_mark { extent_of_mark(reading.grain, reading.spread) } else { none }}
+      />
+    }
   </svg>
 }
 
@@ -45,17 +53,53 @@ view Landmark(judge: Judge) {
   (left, right) = look_alikes(judge) else return
   (x, y) = (map_x(judge.grain), map_y(judge.spread))
 
-  // Names keep away from the lines between the marks, which is where most players land.
-  name_y = if judge == :crowding { y - 75.0 } else { y + 44.0 }
-
   <g class="landmark {judge.name}">
     <circle cx={x} cy={y} r="3"/>
     <MiniSquare heap={left} x={x - 27.0} y={y - 33.0}/>
     <text x={x} y={y - 29.0}>"="</text>
     <MiniSquare heap={right} x={x + 27.0} y={y - 33.0}/>
-    <text class="name" x={x} y={name_y}>{judge.title}</text>
-    <text x={x} y={name_y + 15.0}>{findings.motto(judge)}</text>
   </g>
+}
+
+// What the player's dot and its label cover, about the line `x`.
+data Extent { x: F64, top: F64, bottom: F64 }
+
+const half_mark_width = 18.0
+const half_name_width = 62.0
+
+fn extent_of_mark(grain: Effect, spread: Effect) -> Extent {
+  Extent {
+    x: map_x(grain.size),
+    top: map_y(spread.size + spread.margin) - 22.0,
+    bottom: map_y(spread.size) + 7.0,
+  }
+}
+
+// Names keep away from the lines between the marks, which is where most players land. If one lands
+// on a name all the same, it goes above its heaps, or aside where there's no room for that.
+fn place_of_name(judge: Judge, mark: Extent?) -> (F64, F64) {
+  x = map_x(judge.grain)
+  y = map_y(judge.spread) + (if judge == :crowding { -75.0 } else { 44.0 })
+  player = mark else return (x, y)
+  clearance = half_mark_width + half_name_width
+  if (player.x - x).abs() >= clearance or player.bottom < y - 18.0 or player.top > y + 20.0 {
+    return (x, y)
+  }
+
+  if judge.spread == 0.0 {
+    (x, -84.0)
+  } else if player.x > 0.0 {
+    (-clearance, y)
+  } else {
+    (clearance, y)
+  }
+}
+
+view Name(judge: Judge, mark: Extent?) {
+  (x, y) = place_of_name(judge, mark)
+
+  <text class="name" x={x} y={y}>{judge.title}</text>
+  <text class="motto" x={x} y={y + 15.0}>{findings.motto(judge)}</text>
 }
 
 data Sketch { count: Int, length: F64 = 2.4, radius: F64 = 15.5 }

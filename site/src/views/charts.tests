@@ -1,3 +1,4 @@
+import json
 import test_tabs { BrowserTab, css }
 import ../playing { open_played, open_with }
 import ../rules/board { Board }
@@ -78,6 +79,45 @@ test "the map puts a player by the judge that the clerk names, and nowhere if he
   tab = open_played(tallies)
   headline = tab.texts(css(".verdict h2")).join("")
   expect judge_on_map(tab) == Judge.all.first_where(judge => headline.ends_with("by {judge.name}."))
+}
+
+test "a name is clear of the player's mark wherever that lands, however wide its margin" {
+  // 0.34 is the widest margin of a reading that has a mark.
+  margin = each(0.0, 0.1, 0.34)
+  for across in -40..=40 {
+    for up in -40..=40 {
+      mark = extent_of_mark(
+        Effect { size: F64(across) / 25.0, margin },
+        Effect { size: F64(up) / 25.0, margin },
+      )
+      for judge in Judge.all.filter(it => not it.goes_by_square()) {
+        (x, y) = place_of_name(judge, mark)
+        expect (x - mark.x).abs() >= 80.0 or mark.bottom < y - 18.0 or mark.top > y + 20.0
+      }
+    }
+  }
+}
+
+test "as they're drawn, no name or motto meets the player's mark, another name or a heap" {
+  set_time_limit(120s)
+  tab = open_played(Player {}.play(1))
+  tab.resize(each(360, 1280), 800)
+
+  // The first is grain −13% and spacing −18%, and the others land on or beside each name.
+  places = [
+    (0.2, -0.286), (0.0, -0.45), (1.0, -0.35), (-1.0, -0.4), (0.5, -0.4), (0.1, -1.3), (-0.1, 1.4),
+  ]
+  for (coverage, crowding) in places {
+    player = Player { coverage, crowding, wobble: 0.1, bias: -0.3 }
+    tab.store(:local, "board", json.encode(board_of(1, player.play(1))))
+    others = tab.bounding_boxes(css(".map :is(.you, .your-name, .heap rect)"))
+    words = tab.bounding_boxes(css(".map :is(.name, .motto)"))
+    expect others.size == 12 and words.size == 10
+    for i, box in words {
+      expect not others.any(other => other.overlaps(box))
+      expect not words[i / 2 * 2 + 2..].any(other => other.overlaps(box))
+    }
+  }
 }
 
 test "the archive's chart follows each figure and its range, and its line skips an unjudged board" {
