@@ -52,3 +52,17 @@ test "the ledger leaves a pour as it was, and doesn't tell a tally before it's c
   wait(2s)
   expect tab.count(css(".ledger tbody tr")) == 2
 }
+
+test "a report's ledger has room for every order, on a phone too" {
+  tab = open_played(Player {}.play(1))
+  tab.resize(each(360, 1280), 640)
+  (ledger, rows) = (tab.bounding_box(css(".ledger")), tab.bounding_boxes(css(".ledger tbody tr")))
+  expect tab.is_visible("All 64 orders") and rows.size == 64
+  expect rows[63].y + rows[63].height <= ledger.y + ledger.height + 1.0
+}
+
+test "the ledger at the counter says how many orders it holds, and that it scrolls" {
+  tab = open_played(Player {}.play(1)[..40])
+  tab.click("The ledger")
+  expect tab.is_visible("40 orders in all. Scroll for any that don’t fit.")
+}

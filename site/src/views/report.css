@@ -18,7 +18,6 @@
 .finding.clear strong { color: var(--brass) }
 .finding p { flex: 1 }
 
-.report :global(.ledger) { max-height: 26rem }
 .report :global(.ledger :is(table, thead, tr, th, td)) { background: #0c1d1b }
 
 @media (max-width: 54rem) {

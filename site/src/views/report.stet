@@ -89,6 +89,7 @@ pub view Report(title: Str, reading: Reading, board: Board, children: view()) {
     </section>
     <section class="panel">
       <h3>"The ledger"</h3>
+      <small>"All {@tallies.size} orders"</small>
       <Ledger tallies={@tallies}/>
     </section>
   </main>
