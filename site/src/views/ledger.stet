@@ -25,7 +25,7 @@ pub view Ledger(tallies: [Tally]) {
   live columns = [
     data_table.column("position", "Square", width: 90),
     data_table.column("order", "Order", sortable: false, width: 140),
-    data_table.column("look", "You had"),
+    data_table.column("look", "You had", cell_class: "wrap"),
     data_table.column("asked", "Asked", width: 100, numeric: true),
     data_table.column("poured", "Poured", width: 100, numeric: true),
     data_table.column("miss", "Miss", width: 100, numeric: true),
@@ -33,7 +33,7 @@ pub view Ledger(tallies: [Tally]) {
   live table =
     data_table.table(@entries, entry => square_name(entry.position), @columns, is_paged: false)
 
-  <data_table.Table table={@table} label="The clerk’s ledger" class="ledger">
+  <data_table.Table table={@table} label="The clerk’s ledger" class="ledger in-pane">
     view cell(entry, field) {
       match field {
         "position" => "{square_name(entry.position)}"
