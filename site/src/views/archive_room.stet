@@ -25,8 +25,9 @@ pub view ArchiveButton() {
 pub view ArchiveRoom() {
   var opened: Entry? = none
 
-  // These are read here, so that going from a report to the list doesn't read them all again.
-  live records = game.archived.map(Record.of)
+  // Each board is read once as the archive opens, and not again at each strike or change of screen.
+  var read_already = Map.of(game.archived, entry => (entry, Record.of(entry)))
+  live records = game.archived.map(entry => @read_already.get(entry) else Record.of(entry))
 
   task start_at_top {
     restart on @opened
