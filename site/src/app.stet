@@ -13,7 +13,8 @@ import ./views/progress { Progress }
 import ./views/report { TableReport }
 
 // Nothing is saved but a tally, a new board, a change to the archive and the sound switch.
-claim never uses Storage.set except [game.record_tally, game.sweep_board, shelf.keep, shelf.strike_out, sound.toggle]
+claim never uses Storage.set except [game.record_tally, game.sweep_board, shelf.save, sound.toggle]
+claim never uses shelf.save except [shelf.keep, shelf.strike_out]
 
 // The number that's saved is that of the grains which have just been sent marching.
 claim before game.record_tally(_, poured) {

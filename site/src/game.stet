@@ -46,9 +46,8 @@ pub live tallies = {
 }
 
 // Nor is the board that it finishes.
-pub live archived = shelf.archive.kept().filter(entry => {
-  not (@is_counting and entry.board.seed == @turn.seed)
-})
+pub live archived =
+  shelf.archive.kept().filter(entry => { not (@is_counting and entry.board.seed == @turn.seed) })
 
 pub live current_board = @saved.value
 pub live is_complete = @saved.value.is_complete()
@@ -143,7 +142,8 @@ pub fn open_archive() {
 
 pub fn close_archive() { @is_archive_open = false }
 
-// `shown` is the board as it was when the player was asked. The archive may have been damaged since.
+// `shown` is the board as it was when the player was asked. The archive may have been damaged
+// since.
 pub fn start_over(shown: Board, was_called_kept: Bool) {
   if shelf.keep(shown) is :missing and was_called_kept {
     toasts.show("This board couldn’t be stored after all, so it hasn’t been swept.", kind: :error)

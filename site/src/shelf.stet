@@ -60,6 +60,9 @@ pub fn strike_out(entry: Entry) -> Bool {
 }
 
 fn save(changed: Archive) -> Bool {
+  // The archive's troubles never reach the board in play.
+  claim before Storage.set(_, name, _) { name.starts_with("archive") }
+
   if @found is none and @stored is some(text) and not set_aside(text) { return false }
   is_saved = Storage.set(:local, archive_key, json.encode(changed))
   read_again()
@@ -70,6 +73,8 @@ fn save(changed: Archive) -> Bool {
 fn set_aside(text: Str) -> Bool {
   var copies = 1, name = "{archive_key}.unread"
   while Storage.get(:local, name) is some(earlier) {
+    invariant name.starts_with("archive")
+
     if earlier == text { return true }
     copies += 1
     name = "{archive_key}.unread.{copies}"

@@ -32,7 +32,9 @@ pub fn Archive.new() -> Archive { Archive { entries: [] } }
 
 // The boards that haven't been struck out, oldest first.
 pub fn Archive.kept(self) -> List<Entry> {
-  claim result == @entries.filter(entry => not entry.is_struck)
+  claim every entry in @entries { result.has(entry) == not entry.is_struck }
+  claim every entry in result { @entries.has(entry) }
+  claim every i in 1..result.size { result[i - 1].number < result[i].number }
 
   @entries.filter(entry => not entry.is_struck)
 }

@@ -32,6 +32,11 @@ pub fn compared_with(entries: [Entry], board: Board) -> Record? {
     }
   }
 
+  // A judged board that has a judged one before it is always compared.
+  claim if entries.find_where(entry => entry.board == board) is some(now) {
+    (result is not none) == (is_judged(entries[now]) and entries[..now].any(is_judged))
+  }
+
   position = try entries.find_where(entry => entry.board == board)
   if not is_judged(entries[position]) { return none }
   Record.of(entries[try entries[..position].find_last_where(is_judged)])
@@ -54,13 +59,15 @@ pub fn together(records: [Record]) -> Together {
   // He says that an eye has just changed only of the last two judged boards, if they differ
   // clearly.
   claim if result is :just_changed(was, now) {
-    was == all_judged[last - 1] and now == all_judged[last] and differ(was.reading, now.reading)
+    identical(was, all_judged[last - 1])
+      and identical(now, all_judged[last])
+      and differ(was.reading, now.reading)
   }
 
   // They're the last two to five judged boards, and none differs clearly from the newest.
   claim if result is :joint(boards) {
     2 <= boards.size <= 5
-      and boards == all_judged[all_judged.size - boards.size..]
+      and identical(boards[..], all_judged[all_judged.size - boards.size..])
       and every i in all_judged.size - boards.size..last {
         not differ(all_judged[i].reading, all_judged[last].reading)
       }

@@ -47,7 +47,9 @@ view LedgerButton() {
   if @is_open {
     <Dialog class="ledger-dialog" aria-label="Your orders so far" on.close={@is_open = false}>
       <h2>"Your orders so far"</h2>
-      <p>"{game.tallies.size.with_noun("order", "orders")} in all. Scroll for any that don’t fit."</p>
+      <p>
+        "{game.tallies.size.with_noun("order", "orders")} in all. Scroll for any that don’t fit."
+      </p>
       <Ledger tallies={game.tallies}/>
       <footer><button class="primary" on.click={@is_open = false}>"To the rice"</button></footer>
     </Dialog>
