@@ -202,7 +202,7 @@ live is_archive_notice_up = shelf.is_loss_untold and @round.seconds == 0.0
 task announce_lost_archive {
   run while @is_archive_notice_up
 
-  notice = "The archive couldn’t be read, so the clerk has put its text aside and begun another."
+  notice = "The archive couldn’t be read. The clerk is keeping its text, and starting another."
   _ = await toasts.show_with_button(notice, "OK", kind: :warning, duration: 0s)
   shelf.mark_loss_told()
 }

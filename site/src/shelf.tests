@@ -95,7 +95,7 @@ test "a board that was called kept isn't swept unless it still is" {
 }
 
 const lost_archive =
-  "The archive couldn’t be read, so the clerk has put its text aside and begun another."
+  "The archive couldn’t be read. The clerk is keeping its text, and starting another."
 
 fn open_damaged(table: Board, text: Str) -> BrowserTab {
   tab = open_blank_tab()
