@@ -239,3 +239,11 @@ test "a report gives way to the list when another tab strikes its board out" {
   strike_board(other, 1)
   expect listed(tab) == ["Board 2"]
 }
+
+test "random clicks, keys and reloads in the archive break nothing" {
+  set_time_limit(120s)
+  tab = open_archive([0.6, 0.8, 0.0, 0.8])
+  tab.set_frame_rate(10)
+  tab.run_random_steps(40)
+  expect tab.is_visible("Pour Me Two Hundred")
+}
