@@ -47,14 +47,15 @@ pub live tallies = {
 
 // Nor is the board that it finishes.
 pub live archived =
-  shelf.archive.kept().filter(entry => { not (@is_counting and entry.board.seed == @turn.seed) })
+  shelf.archive.kept().filter(entry => { not (@is_counting and entry.board.turn() == @turn) })
 
 pub live current_board = @saved.value
 pub live is_complete = @saved.value.is_complete()
 
 // Finding the paces lays out all 64 orders, so it's done once for a board.
 live seed = @saved.value.seed
-live paces = paces_of(@seed)
+live repeat_seed = @saved.value.repeat_seed
+live paces = paces_of(@seed, repeat_seed: @repeat_seed)
 
 pub live reading = take_reading(@tallies, @paces)
 pub live report = if @is_report_open { @reading } else { none }

@@ -1,4 +1,4 @@
-import ./players { board_at, board_of, play_at }
+import ./players { board_at, board_of, play_at, repeat_at }
 
 pub fn archive_of(boards: [Board]) -> Archive {
   var archive = Archive()
@@ -21,6 +21,14 @@ test "a finished board is entered once, and an unfinished one never" {
 
 test "two boards that share a seed but not their tallies are both kept" {
   expect numbers(archive_of([board_at(0.6, 1), board_at(0.8, 1)])) == [1, 2]
+}
+
+test "a repeat is a board of its own, even with the same tallies as one that's kept or struck out" {
+  (first, second, third) = (board_at(0.6, 1), repeat_at(0.6, 1, 7), repeat_at(0.6, 1, 8))
+  var archive = archive_of([first, second])
+  expect archive.strike_out(second) and archive.enter(third, none)
+  archive = json.decode<Archive>(json.encode(archive))
+  expect archive.kept() == [Entry { number: 1, board: first }, Entry { number: 3, board: third }]
 }
 
 test "a board that's struck out doesn't come back, and nor does its number" {

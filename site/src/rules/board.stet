@@ -5,42 +5,61 @@ import ./orders { deal, orders_in_board }
 import ./round { Round }
 import ./tally { Count, Tally }
 
-pub type Board { pub readonly seed: Int, pub readonly poured: List<Count> = [] }
+// `seed` deals the orders. A board that repeats another's has that seed too, and `repeat_seed`
+// tells it apart, even if their tallies are the same.
+pub type Board {
+  pub readonly seed: Int,
+  pub readonly repeat_seed: Int? = none,
+  pub readonly poured: List<Count> = [],
+}
   claim @poured.size <= orders_in_board
 
   // No method changes a tally or takes one back, even one that's added later.
-  claim every method { @seed == old @seed and @poured.starts_with(old @poured) }
+  claim every method {
+    @seed == old @seed and @repeat_seed == old @repeat_seed and @poured.starts_with(old @poured)
+  }
 
 pub Board is Json
 
 // One order of one board.
-pub data Turn { seed: Int, position: Int } where 0 <= position < orders_in_board
+pub data Turn { seed: Int, repeat_seed: Int? = none, position: Int }
+  where 0 <= position < orders_in_board
 
+// An order that's repeated gets a new pace, or its time could be learned from the last board.
 pub fn Turn.round(self) -> Round {
   claim result.order == deal(@seed)[@position]
 
-  Round(deal(@seed)[@position], random.stream(@seed, @position + 1))
+  Round(deal(@seed)[@position], random.stream(@repeat_seed else @seed, @position + 1))
 }
 
 // How fast the jar runs for each order of a board.
-pub fn paces_of(seed: Int) -> List<F64> {
+pub fn paces_of(seed: Int, repeat_seed: Int? = none) -> List<F64> {
   claim result.size == orders_in_board
 
-  List.filled_by(orders_in_board, position => Turn { seed, position }.round().pace())
+  List.filled_by(orders_in_board, position => Turn { seed, repeat_seed, position }.round().pace())
 }
 
 pub fn Board.new(seed: Int) -> Board { Board { seed } }
+
+// An empty board with the same orders.
+pub fn Board.repeated(self, repeat_seed: Int) -> Board {
+  claim result.poured.is_empty() and deal(result.seed) == deal(@seed)
+  claim result.repeat_seed == repeat_seed
+
+  Board { seed: @seed, repeat_seed }
+}
 
 pub fn Board.is_complete(self) -> Bool { @poured.size == orders_in_board }
 
 // The order to pour next, or the last one if the board is complete.
 pub fn Board.turn(self) -> Turn {
-  Turn { seed: @seed, position: min(@poured.size, orders_in_board - 1) }
+  Turn { seed: @seed, repeat_seed: @repeat_seed, position: min(@poured.size, orders_in_board - 1) }
 }
 
 // Returns false if this isn't the order that's due, as when another tab has poured it already.
 pub fn Board.record(edit self, turn: Turn, count: Count) -> Bool {
-  claim result == (turn.seed == old @seed and turn.position == old @poured.size)
+  spec is_this_board = turn.seed == old @seed and turn.repeat_seed == old @repeat_seed
+  claim result == (is_this_board and turn.position == old @poured.size)
   claim @seed == old @seed
 
   // A tally goes under its own order, and no earlier one is ever changed.

@@ -12,7 +12,8 @@ pub data Record { entry: Entry, reading: Reading }
 pub fn Record.of(entry: Entry) -> Record {
   claim result.entry == entry
 
-  reading = take_reading(entry.board.tallies(), paces_of(entry.board.seed))
+  board = entry.board
+  reading = take_reading(board.tallies(), paces_of(board.seed, repeat_seed: board.repeat_seed))
   Record { entry, reading: reading else panic("an archived board isn't finished") }
 }
 

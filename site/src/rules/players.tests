@@ -75,14 +75,21 @@ pub fn play_at(times: F64, seed: Int) -> List<Tally> {
   play_by(seed, order => F64(order.asked()) * times.powi(order.look.grain.step))
 }
 
-pub fn board_of(seed: Int, tallies: [Tally]) -> Board {
-  var board = Board(seed)
+pub fn board_of(seed: Int, tallies: [Tally]) -> Board { poured_on(Board(seed), tallies) }
+
+pub fn poured_on(empty: Board, tallies: [Tally]) -> Board {
+  var board = empty
   for tally in tallies { _ = board.record(board.turn(), tally.poured) }
 
   board
 }
 
 pub fn board_at(times: F64, seed: Int) -> Board { board_of(seed, play_at(times, seed)) }
+
+// The orders of `seed`, poured again.
+pub fn repeat_at(times: F64, seed: Int, repeat_seed: Int) -> Board {
+  poured_on(Board(seed).repeated(repeat_seed), play_at(times, seed))
+}
 
 // An effect whose range runs between these two percents.
 pub fn effect_between(low: F64, high: F64) -> Effect {

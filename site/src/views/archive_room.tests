@@ -50,6 +50,13 @@ test "nor does it open during a later board's" {
   expect tab.is_visible("Hear the verdict")
 }
 
+test "a board stays in the archive while a repeat of its orders is counted" {
+  tab = open_with(Board(1).repeated(7), [board_at(0.6, 1)])
+  tab.press("space")
+  tab.press("enter")
+  expect tab.is_visible("Rows of ten, if you please!") and tab.is_disabled("The archive")
+}
+
 test "boards are listed newest first, each figure in its own column" {
   by_spacing = play_by(2, order => {
     F64(order.asked()) * 1.5.powi(order.look.spread.step) * 0.9.powi(order.look.square.step)

@@ -3,7 +3,8 @@ import ../playing {
   announced_count, comparison, heading, open_board, open_played, open_with, pour_grains,
   saved_board, tap_key,
 }
-import ../rules/players { Player, board_at, board_of, play_at, play_by }
+import ../rules/board { paces_of }
+import ../rules/players { Player, as_count, board_at, board_of, play_at, play_by, poured_on }
 import ../rules/tally { Tally }
 
 with test_tabs
@@ -82,6 +83,19 @@ test "a stopwatch that happens to look steady for 16 orders isn't told that it j
   tab = open_board(2, [120, 36, 166, 49, 29, 176, 55, 80, 70, 84, 84, 58, 114, 146, 63, 62])
   tab.click("Early reading")
   expect verdict(tab) == ["I can’t tell what you judge by."]
+  expect tab.has_text(css(".explanation"), "Were you counting seconds?")
+}
+
+test "a stopwatch is known by a repeat's own paces, on the table and in the archive" {
+  paces = paces_of(1, repeat_seed: 7)
+  var tallies = Player {}.play(1)
+  for i in 0..64 {
+    tallies[i].poured = as_count(F64(tallies[i].poured) * paces[i].exp2())
+  }
+
+  tab = open_with(poured_on(Board(1).repeated(7), tallies), [])
+  expect tab.has_text(css(".explanation"), "Were you counting seconds?")
+  open_archived(tab, 1)
   expect tab.has_text(css(".explanation"), "Were you counting seconds?")
 }
 
