@@ -22,10 +22,13 @@ claim before game.record_tally(_, poured) {
 }
 
 // A board is swept away only once the player has agreed to that.
-claim before game.sweep_board(_) { dialog.confirm("Start a new board?") returned true }
+claim before game.sweep_board(_, _) { dialog.confirm("Start a new board?") returned true }
 
 // It's first offered to the archive.
-claim before game.sweep_board(shown) { shelf.keep(board: shown) returned _ }
+claim before game.sweep_board(shown, _) { shelf.keep(board: shown) returned _ }
+
+// The board that takes its place has no tallies.
+claim before game.sweep_board(_, fresh) { fresh.poured.is_empty() }
 
 // A board is struck out only after a yes to a question that names it.
 claim before shelf.strike_out(entry) {

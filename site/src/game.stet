@@ -15,7 +15,7 @@ import ./sound
 pub type Grip = key(Text) | pointer(Int)
 data Hold { grip: Grip, hand: Hand }
 
-var first_board = new_board()
+var first_board = Board(new_seed())
 live saved = storage.slot("board", @first_board, on.outside_change: follow_other_tab())
 
 pub var turn = @saved.value.turn()
@@ -65,7 +65,7 @@ live is_rice_moving = @round.hand != :idle
   or not @round.lifted.is_empty()
   or @round.dropped_at.any(time => @round.seconds - time < flight_seconds)
 
-fn new_board() -> Board { Board(Random.below(1_000_000_000)) }
+fn new_seed() -> Int { Random.below(1_000_000_000) }
 
 pub fn press(grip: Grip, hand: Hand) {
   if @march is not none { return }
@@ -144,11 +144,14 @@ pub fn open_archive() {
 pub fn close_archive() { @is_archive_open = false }
 
 // `shown` is the board as it was when the player was asked. The archive may have been damaged
-// since.
-pub fn start_over(shown: Board, was_called_kept: Bool) {
+// since. The new board has the orders of `chosen`, or is shuffled afresh if that's none.
+pub fn start_over(shown: Board, was_called_kept: Bool, chosen: Board?) {
+  fresh = if chosen is some(board) { board.repeated(new_seed()) } else { Board(new_seed()) }
   if shelf.keep(shown) is :missing and was_called_kept {
     toasts.show("This board couldn’t be stored after all, so it hasn’t been swept.", kind: :error)
-  } else if not sweep_board(shown) {
+  } else if sweep_board(shown, fresh) {
+    close_archive()
+  } else {
     toasts.show("Another tab has moved the board on, so it hasn’t been swept.")
   }
 
@@ -165,8 +168,7 @@ fn record_tally(turn: Turn, poured: Count) -> Bool {
   })
 }
 
-fn sweep_board(shown: Board) -> Bool {
-  fresh = new_board()
+fn sweep_board(shown: Board, fresh: Board) -> Bool {
   @saved.change(board => sweep(edit board, shown, fresh))
 }
 

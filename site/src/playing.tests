@@ -48,6 +48,19 @@ pub fn stored_entries(tab: BrowserTab) -> List<Entry> {
   json.decode<Archive>(tab.stored(:local, "archive") else return []).kept()
 }
 
+pub fn stored_board(tab: BrowserTab) -> Board {
+  json.decode<Board>(tab.stored(:local, "board") else "")
+}
+
+pub fn all_stored(tab: BrowserTab) -> List<Text?> {
+  tab.stored_keys(:local).map(key => tab.stored(:local, key))
+}
+
+pub fn open_archived(tab: BrowserTab, number: Int) {
+  tab.click("The archive")
+  tab.click("Board {number}")
+}
+
 // What the clerk says will become of the board, which is then left on the table.
 pub fn sweep_warning(tab: BrowserTab) -> Text {
   tab.click("New board")
@@ -86,7 +99,7 @@ pub fn tap_keys(tab: BrowserTab, taps: [Hand]) {
 // Pours just `count` grains for the saved board's next order. The page doesn't tell how many it
 // has, so the taps are found on a round like its own.
 pub fn pour_grains(tab: BrowserTab, count: Int) {
-  var round = json.decode<Board>(tab.stored(:local, "board") else "").turn().round()
+  var round = stored_board(tab).turn().round()
   tap_keys(tab, tap_to(edit round, count))
 }
 

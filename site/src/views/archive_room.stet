@@ -13,7 +13,7 @@ import ../rules/orders { orders_in_board }
 import ../rules/verdict { verdict_on }
 import ../shelf
 import ./charts { TrendPlot }
-import ./report { JointVerdict, Report }
+import ./report { JointVerdict, PourAgainButton, Report }
 
 // Like a reading, it waits for the rice to be counted.
 pub view ArchiveButton() {
@@ -43,6 +43,7 @@ pub view ArchiveRoom() {
     >
       <button class="primary" on.click={@opened = none}>"The archive"</button>
       <LeaveButton/>
+      <PourAgainButton entry={record.entry}/>
     </Report>
   } else {
     <main class="report archive">

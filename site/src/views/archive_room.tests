@@ -1,7 +1,7 @@
 import json
 import test_tabs { BrowserTab, css, open_tab, role, wait }
 import ../playing {
-  announced_count, comparison, finish, hold_key, open_board, open_with, pour_grains, quick_board,
+  all_stored, announced_count, comparison, finish, hold_key, open_board, open_with, pour_grains, quick_board,
   quick_seed, stored_entries, strike_board, sweep_table, sweep_warning, tap_key,
 }
 import ../rules/archive { archive_of }
@@ -13,10 +13,6 @@ with test_tabs
 fn rows(tab: BrowserTab) -> List<Text> { tab.texts(css(".boards tbody tr")) }
 
 fn joint(tab: BrowserTab) -> List<Text> { tab.texts(css(".verdict :is(h2, p)")) }
-
-fn all_stored(tab: BrowserTab) -> List<Text?> {
-  tab.stored_keys(:local).map(key => tab.stored(:local, key))
-}
 
 fn part_played(orders: Int) -> Board { board_of(1, play_at(1.0, 1)[..orders]) }
 

@@ -4,11 +4,11 @@ import widgets/dialog
 import widgets/toasts
 import ../findings
 import ../game
-import ../rules/archive { Standing }
+import ../rules/archive { Entry, Standing }
 import ../rules/board { Board }
 import ../rules/history { Record, compared_with, together }
 import ../rules/look { Feature }
-import ../rules/orders { orders_in_board }
+import ../rules/orders { deal, orders_in_board }
 import ../rules/reading { Reading, pooled }
 import ../rules/tally { Tally }
 import ../rules/verdict { Verdict, verdict_on }
@@ -150,30 +150,44 @@ table mood_at(verdict: Verdict) -> Mood {
 }
 
 pub view NewBoardButton(is_primary: Bool = false) {
-  <button class.primary={is_primary} on.click={await ask_to_start_over()}>"New board"</button>
+  <button class.primary={is_primary} on.click={await ask_to_start_over(none)}>"New board"</button>
 }
 
-fn ask_to_start_over() {
+pub view PourAgainButton(entry: Entry) {
+  <button on.click={await ask_to_start_over(entry)}>"Pour these orders again"</button>
+}
+
+// `chosen` is the board whose orders are to be poured again, if there is one.
+fn ask_to_start_over(chosen: Entry?) {
+  claim before game.sweep_board(_, fresh) {
+    if chosen is some(entry) { deal(fresh.seed) == deal(entry.board.seed) }
+  }
+
   game.release_all()
   shown = game.current_board
   standing = shelf.keep(shown)
-  if await dialog.confirm(
-    "Start a new board?",
-    fate(standing),
-    accept: "Sweep the board",
-    is_destructive: true,
-  ) {
-    game.start_over(shown, standing is :kept(_))
+
+  // Over an archived board's report, "this one" and "the board" would seem to mean that board.
+  (detail, accept) = match chosen {
+    some(entry) => (
+      "You’ll pour board {entry.number}’s orders again. The board on the table {fate(standing)}.",
+      "Sweep the table",
+    )
+    none => ("This one {fate(standing)}.", "Sweep the board")
+  }
+
+  if await dialog.confirm("Start a new board?", detail, accept: accept, is_destructive: true) {
+    game.start_over(shown, standing is :kept(_), chosen?.board)
     Window.scroll_to("app")
   }
 }
 
 fn fate(standing: Standing) -> Text {
   match standing {
-    :kept(entry) => "This one is kept in the archive, as board {entry.number}."
-    :unfinished => "This one isn’t finished, so it will be lost."
-    :struck => "This one has been struck out of the archive, so it will be lost."
-    :missing => "This one couldn’t be stored in the archive, so it will be lost."
+    :kept(entry) => "is kept in the archive, as board {entry.number}"
+    :unfinished => "isn’t finished, so it will be lost"
+    :struck => "has been struck out of the archive, so it will be lost"
+    :missing => "couldn’t be stored in the archive, so it will be lost"
   }
 }
 

@@ -1,6 +1,6 @@
 import test_tabs { BrowserTab, css, open_tab, wait }
 import ../playing {
-  announced_count, comparison, heading, open_board, open_played, open_with, pour_grains,
+  announced_count, comparison, heading, open_archived, open_board, open_played, open_with, pour_grains,
   saved_board, tap_key,
 }
 import ../rules/board { paces_of }
@@ -223,11 +223,6 @@ test "someone who goes by coverage and by the square is still told coverage" {
   expect verdict(tab) == ["You judge by coverage."]
   expect tab.has_text(css(".explanation"), "the square (you pour more on a larger one)")
   expect tab.texts(css(".map .your-name")) == ["You"]
-}
-
-fn open_archived(tab: BrowserTab, number: Int) {
-  tab.click("The archive")
-  tab.click("Board {number}")
 }
 
 test "each board is compared with the one before it, on the table and in the archive" {

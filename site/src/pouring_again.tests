@@ -1,0 +1,164 @@
+// Pouring an archived board's orders again, from the question to the new board's report.
+import json
+import test_tabs { BrowserTab, css, open_tab, role, wait }
+import ./playing {
+  all_stored, announced_count, heading, open_archived, open_board, open_played, open_with,
+  pour_grains, stored_board, stored_entries, strike_board,
+}
+import ./rules/archive { Entry }
+import ./rules/board { Board }
+import ./rules/players { board_at, board_of, play_at }
+
+with test_tabs
+
+fn question(tab: BrowserTab) -> List<Text> { tab.texts(css("dialog.confirm :is(h2, p)")) }
+
+fn ask_about(tab: BrowserTab, number: Int) {
+  open_archived(tab, number)
+  tab.click("Pour these orders again")
+}
+
+fn pour_again(tab: BrowserTab, number: Int) {
+  ask_about(tab, number)
+  tab.click("Sweep the table")
+}
+
+test "a yes brings order 1 of an empty board, and leaves the archive as it was" {
+  tab = open_played(play_at(0.6, 1))
+  before = tab.stored(:local, "archive")
+  expect tab.is_visible("New board") and not tab.is_visible("Pour these orders again")
+  ask_about(tab, 1)
+  expect question(tab) == [
+    "Start a new board?",
+    "You’ll pour board 1’s orders again. The board on the table is kept in the archive, as board 1.",
+  ]
+  tab.click("Sweep the table")
+  for _ in 0..2 {
+    expect tab.is_visible("Order 1 of 64") and heading(tab).ends_with("pour me two hundred.")
+    expect tab.is_disabled("Hand it in") and tab.count(css(".chessboard .token")) == 0
+    expect stored_board(tab).seed == 1
+    tab.reload()
+  }
+
+  expect tab.stored(:local, "archive") == before
+  tab.click("The archive")
+  expect tab.texts(css(".boards tbody tr"))
+    == ["Board 1 Undated You judge by coverage. −40% 0% 0% 16 of 64 Strike out"]
+}
+
+test "the question tells the chosen board from the one on the table, whatever becomes of that" {
+  set_time_limit(120s)
+  tab = open_with(board_at(0.8, 3), [board_at(0.6, 1), board_at(0.8, 2)])
+  fate = match each(0..3) {
+    0 => "is kept in the archive, as board 3"
+    1 => {
+      tab.click("The archive")
+      strike_board(tab, 3)
+      tab.click("Back to the table")
+      "has been struck out of the archive, so it will be lost"
+    }
+    else => {
+      tab.store(:local, "board", json.encode(board_at(0.8, 4)))
+      tab.set_storage_full(true)
+      "couldn’t be stored in the archive, so it will be lost"
+    }
+  }
+
+  ask_about(tab, 2)
+  expect question(tab)[1] == "You’ll pour board 2’s orders again. The board on the table {fate}."
+  tab.set_storage_full(false)
+  tab.click("Sweep the table")
+  expect tab.is_visible("Order 1 of 64") and stored_board(tab).seed == 2
+}
+
+test "a no leaves the tallies, and the grains that were being poured" {
+  set_time_limit(120s)
+  tab = open_with(board_of(2, play_at(1.0, 2)[..20]), [board_at(0.6, 1)])
+  before = all_stored(tab)
+  pour_grains(tab, 3)
+  ask_about(tab, 1)
+  expect question(tab)[1]
+    == "You’ll pour board 1’s orders again. The board on the table isn’t finished, so it will be lost."
+  if each(true, false) { tab.click("Cancel") } else { tab.press("escape") }
+  expect tab.is_focused("Pour these orders again")
+  tab.click("Back to the table")
+  expect all_stored(tab) == before and tab.count(css(".chessboard .token")) == 20
+  expect tab.is_visible("Order 21 of 64") and announced_count(tab) == 3
+}
+
+test "a yes clears the table of a pour, a counted square or an early reading" {
+  set_time_limit(120s)
+  tab = open_with(board_of(2, play_at(1.0, 2)[..20]), [board_at(0.6, 1)])
+  pour_grains(tab, 3)
+  match each(0..3) {
+    0 => {}
+    1 => _ = announced_count(tab)
+    else => tab.click("Early reading")
+  }
+
+  pour_again(tab, 1)
+  expect tab.is_visible("Order 1 of 64") and tab.is_disabled("Hand it in")
+}
+
+fn tab_to(tab: BrowserTab, name: Str) {
+  for _ in 0..12 {
+    if not tab.is_focused(name) { tab.press("tab") }
+  }
+
+  expect tab.is_focused(name)
+}
+
+test "an undated board is poured again by the keyboard alone" {
+  tab = open_played(play_at(0.6, 1))
+  for name in ["The archive", "Board 1", "Pour these orders again", "Sweep the table"] {
+    tab_to(tab, name)
+    tab.press("enter")
+  }
+
+  tab.press("space")
+  tab.press("enter")
+  expect stored_board(tab).seed == 1 and stored_board(tab).poured == [1]
+  expect stored_entries(tab) == [Entry { number: 1, board: board_at(0.6, 1) }]
+}
+
+test "on a phone, a finger reaches the button and its question, and then the top of the counter" {
+  tab = open_played(play_at(0.6, 1))
+  tab.resize(360, 640)
+  open_archived(tab, 1)
+  tab.scroll_by(css("main"), 0.0, 100.0)
+  tab.tap("Pour these orders again")
+  for box in tab.bounding_boxes(css("dialog.confirm, dialog.confirm :is(h2, p, button)")) {
+    expect box.x >= 0.0 and box.x + box.width <= 360.0
+    expect box.y >= 0.0 and box.y + box.height <= 640.0
+  }
+
+  tab.tap("Sweep the table")
+  expect tab.is_visible("Hold to pour") and tab.bounding_box(css(".masthead")).y == 0.0
+}
+
+test "a yes sweeps nothing if another tab has played on since the question" {
+  tab = open_with(Board(2), [board_at(0.6, 1)])
+  ask_about(tab, 1)
+  newer = json.encode(board_of(2, play_at(1.0, 2)[..1]))
+  tab.store(:local, "board", newer, is_heard: each(true, false))
+  tab.click("Sweep the table")
+  expect tab.is_visible("Another tab has moved the board on, so it hasn’t been swept.")
+  expect tab.stored(:local, "board") == newer and tab.is_visible("Pour these orders again")
+}
+
+test "a tab follows another's repeat of the same orders, and leaves its own pour behind" {
+  tab = open_with(Board(1).repeated(7), [board_at(0.6, 1)])
+  pour_grains(tab, 3)
+  pour_again(open_tab("/"), 1)
+  expect tab.is_visible("Order 1 of 64") and tab.is_disabled("Hand it in")
+}
+
+test "a yes gives the orders that were named, even if another tab has struck their board out" {
+  tab = open_with(Board(3), [board_at(0.6, 1), board_at(0.8, 2)])
+  ask_about(tab, 1)
+  other = open_tab("/")
+  other.click("The archive")
+  strike_board(other, 1)
+  tab.click("Sweep the table")
+  expect tab.is_visible("Order 1 of 64") and stored_board(tab).seed == 1
+}
