@@ -1,13 +1,13 @@
 // Pouring an archived board's orders again, from the question to the new board's report.
 import json
-import test_tabs { BrowserTab, css, open_tab, role, wait }
+import test_tabs { BrowserTab, css, open_tab, wait }
 import ./playing {
-  all_stored, announced_count, heading, open_archived, open_board, open_played, open_with,
-  pour_grains, stored_board, stored_entries, strike_board,
+  all_stored, announced_count, comparison, heading, open_archived, open_played, open_with,
+  pour_grains, quick_seed, stored_board, stored_entries, strike_board, sweep_table,
 }
 import ./rules/archive { Entry }
 import ./rules/board { Board }
-import ./rules/players { board_at, board_of, play_at }
+import ./rules/players { board_at, board_of, play_at, poured_on, repeat_at }
 
 with test_tabs
 
@@ -161,4 +161,105 @@ test "a yes gives the orders that were named, even if another tab has struck the
   strike_board(other, 1)
   tab.click("Sweep the table")
   expect tab.is_visible("Order 1 of 64") and stored_board(tab).seed == 1
+}
+
+fn same_orders(tab: BrowserTab) -> List<Text> { tab.texts(css(".same-orders")) }
+
+// Plays the board on the table until it has this many tallies, as another tab might.
+fn play_until(tab: BrowserTab, times: F64, orders: Int) {
+  board = stored_board(tab)
+  more = play_at(times, board.seed)[board.poured.size..orders].list()
+  tab.store(:local, "board", json.encode(poured_on(board, more)))
+}
+
+// The last order is poured in this tab.
+fn finish_at(tab: BrowserTab, times: F64) {
+  play_until(tab, times, 63)
+  pour_grains(tab, play_at(times, stored_board(tab).seed)[63].poured)
+  _ = announced_count(tab)
+  tab.click("Hear the verdict")
+}
+
+// Each square's name, request and differences.
+fn ledger_orders(tab: BrowserTab) -> List<Text> {
+  tab.texts(css(".ledger tbody td:nth-child(-n+4)"))
+}
+
+test "a repeat outlasts a reload, has the same ledger of orders, and is compared as any board is" {
+  set_time_limit(120s)
+  tab = open_with(board_at(0.6, quick_seed), [])
+  (first, first_orders) = (stored_entries(tab)[0], ledger_orders(tab))
+  pour_again(tab, 1)
+  play_until(tab, 0.8, 20)
+  tab.reload()
+  expect tab.is_visible("Order 21 of 64")
+  tab.click("Early reading")
+  expect tab.is_visible("You judge by number.") and same_orders(tab).is_empty()
+  tab.click("Carry on pouring")
+  finish_at(tab, 0.8)
+  expect same_orders(tab) == ["The same orders as board 1."]
+
+  tab.click("The archive")
+  expect tab.texts(css(".boards tbody tr")) == [
+    "Board 2 Mar 1, 2027 You judge by number. −20% 0% 0% 16 of 64 Strike out",
+    "Board 1 Undated You judge by coverage. −40% 0% 0% 16 of 64 Strike out",
+  ]
+  tab.click("Board 2")
+  expect first_orders.size == 256 and ledger_orders(tab) == first_orders
+  expect same_orders(tab) == ["The same orders as board 1."]
+  expect comparison(tab)[1] == "Grain size fools you less than on board 1, from −40% to −20%."
+  open_archived(tab, 1)
+  expect same_orders(tab).is_empty() and comparison(tab).is_empty()
+  expect stored_entries(tab)[0] == first
+}
+
+test "a new board is shuffled afresh, and a repeat names the latest board left that had its orders" {
+  set_time_limit(120s)
+  tab = open_with(repeat_at(0.8, quick_seed, 7), [board_at(0.6, quick_seed)])
+  first_orders = ledger_orders(tab)
+  sweep_table(tab)
+  play_until(tab, 0.8, 64)
+  wait(2s)
+  open_archived(tab, 3)
+  expect ledger_orders(tab) != first_orders and same_orders(tab).is_empty()
+
+  pour_again(tab, 1)
+  finish_at(tab, 0.75)
+  open_archived(tab, 4)
+  expect same_orders(tab) == ["The same orders as board 2."]
+  expect comparison(tab)[0] == "Compared with board 3"
+  tab.click("The archive")
+  strike_board(tab, 2)
+  tab.click("Board 4")
+  expect same_orders(tab) == ["The same orders as board 1."]
+}
+
+test "a repeat keeps its orders when their board is struck out, and then names none" {
+  set_time_limit(120s)
+  tab = open_with(board_at(0.6, quick_seed), [])
+  first_orders = ledger_orders(tab)
+  pour_again(tab, 1)
+  play_until(tab, 0.8, 10)
+  tab.click("The archive")
+  strike_board(tab, 1)
+  tab.reload()
+  expect tab.is_visible("Order 11 of 64")
+  finish_at(tab, 0.8)
+  open_archived(tab, 2)
+  expect ledger_orders(tab) == first_orders
+  expect same_orders(tab).is_empty() and comparison(tab).is_empty()
+}
+
+test "a repeat with the very same tallies takes the next number, and is read with the first" {
+  set_time_limit(120s)
+  tab = open_with(board_at(0.6, quick_seed), [])
+  pour_again(tab, 1)
+  finish_at(tab, 0.6)
+  expect same_orders(tab) == ["The same orders as board 1."]
+  tab.click("The archive")
+  expect tab.texts(css(".eyebrow")) == ["The joint verdict, from boards 1 and 2"]
+  strike_board(tab, 2)
+  expect tab.texts(css(".boards tbody td:first-child")) == ["Board 1"]
+  tab.click("Back to the table")
+  expect tab.is_visible("You judge by coverage.") and same_orders(tab).is_empty()
 }

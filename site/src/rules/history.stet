@@ -3,6 +3,7 @@ import ./archive { Entry }
 import ./board { Board, paces_of }
 import ./change { change_in }
 import ./look { Feature }
+import ./orders { deal }
 import ./reading { Reading, take_reading }
 import ./verdict { verdict_on }
 
@@ -44,6 +45,26 @@ pub fn compared_with(entries: [Entry], board: Board) -> Record? {
 }
 
 fn is_judged(entry: Entry) -> Bool { Record.of(entry).is_judged() }
+
+// The latest board before this one that had its orders, of `entries`, which are oldest first.
+pub fn same_orders_as(entries: [Entry], board: Board) -> Entry? {
+  // No board is named that had other orders.
+  claim if result is some(earlier) { deal(earlier.board.seed) == deal(board.seed) }
+
+  claim match entries.find_where(entry => entry.board == board) {
+    none => result is none
+    some(now) => match result {
+      none => every was in 0..now { entries[was].board.seed != board.seed }
+      some(earlier) => any was in 0..now {
+        entries[was] == earlier
+          and every between in was + 1..now { entries[between].board.seed != board.seed }
+      }
+    }
+  }
+
+  position = try entries.find_where(entry => entry.board == board)
+  entries[try entries[..position].find_last_where(entry => entry.board.seed == board.seed)]
+}
 
 const most_together = 5
 

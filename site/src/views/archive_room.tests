@@ -1,8 +1,8 @@
 import json
 import test_tabs { BrowserTab, css, open_tab, role, wait }
 import ../playing {
-  all_stored, announced_count, comparison, finish, hold_key, open_board, open_with, pour_grains, quick_board,
-  quick_seed, stored_entries, strike_board, sweep_table, sweep_warning, tap_key,
+  all_stored, announced_count, comparison, finish, hold_key, open_board, open_with, pour_grains,
+  quick_board, quick_seed, stored_entries, strike_board, sweep_table, sweep_warning, tap_key,
 }
 import ../rules/archive { archive_of }
 import ../rules/board { Board }

@@ -2,6 +2,7 @@
 .verdict :global(.clerk) { width: clamp(3.5rem, 12vw, 8rem) }
 .verdict h2 { margin: 0.2rem 0 0.4rem; font: 500 clamp(1.7rem, 5vw, 3.2rem) / 1.1 var(--font-heading); outline: none }
 .verdict :is(.row, .alert) { margin-top: 1rem }
+.verdict .same-orders { margin-top: 0.6rem }
 .eyebrow { color: var(--brass); font-size: 0.8rem; letter-spacing: 0.08em; text-transform: uppercase }
 .explanation { max-width: 46rem; font: italic 1.2rem / 1.3 var(--font-heading); color: var(--parchment) }
 

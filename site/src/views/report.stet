@@ -6,7 +6,7 @@ import ../findings
 import ../game
 import ../rules/archive { Entry, Standing }
 import ../rules/board { Board }
-import ../rules/history { Record, compared_with, together }
+import ../rules/history { Record, compared_with, same_orders_as, together }
 import ../rules/look { Feature }
 import ../rules/orders { deal, orders_in_board }
 import ../rules/reading { Reading, pooled }
@@ -47,6 +47,9 @@ pub view Report(title: Str, reading: Reading, board: Board, children: view()) {
       reading={reading}
       takes_focus={true}
     >
+      if same_orders_as(game.archived, board) is some(entry) {
+        <p class="same-orders">"The same orders as board {entry.number}."</p>
+      }
       if shelf.is_refused(board) {
         <p class="alert warning" role="alert">
           "This board couldn’t be stored in the archive. The browser’s storage is full or switched off."

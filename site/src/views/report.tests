@@ -1,7 +1,7 @@
 import test_tabs { BrowserTab, css, open_tab, wait }
 import ../playing {
-  announced_count, comparison, heading, open_archived, open_board, open_played, open_with, pour_grains,
-  saved_board, tap_key,
+  announced_count, comparison, heading, open_archived, open_board, open_played, open_with,
+  pour_grains, saved_board, tap_key,
 }
 import ../rules/board { paces_of }
 import ../rules/players { Player, as_count, board_at, board_of, play_at, play_by, poured_on }
