@@ -16,6 +16,7 @@ fn map_y(spread: F64) -> F64 { -130.0 * spread.clamp(-1.35, 1.35) }
 // either one's mark would land on number.
 pub view JudgeMap(reading: Reading) {
   live has_mark = verdict_on(reading).judge() is some(judge) and not judge.goes_by_square()
+  live mark = if @has_mark { extent_of_mark(reading.grain, reading.spread) } else { none }
 
   <svg
     class="map"
@@ -25,17 +26,14 @@ pub view JudgeMap(reading: Reading) {
   >
     <path class="border" d="M-65-65L-185-185M65-65L185-185M65 65L185 185M-65 65L-185 185"/>
     <rect class="home" x="-65" y="-65" width="130" height="130"/>
-    for judge in Judge.all { <Landmark judge={judge}/> }
+    for judge in Judge.all { <Landmark judge={judge} mark={@mark}/> }
     if @has_mark {
       <PlayerMark grain={reading.grain} spread={reading.spread}/>
     }
 
     // The names come last, so that a wide margin lies under them.
     for judge in Judge.all if not judge.goes_by_square() {
-      <Name
-        judge={judge}
-        mark={if @has_mark { extent_of_mark(reading.grain, reading.spread) } else { none }}
-      />
+      <Name judge={judge} mark={@mark}/>
     }
   </svg>
 }
@@ -46,18 +44,23 @@ view PlayerMark(grain: Effect, spread: Effect) {
 
   <rect class="margin" x={left} y={top} width={right - left} height={bottom - top} rx="5"/>
   <circle class="you" cx={map_x(grain.size)} cy={map_y(spread.size)} r="6"/>
-  <text class="your-name" x={map_x(grain.size)} y={top - 6.0}>"You"</text>
+  <text class="your-name" x={map_x(grain.size)} y={label_y(spread)}>"You"</text>
 }
 
-view Landmark(judge: Judge) {
+// The label goes above the margin, unless that's so wide that the mark could reach from one of a
+// name's two places to the other.
+fn label_y(spread: Effect) -> F64 { map_y(spread.size + min(spread.margin, 0.18)) - 6.0 }
+
+view Landmark(judge: Judge, mark: Extent?) {
   (left, right) = look_alikes(judge) else return
   (x, y) = (map_x(judge.grain), map_y(judge.spread))
+  heaps_y = layout_of(judge, mark).heaps_y
 
   <g class="landmark {judge.name}">
     <circle cx={x} cy={y} r="3"/>
-    <MiniSquare heap={left} x={x - 27.0} y={y - 33.0}/>
-    <text x={x} y={y - 29.0}>"="</text>
-    <MiniSquare heap={right} x={x + 27.0} y={y - 33.0}/>
+    <MiniSquare heap={left} x={x - 27.0} y={heaps_y}/>
+    <text x={x} y={heaps_y + 4.0}>"="</text>
+    <MiniSquare heap={right} x={x + 27.0} y={heaps_y}/>
   </g>
 }
 
@@ -68,35 +71,34 @@ const half_mark_width = 18.0
 const half_name_width = 62.0
 
 fn extent_of_mark(grain: Effect, spread: Effect) -> Extent {
-  Extent {
-    x: map_x(grain.size),
-    top: map_y(spread.size + spread.margin) - 22.0,
-    bottom: map_y(spread.size) + 7.0,
-  }
+  Extent { x: map_x(grain.size), top: label_y(spread) - 16.0, bottom: map_y(spread.size) + 7.0 }
 }
 
+// Where a judge's name goes, and how high its heaps are.
+data Layout { x: F64, y: F64, heaps_y: F64 }
+
 // Names keep away from the lines between the marks, which is where most players land. If one lands
-// on a name all the same, it goes above its heaps, or aside where there's no room for that.
-fn place_of_name(judge: Judge, mark: Extent?) -> (F64, F64) {
+// on a name all the same, it moves within its region: aside where that's wide enough, and otherwise
+// to the top, where its heaps make way.
+fn layout_of(judge: Judge, mark: Extent?) -> Layout {
   x = map_x(judge.grain)
   y = map_y(judge.spread) + (if judge == :crowding { -75.0 } else { 44.0 })
-  player = mark else return (x, y)
+  usual = Layout { x, y, heaps_y: map_y(judge.spread) - 33.0 }
+  player = mark else return usual
   clearance = half_mark_width + half_name_width
   if (player.x - x).abs() >= clearance or player.bottom < y - 18.0 or player.top > y + 20.0 {
-    return (x, y)
+    return usual
   }
 
   if judge.spread == 0.0 {
-    (x, -84.0)
-  } else if player.x > 0.0 {
-    (-clearance, y)
+    Layout { x, y: -48.0, heaps_y: -9.0 }
   } else {
-    (clearance, y)
+    Layout { ..usual, x: if player.x > 0.0 { -clearance } else { clearance } }
   }
 }
 
 view Name(judge: Judge, mark: Extent?) {
-  (x, y) = place_of_name(judge, mark)
+  Layout { x, y, .. } = layout_of(judge, mark)
 
   <text class="name" x={x} y={y}>{judge.title}</text>
   <text class="motto" x={x} y={y + 15.0}>{findings.motto(judge)}</text>

@@ -1,5 +1,5 @@
 import json
-import test_tabs { BrowserTab, css }
+import test_tabs { BoundingBox, BrowserTab, css }
 import ../playing { open_played, open_with }
 import ../rules/board { Board }
 import ../rules/players { Player, board_at, board_of, play_by, play_by_stopwatch }
@@ -81,7 +81,18 @@ test "the map puts a player by the judge that the clerk names, and nowhere if he
   expect judge_on_map(tab) == Judge.all.first_where(judge => headline.ends_with("by {judge.name}."))
 }
 
-test "a name is clear of the player's mark wherever that lands, however wide its margin" {
+// Whether a box on the map is wholly within the borders that are drawn round a judge.
+fn is_in_region(box: BoundingBox, judge: Judge) -> Bool {
+  [box.x, box.x + box.width].all(x => [box.y, box.y + box.height].all(y => match judge {
+    :coverage => x >= max(65.0, y.abs())
+    :fineness => -x >= max(65.0, y.abs())
+    :crowding => -y >= max(65.0, x.abs())
+    :breadth => y >= max(65.0, x.abs())
+    else => max(x.abs(), y.abs()) <= 65.0
+  }))
+}
+
+test "a name is in its region and clear of the mark, wherever that lands and however wide its margin" {
   // 0.34 is the widest margin of a reading that has a mark.
   margin = each(0.0, 0.1, 0.34)
   for across in -40..=40 {
@@ -91,14 +102,55 @@ test "a name is clear of the player's mark wherever that lands, however wide its
         Effect { size: F64(up) / 25.0, margin },
       )
       for judge in Judge.all.filter(it => not it.goes_by_square()) {
-        (x, y) = place_of_name(judge, mark)
+        Layout { x, y, .. } = layout_of(judge, mark)
         expect (x - mark.x).abs() >= 80.0 or mark.bottom < y - 18.0 or mark.top > y + 20.0
+        expect is_in_region(
+          BoundingBox { x: x - 62.0, y: y - 16.0, width: 124.0, height: 36.0 },
+          judge,
+        )
       }
     }
   }
 }
 
-test "as they're drawn, no name or motto meets the player's mark, another name or a heap" {
+// Takes a box on the screen to the map's own units, by the square in its middle.
+fn on_map(box: BoundingBox, home: BoundingBox) -> BoundingBox {
+  scale = 130.0 / home.width
+  BoundingBox {
+    x: (box.x - home.x) * scale - 65.0,
+    y: (box.y - home.y) * scale - 65.0,
+    width: box.width * scale,
+    height: box.height * scale,
+  }
+}
+
+fn expect_readable_names(tab: BrowserTab) {
+  home = tab.bounding_box(css(".map .home"))
+  others = tab.bounding_boxes(css(".map :is(.you, .your-name, .heap rect)"))
+  words = tab.bounding_boxes(css(".map :is(.name, .motto)"))
+  expect others.size == 12 and words.size == 10
+  for i, box in words {
+    expect is_in_region(on_map(box, home), Judge.all[i / 2])
+    expect not others.any(other => other.overlaps(box))
+    expect not words[i / 2 * 2 + 2..].any(other => other.overlaps(box))
+  }
+}
+
+test "at grain −13% and spacing −18%, Number is in the middle region, and You doesn't cover it" {
+  tab = open_played(Player { coverage: 0.2, crowding: -0.286 }.play(1))
+  tab.resize(each(360, 1280), 800)
+  expect tab.texts(css(".finding strong")) == ["−13%", "−18%", "0%"]
+  expect_readable_names(tab)
+}
+
+test "a wide margin doesn't carry You onto a name that has moved" {
+  tab = open_played(Player { crowding: -0.5, wobble: 0.58 }.play(1)[..16])
+  tab.click("Early reading")
+  expect number(tab, ".you", "cy") > 19.0 and number(tab, ".margin", "y") < -10.0
+  expect_readable_names(tab)
+}
+
+test "as they're drawn, no name or motto leaves its region, or meets the mark, a name or a heap" {
   set_time_limit(120s)
   tab = open_played(Player {}.play(1))
   tab.resize(each(360, 1280), 800)
@@ -110,13 +162,7 @@ test "as they're drawn, no name or motto meets the player's mark, another name o
   for (coverage, crowding) in places {
     player = Player { coverage, crowding, wobble: 0.1, bias: -0.3 }
     tab.store(:local, "board", json.encode(board_of(1, player.play(1))))
-    others = tab.bounding_boxes(css(".map :is(.you, .your-name, .heap rect)"))
-    words = tab.bounding_boxes(css(".map :is(.name, .motto)"))
-    expect others.size == 12 and words.size == 10
-    for i, box in words {
-      expect not others.any(other => other.overlaps(box))
-      expect not words[i / 2 * 2 + 2..].any(other => other.overlaps(box))
-    }
+    expect_readable_names(tab)
   }
 }
 
