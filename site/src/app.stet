@@ -2,6 +2,7 @@ import widgets/dialog { ConfirmDialog }
 import widgets/toasts { ToastList }
 import ./game
 import ./rules/march { March }
+import ./rules/orders { deal }
 import ./shelf
 import ./sound
 import ./views/archive_room { ArchiveRoom }
@@ -29,6 +30,14 @@ claim before game.sweep_board(shown, _) { shelf.keep(board: shown) returned _ }
 
 // The board that takes its place has no tallies.
 claim before game.sweep_board(_, fresh) { fresh.poured.is_empty() }
+
+// If the question named a board to pour again, it has that one's orders.
+claim before game.sweep_board(_, fresh) {
+  any report.question_for(chosen, _) returned question {
+    dialog.confirm(_, question.detail) returned true
+      and if chosen is some(entry) { deal(fresh.seed) == deal(entry.board.seed) }
+  }
+}
 
 // A board is struck out only after a yes to a question that names it.
 claim before shelf.strike_out(entry) {

@@ -145,7 +145,7 @@ pub fn close_archive() { @is_archive_open = false }
 
 // `shown` is the board as it was when the player was asked. The archive may have been damaged
 // since. The new board has the orders of `chosen`, or is shuffled afresh if that's none.
-pub fn start_over(shown: Board, was_called_kept: Bool, chosen: Board?) {
+pub fn start_over(shown: Board, was_called_kept: Bool, chosen: read Board?) {
   fresh = if chosen is some(board) { board.repeated(new_seed()) } else { Board(new_seed()) }
   if shelf.keep(shown) is :missing and was_called_kept {
     toasts.show("This board couldn’t be stored after all, so it hasn’t been swept.", kind: :error)

@@ -8,7 +8,7 @@ import ../rules/archive { Entry, Standing }
 import ../rules/board { Board }
 import ../rules/history { Record, compared_with, same_orders_as, together }
 import ../rules/look { Feature }
-import ../rules/orders { deal, orders_in_board }
+import ../rules/orders { orders_in_board }
 import ../rules/reading { Reading, pooled }
 import ../rules/tally { Tally }
 import ../rules/verdict { Verdict, verdict_on }
@@ -161,27 +161,35 @@ pub view PourAgainButton(entry: Entry) {
 }
 
 // `chosen` is the board whose orders are to be poured again, if there is one.
-fn ask_to_start_over(chosen: Entry?) {
-  claim before game.sweep_board(_, fresh) {
-    if chosen is some(entry) { deal(fresh.seed) == deal(entry.board.seed) }
-  }
-
+fn ask_to_start_over(chosen: read Entry?) {
   game.release_all()
   shown = game.current_board
   standing = shelf.keep(shown)
-
-  // Over an archived board's report, "this one" and "the board" would seem to mean that board.
-  (detail, accept) = match chosen {
-    some(entry) => (
-      "You’ll pour board {entry.number}’s orders again. The board on the table {fate(standing)}.",
-      "Sweep the table",
-    )
-    none => ("This one {fate(standing)}.", "Sweep the board")
-  }
-
-  if await dialog.confirm("Start a new board?", detail, accept: accept, is_destructive: true) {
+  question = question_for(chosen, standing)
+  if await dialog.confirm(
+    "Start a new board?",
+    question.detail,
+    accept: question.accept,
+    is_destructive: true,
+  ) {
     game.start_over(shown, standing is :kept(_), chosen?.board)
     Window.scroll_to("app")
+  }
+}
+
+pub data Question { detail: Text, accept: Text }
+
+// Over an archived board's report, "this one" and "the board" would seem to mean that board.
+fn question_for(chosen: read Entry?, standing: Standing) -> Question {
+  claim if chosen is some(entry) {
+    result.detail.starts_with("You’ll pour board {entry.number}’s")
+  }
+
+  entry = chosen
+    else return Question { detail: "This one {fate(standing)}.", accept: "Sweep the board" }
+  Question {
+    detail: "You’ll pour board {entry.number}’s orders again. The board on the table {fate(standing)}.",
+    accept: "Sweep the table",
   }
 }
 
