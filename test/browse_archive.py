@@ -1,6 +1,6 @@
 #!/usr/bin/env python3
 """Looks through an archive of 100 boards in the built game. It has to open in two seconds, have all
-its words readable on a phone, and leave the rice as it was."""
+its words readable on a phone, and leave the rice as it was, even after a no to pouring a board again."""
 import json
 import random
 import sys
@@ -13,15 +13,18 @@ from chromium import open_site
 READ_LEDGER = """[...document.querySelectorAll(".ledger tbody tr")].map(({ cells }) =>
   [+cells[3].textContent.match(/\\d+/), /longer/.test(cells[2].textContent) - /shorter/.test(cells[2].textContent)])"""
 
-# Each line of text that's off the screen's side, clipped by a box round it, or under another.
+# Each line of text that's off the screen's side, clipped by a box round it, or under another. While
+# a question is asked, only its own words count.
 FIND_HIDDEN_WORDS = """(() => {
-  const faults = [], lines = [], walker = document.createTreeWalker(document.body, NodeFilter.SHOW_TEXT);
+  const question = document.querySelector("dialog[open]");
+  const faults = [], lines = [], walker = document.createTreeWalker(question ?? document.body, NodeFilter.SHOW_TEXT);
   while (walker.nextNode()) {
     const node = walker.currentNode, range = new Range(), text = node.data.trim();
     if (!text || !node.parentElement.checkVisibility() || node.parentElement.closest("thead, .sr-only")) continue;
     range.selectNode(node);
     for (const box of range.getClientRects()) {
       if (box.left < 0 || box.right > document.documentElement.clientWidth) faults.push(`${text} is off the screen`);
+      if (question && (box.top < 0 || box.bottom > innerHeight)) faults.push(`${text} is off the screen`);
       for (let around = node.parentElement; around != document.body; around = around.parentElement) {
         if (getComputedStyle(around).overflow == "visible") continue;
         const edge = around.getBoundingClientRect();
@@ -37,7 +40,7 @@ FIND_HIDDEN_WORDS = """(() => {
   lines.forEach((a, i) => lines.slice(0, i).forEach(b => {
     if (a.left < b.right && b.left < a.right && a.top < b.bottom && b.top < a.bottom) faults.push(`${a.text} meets ${b.text}`);
   }));
-  return lines.length > 50 ? faults : ["there are hardly any words"];
+  return lines.length > (question ? 4 : 50) ? faults : ["there are hardly any words"];
 })()"""
 
 
@@ -95,6 +98,9 @@ with open_site() as (tab, address):
             tab.send("Input.dispatchKeyEvent", type="keyDown", key=key)
             tab.play_for(0.5)
             tab.send("Input.dispatchKeyEvent", type="keyUp", key=key)
+        click(tab, "Pour these orders again")
+        check_words(tab)
+        click(tab, "Cancel")
         click(tab, "The archive")
 
     click(tab, "Back to the table")
