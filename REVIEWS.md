@@ -53,3 +53,68 @@ README.md names each of these gaps, or one like it. I tried them, and they could
   much of the scatter is covered pours half for longer grains and double for a wider scatter. With no
   other error, 17 of 64 pours are off the scale. The figures are −48% and +93%, but the clerk says "Your
   pours stray too far from my orders to show a pattern", and to keep your eyes on the rice.
+
+## 2027-01-09, of 2500c0d
+
+The code is the same as in the review above, so I looked elsewhere, again in the built site in
+Chromium. Touch was emulated, and sound was measured, not heard. I found four small bugs. None loses
+a board or gives a wrong figure.
+
+Nothing was wrong in these:
+
+- 30 random archives, before and after a strike, against a model of my own: 60 joint verdicts' figures
+  and ranges, and 320 reports' comparisons, "same orders" lines and copied results.
+- 6,000 random, overlapping presses of keys, the mouse and two fingers. No pour stuck on, no error was
+  thrown, each announced tally was the saved one, and each finished board was archived once.
+- A key that's let go after the focused button has been disabled or removed.
+- Coming back by the browser's Back button, after another tab has played on and struck out a board.
+- A report's ledger sorted each way by each column that sorts, and the browser set to five other languages.
+- The words of the counter and an early reading on seven screens, and a stopwatch on a repeat.
+
+### Bugs
+
+**1. In a narrow window, "To the rice" leaves the rice off the screen, and the keys pour and hand in
+unseen.**
+
+- Input: at 992 × 700, with 20 tallies, Tab to The ledger and press Enter, as README.md says. Choose
+  "To the rice", hold Space for two seconds, and press Enter.
+- Right answer: the squares are in view by the time that rice moves, as they are after "Carry on
+  pouring". SPEC.md says that every grain lies fully visible, and a tally can't be undone.
+- What it did: the page stayed 538 pixels down, with all 32 grains and the clerk's words off the screen,
+  and order 21 was recorded as 16 for 48. At 960 × 900, 25 of 33 grains were off it. At 360 × 640, a tap
+  on "To the rice" also shows no rice. At 1000 × 700, all is well.
+
+**2. On a touch screen, the first pour is silent, and all of its patter then plays at once.**
+
+- Input: open the page with the sound on, and touch nothing else first. Hold the squares or Hold to
+  pour for five seconds. Then tap Hold to pour, or Hand it in.
+- Right answer: patter while rice runs, or none if the browser won't allow it yet, and none of it
+  afterward. README.md says that the rice patters at one rate.
+- What it did: it was silent for the whole pour, and then played some 120 ticks together. Their peak was
+  0.24 of full scale, against 0.05 for patter and 0.11 for the march and the bell. After a pour of ten
+  seconds it was 0.4. It doesn't happen with a mouse, or after an earlier tap on the page.
+
+**3. If the browser's graphics restart, both squares vanish until the next press.**
+
+- Input: in a Chromium that draws the canvas by its GPU process, pour a little and let it settle. Restart
+  that process, as a driver's reset would. I used `Browser.crashGpuProcess`, on SwiftShader.
+- Right answer: the squares and their grains come back once the browser has restored the canvas.
+- What it did: the canvas was restored, but was still blank six seconds later, with Hand it in enabled.
+  A tap of Space brought the picture back.
+
+**4. On a small screen, "How it works" opens at its end.**
+
+- Input: at 844 × 390, tap "How it works". It's the same at 320 × 568, 568 × 320 and 667 × 331.
+- Right answer: it opens at its heading, and the paragraph that says how to play.
+- What it did: it opened scrolled to the bottom. Its first visible words were "and hand it in when it
+  looks right." The rest can be reached by scrolling up.
+
+### For the owner to decide
+
+- **Should the page work with high contrast and large text?** README.md promises neither. With forced
+  colors in a light theme, the chessboard is an empty frame and its legend has no marks. The canvas's
+  captions and the plots' dots and labels are cream on white. With the browser's font at 24 pixels, at
+  360 × 640, the title and the two outer buttons run off the screen. The game can still be played.
+- **May the notice of a failed save lie over the game?** With storage full, it stays through later
+  orders until it's dismissed. At 360 × 640 it covers the buttons, and at 568 × 320 it covers most of
+  Hand it in and the foot of the squares, where it hid 1 grain of 210.
