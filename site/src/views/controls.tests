@@ -1,6 +1,6 @@
 import test_tabs { css, open_blank_tab, open_tab, wait }
 import ../playing {
-  announced_count, heading, hold_key, open_board, pour_grains, saved_board, tap_key,
+  announced_count, heading, hold_key, is_rice_in_view, open_board, pour_grains, saved_board, tap_key,
 }
 
 with test_tabs
@@ -130,4 +130,17 @@ test "a button that offers a reading opens one, whatever another tab has done to
     tab.click(button)
     expect tab.is_visible("An early reading, from 16 orders")
   }
+}
+
+test "Space at the foot of the page brings the squares into view, and pours until it's let go" {
+  tab = open_board(1, List.filled(20, 100))
+  tab.resize(360, 640)
+  tab.scroll_by(css("canvas"), 0.0, 2000.0)
+  expect not is_rice_in_view(tab, 640)
+  tab.key_down("space")
+  expect is_rice_in_view(tab, 640)
+  wait(2s)
+  expect tab.name_of(css(".held")) == "Hold to pour"
+  tab.key_up("space")
+  expect tab.count(css(".held")) == 0 and announced_count(tab) > 10
 }

@@ -1,5 +1,5 @@
 import test_tabs { BrowserTab, css, role, wait }
-import ../playing { open_board, open_played, tap_key }
+import ../playing { is_rice_in_view, open_board, open_played, tap_key }
 import ../rules/players { Player }
 
 with test_tabs
@@ -65,4 +65,16 @@ test "the ledger at the counter says how many orders it holds, and that it scrol
   tab = open_played(Player {}.play(1)[..40])
   tab.click("The ledger")
   expect tab.is_visible("40 orders in all. Scroll for any that don’t fit.")
+}
+
+test "“To the rice” shows both squares and the clerk's words, by key or by pointer" {
+  set_time_limit(120s)
+  (width, height) = each((992, 700), (768, 1024), (360, 640), (844, 390))
+  tab = open_board(1, List.filled(20, 100))
+  tab.resize(width, height)
+  is_by_key = each(true, false)
+  if is_by_key { tab.press_in("The ledger", "enter") } else { tab.click("The ledger") }
+  expect not is_rice_in_view(tab, height)
+  if is_by_key { tab.press_in("To the rice", "enter") } else { tab.click("To the rice") }
+  expect is_rice_in_view(tab, height) and tab.is_disabled("Hand it in")
 }
