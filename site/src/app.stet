@@ -3,6 +3,7 @@ import widgets/toasts { ToastList }
 import ./game
 import ./rules/march { March }
 import ./rules/orders { deal }
+import ./rules/round { Round }
 import ./shelf
 import ./sound
 import ./views/archive_room { ArchiveRoom }
@@ -21,6 +22,10 @@ claim never uses shelf.save except [shelf.keep, shelf.strike_out]
 claim before game.record_tally(_, poured) {
   any March.of(_) returned some(march) { march.poured.size == poured }
 }
+
+// No press moves rice or records a tally unless it has asked for the squares to be shown.
+claim before Round.set_hand(_, hand) { hand == :idle or Window.scroll_into_view("squares") called }
+claim before game.record_tally(_, _) { Window.scroll_into_view("squares") called }
 
 // A board is swept away only once the player has agreed to that.
 claim before game.sweep_board(_, _) { dialog.confirm("Start a new board?") returned true }

@@ -1,6 +1,7 @@
-import test_tabs { css, open_blank_tab, open_tab, wait }
+import test_tabs { BrowserTab, css, open_blank_tab, open_tab, wait }
 import ../playing {
-  announced_count, heading, hold_key, is_rice_in_view, open_board, pour_grains, saved_board, tap_key,
+  announced_count, heading, hold_key, is_rice_in_view, open_board, pour_grains, saved_board,
+  stored_board, tap_key,
 }
 
 with test_tabs
@@ -143,4 +144,69 @@ test "Space at the foot of the page brings the squares into view, and pours unti
   expect tab.name_of(css(".held")) == "Hold to pour"
   tab.key_up("space")
   expect tab.count(css(".held")) == 0 and announced_count(tab) > 10
+}
+
+// A finger needs its button on the screen, so it's tried with just the clerk's words scrolled off.
+table Press       | scroll: F64 | held: Str? {
+  space           | 2000.0      | "Hold to pour"
+  backspace       | 2000.0      | "Take back"
+  space_on_button | 2000.0      | "Take back"
+  finger_pouring  | 100.0       | "Hold to pour"
+  finger_lifting  | 100.0       | "Take back"
+  finger_on_rice  | 100.0       | "Hold to pour"
+  mouse_pouring   | 100.0       | "Hold to pour"
+  enter           | 2000.0      | none
+  tap_hand_in     | 100.0       | none
+}
+
+fn begin(tab: BrowserTab, press: Press) {
+  match press {
+    :space | :space_on_button => tab.key_down("space")
+    :backspace => tab.key_down("backspace")
+    :finger_pouring => tab.finger_down("Hold to pour", 20.0, 20.0)
+    :finger_lifting => tab.finger_down("Take back", 20.0, 20.0)
+    :finger_on_rice => tab.finger_down(css("canvas"), 100.0, 150.0)
+    :mouse_pouring => {
+      tab.point_at("Hold to pour", 20.0, 20.0)
+      tab.pointer_down()
+    }
+    :enter => tab.press("enter")
+    :tap_hand_in => tab.tap("Hand it in")
+  }
+}
+
+test "however the page is scrolled, each press shows the rice that it moves, and carries on" {
+  set_time_limit(120s)
+  (width, height) = each((992, 700), (360, 640), (844, 390))
+  press = Press.all[each(0..Press.all.size)]
+  tab = open_board(1, List.filled(20, 100))
+  tab.resize(width, height)
+  tab.set_frame_rate(10)
+  hold_key(tab, "space", 2s)
+  if press == :space_on_button { tab.focus("Take back") }
+  tab.scroll_by(css("canvas"), 0.0, press.scroll)
+  expect not is_rice_in_view(tab, height)
+
+  begin(tab, press)
+  expect is_rice_in_view(tab, height)
+  wait(500ms)
+  expect is_rice_in_view(tab, height)
+  if press.held is some(name) {
+    expect tab.name_of(css(".held")) == name
+  } else {
+    expect stored_board(tab).poured.size == 21
+  }
+}
+
+test "rice that's running can't be scrolled out of view, and rice at rest can" {
+  tab = open_board(1, List.filled(20, 100))
+  tab.resize(360, 640)
+  tab.key_down("space")
+  tab.scroll_by(css("canvas"), 0.0, 2000.0)
+  wait(50ms)
+  expect is_rice_in_view(tab, 640)
+  tab.key_up("space")
+  tab.scroll_by(css("canvas"), 0.0, 2000.0)
+  wait(1s)
+  expect not is_rice_in_view(tab, 640)
 }

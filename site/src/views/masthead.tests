@@ -1,5 +1,5 @@
 import test_tabs { css, open_tab, role, wait }
-import ../playing { open_board, pour_grains, tap_key }
+import ../playing { is_rice_in_view, open_board, pour_grains, tap_key }
 
 with test_tabs
 
@@ -23,4 +23,15 @@ test "Space pours and Enter hands in, even just after the sound button was used"
   expect tab.texts(css(".speech h2")) == ["You poured 3. That’s 197 too few."]
   tab.reload()
   expect tab.is_visible("Turn sound on")
+}
+
+test "the help's “To the rice” shows the rice too" {
+  tab = open_board(1, List.filled(20, 100))
+  tab.resize(360, 640)
+  tab.focus("How it works")
+  tab.scroll_by(css("canvas"), 0.0, 2000.0)
+  tab.press("enter")
+  expect not is_rice_in_view(tab, 640)
+  tab.click("To the rice")
+  expect is_rice_in_view(tab, 640)
 }
