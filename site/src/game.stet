@@ -67,12 +67,23 @@ live is_rice_moving = @round.hand != :idle
 
 fn new_seed() -> Int { Random.below(1_000_000_000) }
 
+// This scrolls no further than it must. If the window can't hold both, the squares come first.
+pub fn show_rice() {
+  Window.scroll_into_view("speech")
+  Window.scroll_into_view("squares")
+}
+
+fn set_hand(hand: Hand) {
+  if hand != :idle { show_rice() }
+  @round.set_hand(hand)
+}
+
 pub fn press(grip: Grip, hand: Hand) {
   if @march is not none { return }
   if @is_archive_notice_up { shelf.mark_loss_told() }
   @holds.retain(hold => hold.grip != grip)
   @holds.push(Hold { grip, hand })
-  @round.set_hand(hand)
+  set_hand(hand)
 
   // Some browsers only let sound begin in the handler of a press.
   sound.patter()
@@ -80,12 +91,12 @@ pub fn press(grip: Grip, hand: Hand) {
 
 pub fn release(grip: Grip) {
   @holds.retain(hold => hold.grip != grip)
-  @round.set_hand(@holds.last()?.hand else :idle)
+  set_hand(@holds.last()?.hand else :idle)
 }
 
 pub fn release_all() {
   @holds.clear()
-  @round.set_hand(:idle)
+  set_hand(:idle)
 }
 
 // A key that's let go in another window is never reported.
@@ -100,6 +111,7 @@ pub fn hand_in() {
   if @march is not none { return }
   var count = March.of(@round) else return
   release_all()
+  show_rice()
   if Window.matches_media("(prefers-reduced-motion: reduce)") {
     count.finish()
     sound.bell(count.tally.grade())
@@ -224,6 +236,8 @@ task animate {
 }
 
 fn advance(seconds: F64) {
+  // The page may be scrolled while a press is held.
+  if @round.is_flowing() { show_rice() }
   began = @round.seconds
   @round.advance(seconds)
   if @round.is_flowing() and sound.is_tick_due(began, @round.seconds) { sound.patter() }

@@ -15,7 +15,7 @@ pub view Speech() {
     some(:wide) => :appalled
   }
 
-  <div class="speech">
+  <div id="speech" class="speech">
     <Clerk mood={@mood}/>
     <div role="status">
       if @tally is some(tally) {

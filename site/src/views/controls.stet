@@ -63,6 +63,19 @@ view HoldButton(hand: Hand, name: Str, children: view()) {
   </button>
 }
 
+// The way out of a dialog.
+pub view ToTheRiceButton(on.close) {
+  <button
+    class="primary"
+    on.click={
+      on.close()
+      game.show_rice()
+    }
+  >
+    "To the rice"
+  </button>
+}
+
 pub fn key_down(event: KeyEvent) {
   if not game.is_at_counter or event.ctrl or event.meta or event.alt { return }
   match event.key {

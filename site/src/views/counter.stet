@@ -23,6 +23,7 @@ pub view Counter() {
 
   <div class="counter">
     <canvas
+      id="squares"
       role="img"
       aria-label="The clerk’s square, with {game.round.order.request.shown} grains, and yours"
       on.mount={watch(element)}

@@ -4,6 +4,7 @@ import widgets/dialog { Dialog }
 import ../game
 import ../rules/orders { orders_in_board }
 import ../sound
+import ./controls { ToTheRiceButton }
 
 pub view Masthead() {
   var is_help_open = false
@@ -54,6 +55,6 @@ view Help(on.close) {
       "orders, and his verdict after 64. Your board is saved in this browser as you go, and "
       "goes into his archive once it’s finished."
     </p>
-    <footer><button class="primary" on.click={on.close()}>"To the rice"</button></footer>
+    <footer><ToTheRiceButton on.close={on.close()}/></footer>
   </Dialog>
 }

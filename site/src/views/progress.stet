@@ -5,6 +5,7 @@ import ../rules/board { square_name }
 import ../rules/orders { orders_in_board, orders_in_quarter }
 import ../rules/tally { Tally }
 import ./archive_room { ArchiveButton }
+import ./controls { ToTheRiceButton }
 import ./ledger { Ledger }
 import ./report { NewBoardButton }
 
@@ -51,7 +52,7 @@ view LedgerButton() {
         "{game.tallies.size.with_noun("order", "orders")} in all. Scroll for any that don’t fit."
       </p>
       <Ledger tallies={game.tallies}/>
-      <footer><button class="primary" on.click={@is_open = false}>"To the rice"</button></footer>
+      <footer><ToTheRiceButton on.close={@is_open = false}/></footer>
     </Dialog>
   }
 }
