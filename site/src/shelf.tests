@@ -2,10 +2,11 @@ import random
 import test_tabs { BrowserTab, css, open_blank_tab, open_tab, role, wait }
 import ./playing {
   announced_count, finish, open_board, open_played, open_with, quick_board, quick_seed,
-  stored_entries, strike_board, sweep_table, sweep_warning,
+  stored_board, stored_entries, strike_board, sweep_table, sweep_warning, tap_key,
 }
 import ./rules/archive { Entry }
 import ./rules/players { board_at, board_of, play_at }
+import ./rules/tally { Count }
 
 with test_tabs
 
@@ -79,6 +80,43 @@ test "a board that can't be stored is said to be, and keeps its date until there
   tab.set_storage_full(false)
   expect sweep_warning(tab) == "This one is kept in the archive, as board 2."
   expect stored_entries(tab)[1].date == today and not tab.is_visible(css(".verdict .alert"))
+}
+
+// Hands in one grain for each of the next orders.
+fn hand_in_orders(tab: BrowserTab, count: Int) {
+  tab.set_reduced_motion(true)
+  for _ in 0..count {
+    tab.press("space")
+    tap_key(tab, "enter", 2)
+  }
+}
+
+test "a board that's finished while storage is full stays finished once the archive has it" {
+  set_time_limit(120s)
+  saved = each(63, 60)
+  tab = open_board(1, List.filled(saved, 100))
+  tab.set_storage_full(true)
+  hand_in_orders(tab, 64 - saved)
+  tab.set_storage_full(false)
+  expect sweep_warning(tab) == "This one is kept in the archive, as board 1."
+  tab.reload()
+  expect tab.texts(css(".eyebrow")) == ["The clerk’s verdict, from 64 orders"]
+  expect tab.name_of(css(".chessboard > :nth-child(8) .token")).starts_with("h8: 1 for")
+  expect stored_board(tab).poured[saved..] == List.filled(64 - saved, Count(1))
+  expect stored_entries(tab) == [Entry { number: 1, board: stored_board(tab), date: today }]
+  tab.click("The archive")
+  expect tab.is_visible("There’s no joint verdict.")
+}
+
+test "if it's reloaded before there's room, its last order is poured again, and it's archived once" {
+  tab = open_board(1, List.filled(63, 100))
+  tab.set_storage_full(true)
+  hand_in_orders(tab, 1)
+  tab.reload()
+  tab.set_storage_full(false)
+  expect tab.is_visible("Order 64 of 64") and stored_entries(tab).is_empty()
+  hand_in_orders(tab, 1)
+  expect stored_entries(tab) == [Entry { number: 1, board: stored_board(tab), date: today }]
 }
 
 test "a board that was called kept isn't swept unless it still is" {
