@@ -37,6 +37,16 @@ fn read_again() {
 
 // Puts a finished board in the archive, unless it has been there, and says where it then stands.
 pub fn keep(board: Board, date: Date? = none) -> Standing {
+  // The archive never takes a board while a reload would bring it back with other tallies.
+  claim before save(_) {
+    any Storage.get(_, name) returned table {
+      name == "board"
+        and if table is some(text) and json.try_decode<Board>(text) is some(saved) {
+          saved == board or saved.seed != board.seed or saved.repeat_seed != board.repeat_seed
+        }
+    }
+  }
+
   read_again()
   first_date = if @refusal is some(refusal) and refusal.board == board {
     refusal.date

@@ -1,7 +1,7 @@
 import random
 import test_tabs { BrowserTab, css, open_blank_tab, open_tab, role, wait }
 import ./playing {
-  announced_count, finish, open_board, open_played, open_with, quick_board, quick_seed,
+  announced_count, finish, open_board, open_played, open_with, pour_grains, quick_board, quick_seed,
   stored_board, stored_entries, strike_board, sweep_table, sweep_warning, tap_key,
 }
 import ./rules/archive { Entry }
@@ -228,4 +228,39 @@ test "whatever two tabs do, the archive has each finished board once, until it's
   }
 
   expect finished > 0
+}
+
+type Meanwhile = nothing | pour_one | finish_it | sweep_it | finish_and_sweep
+
+fn play_meanwhile(tab: BrowserTab, meanwhile: Meanwhile) {
+  if meanwhile == :pour_one and tab.is_visible("Hold to pour") { hand_in_orders(tab, 1) }
+  if meanwhile is :finish_it | :finish_and_sweep { play_to_the_end(tab) }
+  if meanwhile is :sweep_it | :finish_and_sweep { sweep_table(tab) }
+}
+
+// Each order gets two grains, so that this board differs from one of `hand_in_orders`.
+fn play_to_the_end(tab: BrowserTab) {
+  tab.set_reduced_motion(true)
+  while tab.is_visible("Hold to pour") and stored_board(tab).seed == 1 {
+    pour_grains(tab, 2)
+    tap_key(tab, "enter", 2)
+  }
+}
+
+test "a board that's finished in full storage is archived once, whatever another tab does with it" {
+  set_time_limit(120s)
+  (meanwhile, is_after_asking) = (Meanwhile.all[each(0..5)], each(false, true))
+  (tab, other) = (open_board(1, List.filled(62, 100)), open_tab("/"))
+  tab.set_storage_full(true)
+  hand_in_orders(tab, 2)
+  tab.set_storage_full(false)
+  if is_after_asking { _ = sweep_warning(tab) }
+  play_meanwhile(other, meanwhile)
+  is_called_kept = sweep_warning(tab) == "This one is kept in the archive, as board 1."
+  tab.reload()
+  play_to_the_end(tab)
+
+  [entry] = stored_entries(tab) else panic("there are {stored_entries(tab).size} boards")
+  expect is_called_kept == (entry.board.poured[62..] == [1, 1])
+  expect is_called_kept == (is_after_asking or meanwhile is :nothing | :sweep_it)
 }
