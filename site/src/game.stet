@@ -2,6 +2,7 @@
 import locale
 import storage
 import widgets/toasts
+import ./rules/archive { Standing }
 import ./rules/board { Board, Turn, paces_of, sweep }
 import ./rules/march { March }
 import ./rules/orders { deal }
@@ -16,7 +17,7 @@ pub type Grip = key(Text) | pointer(Int)
 data Hold { grip: Grip, hand: Hand }
 
 var first_board = Board(new_seed())
-live saved = storage.slot("board", @first_board, on.outside_change: follow_other_tab())
+live saved = storage.slot(shelf.board_key, @first_board, on.outside_change: follow_other_tab())
 
 pub var turn = @saved.value.turn()
 pub var round = @turn.round()
@@ -159,7 +160,7 @@ pub fn close_archive() { @is_archive_open = false }
 // since. The new board has the orders of `chosen`, or is shuffled afresh if that's none.
 pub fn start_over(shown: Board, was_called_kept: Bool, chosen: read Board?) {
   fresh = if chosen is some(board) { board.repeated(new_seed()) } else { Board(new_seed()) }
-  if shelf.keep(shown) is :missing and was_called_kept {
+  if offer(shown) is :missing and was_called_kept {
     toasts.show("This board couldn’t be stored after all, so it hasn’t been swept.", kind: :error)
   } else if sweep_board(shown, fresh) {
     close_archive()
@@ -169,6 +170,16 @@ pub fn start_over(shown: Board, was_called_kept: Bool, chosen: read Board?) {
 
   take_up_order()
 }
+
+// Offers a board to the archive, which waits for its last tallies to be saved. There may be room
+// for them by now.
+pub fn offer(shown: Board) -> Standing {
+  if shown.is_complete() and @saved.has_failed { save_again() }
+  shelf.keep(shown)
+}
+
+// A save that changes nothing still stores what an earlier one couldn't.
+fn save_again() { @saved.change(_ => {}) }
 
 // These two are the only ways to change the saved board, and app.stet says when they may be taken.
 fn record_tally(turn: Turn, poured: Count) -> Bool {

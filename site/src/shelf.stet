@@ -6,6 +6,7 @@ import time { Date }
 import ./rules/archive { Archive, Entry, Standing }
 import ./rules/board { Board }
 
+pub const board_key = "board"
 const archive_key = "archive"
 
 var stored = Storage.get(:local, archive_key)
@@ -55,11 +56,23 @@ pub fn keep(board: Board, date: Date? = none) -> Standing {
   }
 
   var changed = copy @archive
-  if changed.enter(board, first_date) and not save(changed) {
+  if changed.enter(board, first_date) and (has_rival(board) or not save(changed)) {
     @refusal = Refusal { board, date: first_date }
   }
 
   @archive.standing_of(board)
+}
+
+// If a board's last tallies were never saved, it can be finished again with others, after a reload
+// or in another tab. That version is then the saved board, or has already entered the archive.
+fn has_rival(board: Board) -> Bool {
+  if Storage.get(:local, board_key) is some(text)
+      and json.try_decode<Board>(text) is some(saved)
+      and saved.is_version_of(board) {
+    return saved != board
+  }
+
+  @archive.has_version_of(board)
 }
 
 // Returns false if the board is still there, since the change couldn't be stored.

@@ -254,9 +254,9 @@ test "a board that's finished in full storage is archived once, whatever another
   tab.set_storage_full(true)
   hand_in_orders(tab, 2)
   tab.set_storage_full(false)
-  if is_after_asking { _ = sweep_warning(tab) }
-  play_meanwhile(other, meanwhile)
+  if not is_after_asking { play_meanwhile(other, meanwhile) }
   is_called_kept = sweep_warning(tab) == "This one is kept in the archive, as board 1."
+  if is_after_asking { play_meanwhile(other, meanwhile) }
   tab.reload()
   play_to_the_end(tab)
 

@@ -54,6 +54,11 @@ pub fn Archive.standing_of(self, board: Board) -> Standing {
   if entry.is_struck { :struck } else { :kept(entry) }
 }
 
+// A board that's struck out counts too.
+pub fn Archive.has_version_of(self, board: Board) -> Bool {
+  @entries.any(entry => entry.board.is_version_of(board))
+}
+
 // Returns false if the board is unfinished, or has been entered before.
 pub fn Archive.enter(edit self, board: Board, date: Date?) -> Bool {
   spec is_new = every entry in old @entries { entry.board != board }

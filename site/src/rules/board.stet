@@ -51,6 +51,11 @@ pub fn Board.repeated(self, repeat_seed: Int) -> Board {
 
 pub fn Board.is_complete(self) -> Bool { @poured.size == orders_in_board }
 
+// Whether both began as one board, whatever has been poured on each since.
+pub fn Board.is_version_of(self, other: Board) -> Bool {
+  @seed == other.seed and @repeat_seed == other.repeat_seed
+}
+
 // The order to pour next, or the last one if the board is complete.
 pub fn Board.turn(self) -> Turn {
   Turn { seed: @seed, repeat_seed: @repeat_seed, position: min(@poured.size, orders_in_board - 1) }

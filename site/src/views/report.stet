@@ -164,7 +164,7 @@ pub view PourAgainButton(entry: Entry) {
 fn ask_to_start_over(chosen: read Entry?) {
   game.release_all()
   shown = game.current_board
-  standing = shelf.keep(shown)
+  standing = game.offer(shown)
   question = question_for(chosen, standing)
   if await dialog.confirm(
     "Start a new board?",
