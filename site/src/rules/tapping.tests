@@ -118,3 +118,58 @@ test "a tap moves three grains at most, and three in a row move some, on any ord
     expect round.tally()?.poured == round.poured.grains.size
   }
 }
+
+// A player who doesn't look goes by a count, of taps or of the twentieths of a second in a hold.
+type Measure = taps | time
+
+// Presses for a count of `most`, or until there's no rice left to move. Returns the count.
+fn press_for(edit round: Round, hand: Hand, measure: Measure, most: Int = 10_000) -> Int {
+  (end, beat) = (if hand == :pouring { 400 } else { 0 }, Beat { frames_up: 0 })
+  var count = 0
+  while count < most and round.poured.grains.size != end {
+    if measure == :taps {
+      tap(edit round, hand, beat)
+    } else {
+      round.set_hand(hand)
+      round.advance(0.05)
+    }
+
+    count += 1
+  }
+
+  round.set_hand(:idle)
+  count
+}
+
+fn is_within_a_tenth(round: Round) -> Bool { round.tally()?.is_within_a_tenth() else false }
+
+test "a share of what it took to empty the jar or the square hits under one pour in four" {
+  set_time_limit(120s)
+  (order, measure) =
+    (Order { request: Request.all[each(0..8)], look: roomy }, each(Measure.taps, Measure.time))
+  var hits: [Int; 3] = [0; 3]
+  for seed in 0..200 {
+    var round = Round(order, random.new(seed))
+    filling = press_for(edit round, :pouring, measure)
+
+    // A hold takes back at half the rate, and the player allows for that.
+    slowness = if measure == :time { 2 } else { 1 }
+    var from_full = copy round
+    _ = press_for(
+      edit from_full,
+      :lifting,
+      measure,
+      most: slowness * filling * (400 - order.asked()) / 400,
+    )
+    if is_within_a_tenth(from_full) { hits[0] += 1 }
+
+    clearing = press_for(edit round, :lifting, measure)
+    for i, whole_jar in [filling, clearing / slowness] {
+      var from_empty = copy round
+      _ = press_for(edit from_empty, :pouring, measure, most: whole_jar * order.asked() / 400)
+      if is_within_a_tenth(from_empty) { hits[i + 1] += 1 }
+    }
+  }
+
+  expect hits.all(count => count < 50)
+}
