@@ -179,7 +179,9 @@ pub fn offer(shown: Board) -> Standing {
 }
 
 // A save that changes nothing still stores what an earlier one couldn't.
-fn save_again() { @saved.change(_ => {}) }
+fn save_again() {
+  @saved.change(_ => {})
+}
 
 // These two are the only ways to change the saved board, and app.stet says when they may be taken.
 fn record_tally(turn: Turn, poured: Count) -> Bool {

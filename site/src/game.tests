@@ -1,7 +1,9 @@
 import json
 import random
 import test_tabs { BrowserTab, css, open_blank_tab, open_tab, wait }
-import ./playing { announced_count, heading, open_board, pour_grains, saved_board, tap_key }
+import ./playing {
+  announced_count, heading, hold_key, open_board, pour_grains, saved_board, tap_key,
+}
 
 with test_tabs
 
@@ -249,4 +251,40 @@ test "whatever two tabs do, the save has each tally since the last sweep, in ord
     expect tab.stored(:local, "board") == saved_board(saved_seed, counts)
     expect tabs.all(other => other.is_visible("Order {counts.size + 1} of 64"))
   }
+}
+
+test "a pace that was learned by running empty doesn't come back with a reload, or in another tab" {
+  set_time_limit(120s)
+  (is_jar, is_reloaded) = (each(true, false), each(true, false))
+
+  // This order's first pace is as fast as any. At that, 18 taps pour 28 grains.
+  (other, tab) = (open_board(2, List.filled(8, 100)), open_tab("/"))
+  other.set_reduced_motion(true)
+  tab.resize(320, 400)
+  tab.set_frame_rate(10)
+  if is_jar {
+    hold_key(tab, "space", 14s)
+  } else {
+    tab.press("space")
+    tab.press("backspace")
+  }
+
+  expect tab.stored(:local, "board") == saved_board(2, List.filled(8, 100))
+  if is_reloaded { other.reload() }
+  tap_key(other, "space", 18)
+  expect announced_count(other) < 28
+}
+
+test "an order that hasn't run empty has the same pace after a reload, even if the last one did" {
+  tab = open_board(2, List.filled(7, 100))
+  tab.set_reduced_motion(true)
+  for key in ["space", "backspace", "space", "space", "enter", "enter", "backspace"] {
+    tab.press(key)
+  }
+
+  tab.reload()
+
+  // Taps of 1.582 move 28 grains in 18.
+  tap_key(tab, "space", 18)
+  expect announced_count(tab) == 28
 }

@@ -122,18 +122,18 @@ test "a tap moves three grains at most, and three in a row move some, on any ord
 // A player who doesn't look goes by a count, of taps or of the twentieths of a second in a hold.
 type Measure = taps | time
 
+fn press_once(edit round: Round, hand: Hand, measure: Measure) {
+  round.set_hand(hand)
+  round.advance(0.05)
+  if measure == :taps { round.set_hand(:idle) }
+}
+
 // Presses for a count of `most`, or until there's no rice left to move. Returns the count.
 fn press_for(edit round: Round, hand: Hand, measure: Measure, most: Int = 10_000) -> Int {
-  (end, beat) = (if hand == :pouring { 400 } else { 0 }, Beat { frames_up: 0 })
+  end = if hand == :pouring { 400 } else { 0 }
   var count = 0
   while count < most and round.poured.grains.size != end {
-    if measure == :taps {
-      tap(edit round, hand, beat)
-    } else {
-      round.set_hand(hand)
-      round.advance(0.05)
-    }
-
+    press_once(edit round, hand, measure)
     count += 1
   }
 
@@ -172,4 +172,70 @@ test "a share of what it took to empty the jar or the square hits under one pour
   }
 
   expect hits.all(count => count < 50)
+}
+
+// Each count of `measure` that would now bring the square within a tenth, going one way.
+fn counts_that_hit(take round: Round, measure: Measure) -> List<Int> {
+  asked = round.order.asked()
+  hand: Hand = if round.poured.grains.size < asked { :pouring } else { :lifting }
+  var rest = round, counts = List<Int>(), count = 0
+  while is_within_a_tenth(rest) or (rest.poured.grains.size < asked) == (hand == :pouring) {
+    press_once(edit rest, hand, measure)
+    count += 1
+    if is_within_a_tenth(rest) { counts.push(count) }
+  }
+
+  counts
+}
+
+// What a player has counted, and the counts that would then hit.
+data Chance { counted: Int, hitting: List<Int> }
+
+// The most hits that any one multiple of what was counted gets.
+fn best_hits(chances: [Chance]) -> Int {
+  multiples = List.filled_by(400, step => (F64(step - 280) / 40.0).exp2())
+  hits = multiples.map(multiple => chances.count(chance => {
+    chance.hitting.has((multiple * F64(chance.counted)).round().to_int_clamped())
+  }))
+
+  hits.max() else panic("no multiple was tried")
+}
+
+test "however often the jar and the square are emptied, no multiple of any count hits one in four" {
+  set_time_limit(120s)
+  order = Order { request: each(Request.thirty_six, Request.two_hundred), look: roomy }
+  (counted_by, poured_by) = (Measure.all[each(0..2)], Measure.all[each(0..2)])
+
+  // Each is for a trip that's counted, and the same or a later trip after which the order is
+  // poured.
+  var chances = Map<(Int, Int), List<Chance>>()
+  for seed in 0..200 {
+    var round = Round(order, random.new(seed)), counts = List<Int>()
+    for trip, hand in [Hand.pouring, Hand.lifting, Hand.pouring] {
+      counts.push(press_for(edit round, hand, counted_by))
+      hitting = counts_that_hit(round, poured_by)
+      for earlier, counted in counts {
+        chances.get_or_insert((earlier, trip), []).push(Chance { counted, hitting })
+      }
+    }
+  }
+
+  for _, tried in chances { expect best_hits(tried) < 50 }
+}
+
+test "whether as many taps back as in leave the square empty says nothing of the pace that follows" {
+  set_time_limit(120s)
+  (order, taps) = (Order { request: :sixty_four, look: roomy }, each(1, 2, 3, 5, 12))
+  var chances = Map<Bool, List<Chance>>()
+  for seed in 0..2000 {
+    var round = Round(order, random.new(seed))
+    for hand in [Hand.pouring, Hand.lifting] { _ = press_for(edit round, hand, :taps, most: taps) }
+
+    edit alike = chances.get_or_insert(round.tally() is none, [])
+    if alike.size < 300 {
+      alike.push(Chance { counted: 64, hitting: counts_that_hit(round, :taps) })
+    }
+  }
+
+  for _, alike in chances { expect 4 * best_hits(alike) < alike.size }
 }
