@@ -1,5 +1,6 @@
 // The state of the game, and the ways that it can change.
 import locale
+import random
 import storage
 import widgets/toasts
 import ./rules/archive { Standing }
@@ -7,7 +8,7 @@ import ./rules/board { Board, Turn, paces_of, sweep }
 import ./rules/march { March }
 import ./rules/orders { deal }
 import ./rules/reading { take_reading }
-import ./rules/round { Hand, flight_seconds }
+import ./rules/round { Hand, Round, flight_seconds }
 import ./rules/tally { Count }
 import ./shelf
 import ./sound
@@ -19,8 +20,12 @@ data Hold { grip: Grip, hand: Hand }
 var first_board = Board(new_seed())
 live saved = storage.slot(shelf.board_key, @first_board, on.outside_change: follow_other_tab())
 
+// The latest order that was run empty. An order always begins at the same pace, so without this a
+// reload or another tab would bring back one that had been given away.
+live emptied = storage.slot("emptied", "", shows_notice: false, on.outside_change: follow_note())
+
 pub var turn = @saved.value.turn()
-pub var round = @turn.round()
+pub var round = round_for(@turn)
 
 // This is none until the square is handed in.
 pub var march: March? = none
@@ -67,6 +72,27 @@ live is_rice_moving = @round.hand != :idle
   or @round.dropped_at.any(time => @round.seconds - time < flight_seconds)
 
 fn new_seed() -> Int { Random.below(1_000_000_000) }
+
+fn round_for(turn: Turn) -> Round {
+  var fresh = turn.round()
+  if @emptied.value == turn.name() { fresh.forget_paces(random.new(new_seed())) }
+  fresh
+}
+
+task watch_for_empty {
+  run while @round.has_run_empty
+
+  note_emptied()
+}
+
+fn note_emptied() {
+  if @emptied.value != @turn.name() { @emptied.set(@turn.name()) }
+}
+
+// What's been poured here is at a pace that another tab has now given away, so it's started again.
+fn follow_note() {
+  if @march is none and @emptied.value == @turn.name() { take_up_order() }
+}
 
 // This scrolls no further than it must. If the window can't hold both, the squares come first.
 pub fn show_rice() {
@@ -134,7 +160,7 @@ pub fn go_on() {
 fn take_up_order() {
   @holds.clear()
   @turn = @saved.value.turn()
-  @round = @turn.round()
+  @round = round_for(@turn)
   @march = none
   @is_report_open = @saved.value.is_complete()
 }

@@ -272,6 +272,7 @@ test "a pace that was learned by running empty doesn't come back with a reload, 
   expect tab.stored(:local, "board") == saved_board(2, List.filled(8, 100))
   if is_reloaded { other.reload() }
   tap_key(other, "space", 18)
+  expect tab.is_enabled("Hand it in") == is_jar
   expect announced_count(other) < 28
 }
 
@@ -287,4 +288,14 @@ test "an order that hasn't run empty has the same pace after a reload, even if t
   // Taps of 1.582 move 28 grains in 18.
   tap_key(tab, "space", 18)
   expect announced_count(tab) == 28
+}
+
+test "an order can be run empty and poured while nothing can be saved" {
+  tab = open_board(1, [])
+  tab.set_storage_full(true)
+  tab.press("space")
+  tab.press("backspace")
+  expect tab.is_disabled("Hand it in") and tab.count(css(".toast")) == 0
+  tab.press("space")
+  expect announced_count(tab) == 1
 }

@@ -25,6 +25,8 @@ pub Board is Json
 pub data Turn { seed: Int, repeat_seed: Int? = none, position: Int }
   where 0 <= position < orders_in_board
 
+pub fn Turn.name(self) -> Text { "{@seed}/{@repeat_seed else @seed}/{@position}" }
+
 // An order that's repeated gets a new pace, or its time could be learned from the last board.
 pub fn Turn.round(self) -> Round {
   claim result.order == deal(@seed)[@position]

@@ -9,6 +9,10 @@ import ./tally { Count, Tally }
 // How long a grain is in the air. It counts as poured from the moment that it leaves the jar.
 pub const flight_seconds = 0.32
 
+// Running this low counts as running empty. Otherwise a last grain that outlasted a tap would show
+// that taps are small.
+const last_few = 3
+
 pub type Hand = idle | pouring | lifting
 
 pub data LiftedGrain { grain: Grain, lifted_at: F64 }
@@ -22,6 +26,8 @@ pub type Round {
   // When each grain of `poured` left the jar, and the grains that are flying back to it.
   pub readonly dropped_at: List<F64> = [],
   pub readonly lifted: List<LiftedGrain> = [],
+  // Whether the jar or the square has been run empty at this pace, which gives the pace away.
+  pub readonly has_run_empty: Bool = false,
   spout: Spout,
   rng: Rng,
 }
@@ -46,13 +52,22 @@ pub fn Round.new(order: Order, take chance: Rng) -> Round {
 
 pub fn Round.pace(self) -> F64 { @spout.pace }
 
-pub fn Round.is_flowing(self) -> Bool {
+// For an order that was run empty on another visit. Its paces then come from `chance`, which that
+// visit didn't see.
+pub fn Round.forget_paces(edit self, take chance: Rng) {
+  @has_run_empty = true
+  @rng = chance
+}
+
+fn Round.grains_to_move(self) -> Int {
   match @hand {
-    :pouring => @poured.grains.size < most_grains
-    :lifting => not @poured.grains.is_empty()
-    :idle => false
+    :pouring => most_grains - @poured.grains.size
+    :lifting => @poured.grains.size
+    :idle => 0
   }
 }
+
+pub fn Round.is_flowing(self) -> Bool { @grains_to_move() > 0 }
 
 // However short a press is, it moves a tap's worth of rice.
 pub fn Round.set_hand(edit self, hand: Hand) {
@@ -64,7 +79,15 @@ pub fn Round.set_hand(edit self, hand: Hand) {
 
   if hand == @hand { return }
   @hand = hand
-  if hand != :idle { @move_grains(@spout.open()) }
+  if hand == :idle { return }
+
+  // The pace changes at no other time, since many paces would even out, and taps could be counted.
+  if @has_run_empty {
+    @spout = Spout(@order.asked(), edit @rng)
+    @has_run_empty = false
+  }
+
+  @move_grains(@spout.open())
 }
 
 pub fn Round.advance(edit self, seconds: F64) {
@@ -81,7 +104,10 @@ pub fn Round.advance(edit self, seconds: F64) {
 }
 
 fn Round.move_grains(edit self, count: Int) {
+  if not @is_flowing() { return }
   for _ in 0..count { @move_grain() }
+
+  if @grains_to_move() <= last_few { @has_run_empty = true }
 }
 
 fn Round.move_grain(edit self) {

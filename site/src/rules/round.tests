@@ -12,6 +12,7 @@ pub const roomy = Look { grain: :low, spread: :high, square: :high }
 pub fn with_room(round: Round) -> Round {
   var twin = Round(Order { ..round.order, look: roomy }, random.new(0))
   twin.spout = round.spout
+  twin.rng = round.rng
   twin
 }
 

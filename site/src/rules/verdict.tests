@@ -148,3 +148,22 @@ test "the square changes no verdict but number" (seed: Int, quarters: Quarters) 
     expect verdict_on(reading) == without
   }
 }
+
+test "a stopwatch that's started after running empty gets no judge named for a whole board" {
+  set_time_limit(120s)
+
+  // Each order runs at a new pace, which the clerk doesn't know.
+  found = survey(200, seed => {
+    var rng = random.stream(seed, 99)
+    play_by(seed, order => {
+      var spout = Spout(order.asked(), edit rng), grains = 0
+      for _ in 0..60 {
+        grains += spout.run((0.2 + usual_seconds_for(F64(order.asked()))) / 60.0)
+      }
+
+      F64(grains)
+    })
+  })
+
+  expect found.named[0] <= 60 and found.named[1] <= 10 and found.named[2..] == [0, 0]
+}

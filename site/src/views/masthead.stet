@@ -47,7 +47,7 @@ view Help(on.close) {
     <p>
       <strong>"Don’t count."</strong>
       " Timing won’t help, and nor will counting taps, since the jar runs at a different pace for "
-      "every order."
+      "every order, and changes it if you run the jar or your square empty."
     </p>
     <p>
       "Your grains, your scatter and your square may differ from his. Every number comes with every "
