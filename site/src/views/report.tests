@@ -108,6 +108,29 @@ test "a very unsteady player isn't asked about counting seconds" {
   ]
 }
 
+test "a steady player who's off the scale too often is told that, and not to look at the rice" {
+  tab = open_played(play_by(1, order => {
+    F64(order.asked()) * F64(order.look.spread.step - order.look.grain.step).exp2()
+  }))
+
+  expect verdict(tab) == ["I can’t tell what you judge by."]
+  expect tab.texts(css(".finding strong")) == ["−48%", "+93%", "+4%"]
+  expect tab.texts(css(".explanation")) == [
+    "17 of the 64 pours emptied the jar or missed fourfold. That’s over a quarter, and my scale "
+      + "stops there, so I can’t name a judge.",
+  ]
+}
+
+test "so is one who pours treble, but pouring 100 each time shows no pattern" {
+  (tallies, said) = each(
+    (play_by(1, order => 3.0 * F64(order.asked())), "24 of the 64 pours emptied the jar"),
+    (play_by(1, _ => 100.0), "Your pours stray too far from my orders to show a pattern."),
+  )
+  tab = open_played(tallies)
+  expect verdict(tab) == ["I can’t tell what you judge by."]
+  expect tab.has_text(css(".explanation"), said)
+}
+
 test "a look at the reading leaves a pour as it was, and keys there don't pour" {
   tab = open_played(Player {}.play(1)[..20])
   pour_grains(tab, 3)
