@@ -1,3 +1,4 @@
+import random
 import ./rules/archive { Entry }
 import ./rules/players { Player, board_at, effect_between, reading_of }
 
@@ -17,6 +18,32 @@ test "a range that's called 95% seldom misses the truth, however far off the pla
 
   // Ten of the 200 are to be expected, give or take three.
   expect misses <= 19
+}
+
+test "the clerk gives the reason that really keeps him from naming a judge, at any reading" {
+  set_time_limit(120s)
+  var rng = random.new(each(0..4)), only_off_the_scale = 0
+  for seed in 0..100 {
+    player = Player {
+      coverage: rng.normal(),
+      crowding: rng.normal(),
+      wobble: 0.6 * rng.float(),
+      bias: rng.normal(),
+    }
+
+    reading = reading_of(seed, player.play(seed)[..16 * (1 + rng.below(4))])
+    would_be_judged = verdict_on(Reading { ..reading, off_the_scale: 0 }).judge() is not none
+    is_only_reason = would_be_judged and 4 * reading.off_the_scale > reading.order_count
+    if is_only_reason { only_off_the_scale += 1 }
+
+    said = explanation(reading)
+    count = "{reading.off_the_scale} of the {reading.order_count} pours emptied the jar or missed"
+    expect said.starts_with(count) == is_only_reason
+    expect (said.contains("pattern") or said.contains("eyes on the rice")) == not would_be_judged
+    expect (verdict_on(reading).judge() is none) == (is_only_reason or not would_be_judged)
+  }
+
+  expect only_off_the_scale >= 10
 }
 
 // The words by which the clerk may speak of a feature.

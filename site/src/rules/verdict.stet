@@ -44,6 +44,12 @@ pub fn verdict_on(reading: Reading) -> Verdict {
   spec shown = as_percent(reading.square.size)
   claim if shown > 25.0 or shown < -20.0 { result is not (:clear(:number) | :likely(:number)) }
 
+  // Nobody is taken not to be looking whose pours are steady, and follow the number and not the
+  // pace.
+  spec is_steady =
+    not (reading.wobble > 0.45 or reading.tracking < 0.5 or reading.pull.size > 0.5)
+  claim (result is :guessing | :timing) == not is_steady
+
   if reading.pull.size > most_pull {
     return if reading.pull.share > telltale_share { :timing } else { :guessing }
   }
