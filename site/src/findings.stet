@@ -11,7 +11,7 @@ pub fn headline(verdict: Verdict) -> Text {
   match verdict {
     :clear(judge) => "You judge by {judge.title}."
     :likely(judge) => "You seem to judge by {judge.title}."
-    :guessing | :timing => "I can’t tell what you judge by."
+    :guessing | :timing | :off_the_scale => "I can’t tell what you judge by."
   }
 }
 
@@ -25,6 +25,8 @@ pub fn explanation(reading: Reading) -> Text {
         + "eyes on the rice."
     :timing => "You poured more when the jar ran fast, and less when it ran slow. Were you counting seconds? "
       + "The jar runs differently every time, so keep your eyes on the rice."
+    :off_the_scale => "{reading.off_the_scale} of the {reading.order_count} pours emptied the jar or missed fourfold. "
+      + "That’s over a quarter, and my scale stops there, so I can’t name a judge."
   }
 }
 

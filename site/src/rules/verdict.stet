@@ -17,14 +17,15 @@ pub table Judge  | title: Str   | grain: F64 | spread: F64 {
 
 pub fn Judge.goes_by_square(self) -> Bool { self is :more_on_larger | :less_on_larger }
 
-// `likely` means that another judge is within the margin of error. The last two name no judge, and
-// `timing` adds that the pours plainly followed the jar's pace.
-pub type Verdict = clear(Judge) | likely(Judge) | guessing | timing
+// `likely` means that another judge is within the margin of error. The last three name no judge.
+// `timing` adds that the pours plainly followed the jar's pace, and `off_the_scale` that nothing is
+// wrong with them but that too many can't be measured.
+pub type Verdict = clear(Judge) | likely(Judge) | guessing | timing | off_the_scale
 
 pub fn Verdict.judge(self) -> Judge? {
   match self {
     :clear(judge) | :likely(judge) => judge
-    :guessing | :timing => none
+    :guessing | :timing | :off_the_scale => none
   }
 }
 
@@ -46,9 +47,10 @@ pub fn verdict_on(reading: Reading) -> Verdict {
 
   // Nobody is taken not to be looking whose pours are steady, and follow the number and not the
   // pace.
-  spec is_steady =
-    not (reading.wobble > 0.45 or reading.tracking < 0.5 or reading.pull.size > 0.5)
+  spec is_steady = not (reading.wobble > 0.45 or reading.tracking < 0.5 or reading.pull.size > 0.5)
   claim (result is :guessing | :timing) == not is_steady
+  claim (result is :off_the_scale)
+    == (is_steady and 4 * reading.off_the_scale > reading.order_count)
 
   if reading.pull.size > most_pull {
     return if reading.pull.share > telltale_share { :timing } else { :guessing }
@@ -57,7 +59,7 @@ pub fn verdict_on(reading: Reading) -> Verdict {
   if reading.wobble > most_wobble or reading.tracking < least_tracking { return :guessing }
 
   // Pours that are off the scale all look alike, and would pass for a steady eye.
-  if 4 * reading.off_the_scale > reading.order_count { return :guessing }
+  if 4 * reading.off_the_scale > reading.order_count { return :off_the_scale }
 
   judge = nearest_judge(reading.grain.size, reading.spread.size, reading.square.size)
   for grain in ends_of(reading.grain) {

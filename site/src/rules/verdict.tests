@@ -24,18 +24,22 @@ test "a player who's halfway between two judges gets no firm verdict" {
 }
 
 test "pouring the same for every order isn't judging number" {
-  grains = each(1.0, 100.0, 400.0)
-  expect verdict_of(1, play_by(1, _ => grains)) == :guessing
+  (grains, verdict) =
+    each((1.0, Verdict.off_the_scale), (100.0, Verdict.guessing), (400.0, Verdict.off_the_scale))
+  expect verdict_of(1, play_by(1, _ => grains)) == verdict
 }
 
 test "nor is it at any reading of any board" (seed: Int, grains: Count, quarters: Quarters) {
-  expect verdict_of(seed, play_by(seed, _ => F64(grains))[..16 * quarters]) == :guessing
+  reading = reading_of(seed, play_by(seed, _ => F64(grains))[..16 * quarters])
+
+  // Misses that are all cut off at four times seem to follow the number.
+  expect verdict_on(reading) == if reading.tracking < 0.5 { :guessing } else { :off_the_scale }
 }
 
 test "pours that are all off the scale aren't taken for a steady eye" {
   // This player goes by coverage, but every miss counts as four times off, so none shows it.
   tallies = play_by(1, order => F64(order.asked()) / 10.0 / F64(order.look.grain.step).exp2())
-  expect verdict_of(1, tallies[..each(16, 64)]) == :guessing
+  expect verdict_of(1, tallies[..each(16, 64)]) == :off_the_scale
 }
 
 test "pouring by a stopwatch isn't judging number" {
@@ -63,7 +67,7 @@ fn survey(boards: Int, play: fn(Int) -> List<Tally>) -> Survey {
       match verdict_on(take_reading(tallies[..count], paces) else panic("too few orders")) {
         :clear(_) | :likely(_) => found.named[i] += 1
         :timing => found.asked[i] += 1
-        :guessing => continue
+        :guessing | :off_the_scale => continue
       }
     }
   }

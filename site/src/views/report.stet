@@ -147,9 +147,9 @@ view Headline(
 }
 
 table mood_at(verdict: Verdict) -> Mood {
-  :clear(:number)      => :delighted
-  :guessing or :timing => :doubtful
-  else                 => :pleased
+  :clear(:number)                        => :delighted
+  :guessing or :timing or :off_the_scale => :doubtful
+  else                                   => :pleased
 }
 
 pub view NewBoardButton(is_primary: Bool = false) {
