@@ -11,6 +11,7 @@ WATCH_NOTES = """{
   const { start } = OscillatorNode.prototype;
   window.notes = [];
   OscillatorNode.prototype.start = function (when) {
+    window.audio = this.context;
     notes.push({ pitch: this.frequency.value, is_held_back: this.context.state != "running" });
     start.call(this, when);
   };
@@ -29,36 +30,56 @@ def is_patter(pitches):
     return len(pitches) > 10 and min(pitches) >= 2200
 
 
-def touch(tab, name, seconds):
-    x, y = tab.run(f"""(box => [box.x + box.width / 2, box.y + box.height / 2])
+def middle_of(tab, name):
+    return tab.run(f"""(box => ({{ x: box.x + box.width / 2, y: box.y + box.height / 2 }}))
       (document.querySelector('[aria-label="{name}"]').getBoundingClientRect())""")
-    tab.send("Input.dispatchTouchEvent", type="touchStart", touchPoints=[{"x": x, "y": y}])
+
+
+def touch(tab, name, seconds=0):
+    tab.send("Input.dispatchTouchEvent", type="touchStart", touchPoints=[middle_of(tab, name)])
     tab.play_for(seconds)
     tab.send("Input.dispatchTouchEvent", type="touchEnd", touchPoints=[])
 
 
-def hand_in(tab):
-    touch(tab, "Hand it in", 0)
+def click(tab, name, seconds=0):
+    place = middle_of(tab, name)
+    tab.send("Input.dispatchMouseEvent", type="mousePressed", button="left", clickCount=1, **place)
+    tab.play_for(seconds)
+    tab.send("Input.dispatchMouseEvent", type="mouseReleased", button="left", clickCount=1, **place)
+
+
+def check_first_orders(tab, press, seconds, has_march):
+    press(tab, "Hold to pour", seconds)
+    first = heard(tab)
+    assert is_patter(first) or press == touch, first
+    tab.play_for(0.5)
+    assert not heard(tab), "there was patter after the pour"
+
+    press(tab, "Hand it in")
     while not tab.run("document.querySelector('.speech h2').textContent").startswith("You poured"):
         tab.play_for(0.1)
 
-
-with open_site() as (tab, address):
-    tab.send("Page.addScriptToEvaluateOnNewDocument", source=WATCH_NOTES)
-    tab.send("Emulation.setTouchEmulationEnabled", enabled=True)
-    tab.resize(360, 640, 1)
-    tab.open_board(address, [])
-
-    touch(tab, "Hold to pour", 5)
-    tab.play_for(0.5)
-    heard(tab)
-
     # The march's steps rise from 330, and each of the bell's tunes has one of these.
-    hand_in(tab)
     pitches = heard(tab)
-    assert 330 in pitches and {220, 440, 523.25} & set(pitches) and max(pitches) < 2200, pitches
+    assert (330 in pitches) == has_march and {220, 440, 523.25} & set(pitches) and max(pitches) < 2200, pitches
 
-    touch(tab, "Next order", 0)
+    press(tab, "Next order")
     tab.play_for(0.1)
-    touch(tab, "Hold to pour", 1)
+    press(tab, "Hold to pour", 1)
     assert is_patter(heard(tab))
+
+    # A phone call can stop the sound later on too. Nothing is saved up then, and it comes back.
+    tab.run("audio.suspend()")
+    press(tab, "Hold to pour", 1)
+    assert is_patter(heard(tab))
+
+
+# Each has a browser of its own, since one remembers that a site has been allowed sound.
+for press, seconds, motion in [(touch, 5, "no-preference"), (touch, 1, "reduce"), (click, 1, "reduce")]:
+    with open_site() as (tab, address):
+        tab.send("Page.addScriptToEvaluateOnNewDocument", source=WATCH_NOTES)
+        tab.send("Emulation.setTouchEmulationEnabled", enabled=press == touch)
+        tab.send("Emulation.setEmulatedMedia", features=[{"name": "prefers-reduced-motion", "value": motion}])
+        tab.resize(360, 640, 1)
+        tab.open_board(address, [])
+        check_first_orders(tab, press, seconds, has_march=motion != "reduce")
