@@ -50,6 +50,9 @@ with open_site() as (tab, address):
     tab.send("Emulation.setEmulatedMedia", features=[{"name": "prefers-reduced-motion", "value": "reduce"}])
     tab.open_board(address, [])
 
+    # The browser allows no sound until it has had a real key.
+    tab.press("x")
+
     # A rank has all eight requests, and each of its jars has a pace of its own.
     ticks, grains = zip(*[pour_for(tab, 1.5) for _ in range(8)])
     assert max(grains) > 2 * min(grains), grains

@@ -14,9 +14,17 @@ import ./views/masthead { Masthead }
 import ./views/progress { Progress }
 import ./views/report { TableReport }
 
-// Nothing is saved but a tally, at once or at another try, a new board, a change to the archive, the
-// note of an order that was run empty, and the sound switch.
-claim never uses Storage.set except [game.note_emptied, game.record_tally, game.save_again, game.sweep_board, shelf.save, sound.toggle]
+// Nothing is saved but a tally, at once or at another try, a new board, a change to the archive,
+// the note of an order that was run empty, and the sound switch.
+claim never uses Storage.set except [
+  game.note_emptied,
+  game.record_tally,
+  game.save_again,
+  game.sweep_board,
+  shelf.save,
+  sound.toggle,
+]
+
 claim never uses shelf.save except [shelf.keep, shelf.strike_out]
 
 // The number that's saved is that of the grains which have just been sent marching.

@@ -117,6 +117,8 @@ pub fn press(grip: Grip, hand: Hand) {
 }
 
 pub fn release(grip: Grip) {
+  // A finger allows sound only as it lifts.
+  if grip is :pointer(_) { sound.wake() }
   @holds.retain(hold => hold.grip != grip)
   set_hand(@holds.last()?.hand else :idle)
 }

@@ -121,7 +121,6 @@ pub fn announced_count(tab: BrowserTab) -> Int {
 
 // Whether the clerk's words and the canvas, which has both squares, are wholly in the window.
 pub fn is_rice_in_view(tab: BrowserTab, window_height: Int) -> Bool {
-  tab
-    .bounding_boxes(css(".speech :is(h2, p), canvas"))
+  tab.bounding_boxes(css(".speech :is(h2, p), canvas"))
     .all(box => box.y >= 0.0 and box.y + box.height <= F64(window_height))
 }

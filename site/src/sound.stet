@@ -42,10 +42,25 @@ table tune(grade: Grade) -> List<F64> {
   :wide  => [293.66, 220.0]
 }
 
-fn ring(pitch: F64, volume: F64 = 0.1, seconds: F64 = 0.1, delay: F64 = 0.0) {
+// Asks the browser to allow sound. It gives no answer until it does, and a refusal just means
+// silence.
+pub action wake() {
+  restart if running
+
   if @is_muted or not window.supports("AudioContext") { return }
   if @audio is none { @audio = AudioContext() }
   context = @audio else return
+  if context.state != :running {
+    await context.resume() catch _ {}
+  }
+}
+
+fn ring(pitch: F64, volume: F64 = 0.1, seconds: F64 = 0.1, delay: F64 = 0.0) {
+  wake()
+  context = @audio else return
+
+  // Until sound is allowed its clock stands still, and every note would wait for the same moment.
+  if @is_muted or context.state != :running { return }
   start = context.current_time + delay
   tone = OscillatorNode(context, frequency: pitch, type: :triangle)
   loudness = GainNode(context)
