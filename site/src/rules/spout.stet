@@ -35,6 +35,9 @@ pub type Spout {
 // The pace is from half to twice a usual one, which is quicker for a large order so that it doesn't
 // drag. It's never told the look, so it can't favor one.
 pub fn Spout.new(asked: Size, edit rng: Rng) -> Spout {
+  // The first press at a pace moves just one grain, so it never seems to have been ignored.
+  claim (result.left_by_taps + result.tap_size) / one_grain == 1
+
   usual = 10.0 + F64(asked) / 7.0
   pace = 2.0 * rng.float() - 1.0
   tap_size = (usual_tap * pace.exp2()).round().to_int() else panic("the pace isn't a number")
@@ -43,7 +46,6 @@ pub fn Spout.new(asked: Size, edit rng: Rng) -> Spout {
     grains_per_second: usual * pace.exp2(),
     phase: rng.float() * tau,
     tap_size,
-    // An order's first press moves just one grain, so it never seems to have been ignored.
     left_by_taps: 2 * one_grain - 1 - max(tap_size, one_grain),
   }
 }
@@ -84,7 +86,7 @@ fn Spout.surge(self) -> F64 {
   (0.4 * slow + 0.25 * quick).exp2()
 }
 
-// Of any three presses in a row, one lets rice out, however long the first two last.
+// Of any three presses in a row at one pace, one lets rice out, however long the first two last.
 pub proof fn three_presses_move_some(spout: Spout, first_seconds: F64, second_seconds: F64) {
   claim grains_at_three_presses(spout, first_seconds, second_seconds) >= 1
 }
