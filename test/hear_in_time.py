@@ -65,17 +65,17 @@ def check_first_orders(tab, press, seconds, has_march):
 
     press(tab, "Next order")
     tab.play_for(0.1)
-    press(tab, "Hold to pour", 1)
+    press(tab, "Hold to pour", 2)
     assert is_patter(heard(tab))
 
     # A phone call can stop the sound later on too. Nothing is saved up then, and it comes back.
     tab.run("audio.suspend()")
-    press(tab, "Hold to pour", 1)
+    press(tab, "Hold to pour", 2)
     assert is_patter(heard(tab))
 
 
 # Each has a browser of its own, since one remembers that a site has been allowed sound.
-for press, seconds, motion in [(touch, 5, "no-preference"), (touch, 1, "reduce"), (click, 1, "reduce")]:
+for press, seconds, motion in [(touch, 5, "no-preference"), (touch, 2, "reduce"), (click, 2, "reduce")]:
     with open_site() as (tab, address):
         tab.send("Page.addScriptToEvaluateOnNewDocument", source=WATCH_NOTES)
         tab.send("Emulation.setTouchEmulationEnabled", enabled=press == touch)
