@@ -44,11 +44,6 @@ FIND_HIDDEN_WORDS = """(() => {
 })()"""
 
 
-def click(tab, name):
-    tab.run(f"[...document.querySelectorAll('button')].find(it => it.textContent.trim() == '{name}').click()")
-    tab.play_for(0.01)
-
-
 def picture(tab):
     tab.play_for(1)
     return tab.run("document.querySelector('canvas').toDataURL()")
@@ -84,7 +79,7 @@ with open_site() as (tab, address):
     before = picture(tab), tab.run("JSON.stringify(localStorage)")
 
     began = time.monotonic()
-    click(tab, "The archive")
+    tab.choose("The archive")
     seconds = time.monotonic() - began
     assert tab.run("document.querySelectorAll('.boards tbody tr').length") == 100
     assert seconds < 2, f"the archive took {seconds:.1f} seconds to open"
@@ -92,17 +87,15 @@ with open_site() as (tab, address):
     check_words(tab)
 
     for board in ["Board 1", "Board 100"]:
-        click(tab, board)
+        tab.choose(board)
         check_words(tab)
         for key in [" ", "Backspace"]:
-            tab.send("Input.dispatchKeyEvent", type="keyDown", key=key)
-            tab.play_for(0.5)
-            tab.send("Input.dispatchKeyEvent", type="keyUp", key=key)
-        click(tab, "Pour these orders again")
+            tab.press(key, seconds=0.5)
+        tab.choose("Pour these orders again")
         check_words(tab)
-        click(tab, "Cancel")
-        click(tab, "The archive")
+        tab.choose("Cancel")
+        tab.choose("The archive")
 
-    click(tab, "Back to the table")
+    tab.choose("Back to the table")
     assert (picture(tab), tab.run("JSON.stringify(localStorage)")) == before, "the rice or the save has changed"
     print(f"The archive opened in {seconds:.2f} seconds.")

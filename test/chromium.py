@@ -25,6 +25,17 @@ WATCH_GRAINS = """{
   };
 }"""
 
+# Keeps each note's pitch, and whether it was left to wait for a clock that had stopped.
+WATCH_NOTES = """{
+  const { start } = OscillatorNode.prototype;
+  window.notes = [];
+  OscillatorNode.prototype.start = function (when) {
+    window.audio = this.context;
+    notes.push({ pitch: this.frequency.value, is_held_back: this.context.state != "running" });
+    start.call(this, when);
+  };
+}"""
+
 
 class QuietHandler(http.server.SimpleHTTPRequestHandler):
     def log_message(self, *_):
@@ -38,7 +49,7 @@ class Tab:
         target = self.send("Target.createTarget", url="about:blank")
         self.session = self.send("Target.attachToTarget", flatten=True, **target)
         self.send("Page.enable")
-        self.send("Page.addScriptToEvaluateOnNewDocument", source=WATCH_GRAINS)
+        self.run_before_each_page(WATCH_GRAINS + WATCH_NOTES)
 
     def receive(self):
         while b"\0" not in self.unread:
@@ -67,9 +78,49 @@ class Tab:
         assert "exceptionDetails" not in reply, reply
         return reply["result"].get("value")
 
-    def press(self, key):
-        for kind in ["keyDown", "keyUp"]:
-            self.send("Input.dispatchKeyEvent", type=kind, key=key)
+    def run_before_each_page(self, code):
+        return self.send("Page.addScriptToEvaluateOnNewDocument", source=code)
+
+    def press(self, key, seconds=0):
+        self.send("Input.dispatchKeyEvent", type="keyDown", key=key)
+        if seconds:
+            self.play_for(seconds)
+        self.send("Input.dispatchKeyEvent", type="keyUp", key=key)
+
+    def middle_of(self, label):
+        return self.run(f"""(box => ({{ x: box.x + box.width / 2, y: box.y + box.height / 2 }}))
+          (document.querySelector('[aria-label^="{label}"]').getBoundingClientRect())""")
+
+    def hold_finger(self, label, seconds=0):
+        self.send("Input.dispatchTouchEvent", type="touchStart", touchPoints=[self.middle_of(label)])
+        self.play_for(seconds)
+        self.send("Input.dispatchTouchEvent", type="touchEnd", touchPoints=[])
+
+    def hold_mouse(self, label, seconds=0, button="left"):
+        place = self.middle_of(label)
+        self.send("Input.dispatchMouseEvent", type="mousePressed", button=button, clickCount=1, **place)
+        self.play_for(seconds)
+        self.send("Input.dispatchMouseEvent", type="mouseReleased", button=button, clickCount=1, **place)
+
+    def choose(self, text):
+        """Works the button that has this text, without a pointer, so it needn't be on the screen."""
+        self.run(f"[...document.querySelectorAll('button')].find(it => it.textContent.trim() == '{text}').click()")
+        self.play_for(0.01)
+
+    def said(self, tag):
+        """Gives the clerk's first line for "h2", and his second for "p"."""
+        return self.run(f"document.querySelector('.speech {tag}').textContent")
+
+    def wait_for_the_count(self):
+        while not self.said("h2").startswith("You poured"):
+            self.play_for(0.1)
+
+    def heard(self):
+        """Gives the pitches that have played since it was last asked."""
+        notes = self.run("notes.splice(0)")
+        late = sum(note["is_held_back"] for note in notes)
+        assert late == 0, f"{late} notes were left to play later"
+        return [note["pitch"] for note in notes]
 
     def tap(self, key, times):
         """The taps all come within one frame, so the jar never starts to stream."""
@@ -93,6 +144,10 @@ class Tab:
             width=width, height=height, deviceScaleFactor=pixel_ratio, mobile=False,
         )
 
+    def set_reduced_motion(self, is_reduced):
+        motion = "reduce" if is_reduced else "no-preference"
+        self.send("Emulation.setEmulatedMedia", features=[{"name": "prefers-reduced-motion", "value": motion}])
+
     def play_for(self, seconds):
         """Lets the game's own time pass. It counts a stalled frame as a tenth of a second."""
         self.run("""(async () => {
@@ -107,7 +162,7 @@ class Tab:
     def open_board(self, address, poured):
         """Opens the game on board 1, with some orders already poured."""
         board = json.dumps({"seed": 1, "poured": poured})
-        script = self.send("Page.addScriptToEvaluateOnNewDocument", source=f"localStorage.board = '{board}'")
+        script = self.run_before_each_page(f"localStorage.board = '{board}'")
         self.visit(address)
         self.send("Page.removeScriptToEvaluateOnNewDocument", **script)
         while not self.run("!!document.querySelector('canvas')"):

@@ -16,10 +16,6 @@ SCREENS = [(1280, 800, 2), (320, 568, 3), (568, 320, 3)]
 POURS = [400, 120, 1, 201, 99, 101, 37, 200]
 
 
-def said(tab, tag):
-    return tab.run(f"document.querySelector('.speech {tag}').textContent")
-
-
 def is_on(square, grain):
     return (square["left"] < grain["left"] and grain["right"] < square["right"]
             and square["top"] < grain["top"] and grain["bottom"] < square["bottom"])
@@ -65,7 +61,7 @@ def row_lengths(heap):
 
 
 def play_order(tab, poured):
-    demand, caution = said(tab, "h2"), said(tab, "p")
+    demand, caution = tab.said("h2"), tab.said("p")
     print(demand, caution, f"Pouring {poured}.", flush=True)
     shown, multiple = re.match(r"Here lie (\d+)\. (\w+)", demand).groups()
     shown = int(shown)
@@ -82,9 +78,8 @@ def play_order(tab, poured):
         assert abs(areas[1] / areas[0] / size - 1) < 0.1, f"the grains' areas are {areas}"
 
     tab.press("Enter")
-    while not said(tab, "h2").startswith("You poured"):
-        tab.play_for(0.1)
-    assert said(tab, "h2").startswith(f"You poured {poured}."), said(tab, "h2")
+    tab.wait_for_the_count()
+    assert tab.said("h2").startswith(f"You poured {poured}."), tab.said("h2")
     for clerks, players in look_on_each_screen(tab, shown, poured):
         for heap in [clerks, players]:
             rows = [10] * (len(heap) // 10) + [len(heap) % 10] * (len(heap) % 10 > 0)

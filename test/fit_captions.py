@@ -44,8 +44,8 @@ def check_screen(tab, screen):
 
 
 with open_site() as (tab, address):
-    tab.send("Page.addScriptToEvaluateOnNewDocument", source=WATCH_TEXT)
-    tab.send("Emulation.setEmulatedMedia", features=[{"name": "prefers-reduced-motion", "value": "reduce"}])
+    tab.run_before_each_page(WATCH_TEXT)
+    tab.set_reduced_motion(True)
     tab.open_board(address, [])
 
     # A rank has all eight looks. Each is seen with an empty square, and with its tally.

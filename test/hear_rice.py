@@ -7,14 +7,6 @@ import sys
 sys.dont_write_bytecode = True
 from chromium import open_site
 
-COUNT_TICKS = """{
-  const { start } = OscillatorNode.prototype;
-  OscillatorNode.prototype.start = function (when) {
-    window.ticks += 1;
-    start.call(this, when);
-  };
-}"""
-
 # Every frame takes a sixtieth of a second of the game's time, however busy the machine is.
 STEADY_FRAMES = """{
   const request = requestAnimationFrame;
@@ -28,26 +20,26 @@ STEADY_FRAMES = """{
 
 def pour_for(tab, seconds):
     """Gives the ticks that were heard, and the grains that the clerk then counts."""
-    ticks = tab.run("""(async () => {
+    tab.heard()
+    tab.run("""(async () => {
       const send = type =>
         document.querySelector("#app").dispatchEvent(new KeyboardEvent(type, { key: " ", bubbles: true }));
-      window.ticks = 0;
       send("keydown");
       for (let frame = 0; frame < %d; frame++) await new Promise(requestAnimationFrame);
       send("keyup");
-      return ticks;
     })()""" % (60 * seconds))
+    ticks = len(tab.heard())
     tab.press("Enter")
     tab.play_for(0.1)
-    grains = int(re.search(r"\d+", tab.run("document.querySelector('.speech h2').textContent"))[0])
+    grains = int(re.search(r"\d+", tab.said("h2"))[0])
     tab.press("Enter")
     tab.play_for(0.1)
     return ticks, grains
 
 
 with open_site() as (tab, address):
-    tab.send("Page.addScriptToEvaluateOnNewDocument", source=COUNT_TICKS + STEADY_FRAMES)
-    tab.send("Emulation.setEmulatedMedia", features=[{"name": "prefers-reduced-motion", "value": "reduce"}])
+    tab.run_before_each_page(STEADY_FRAMES)
+    tab.set_reduced_motion(True)
     tab.open_board(address, [])
 
     # The browser allows no sound until it has had a real key.
