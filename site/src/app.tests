@@ -1,5 +1,6 @@
 import test_tabs { css, open_tab }
-import ./playing { open_board }
+import ./playing { open_with }
+import ./rules/players { board_of_counts }
 
 with test_tabs
 
@@ -13,7 +14,7 @@ test "the clerk opens by asking for two hundred" {
 
 test "random clicks, keys and reloads break nothing" {
   set_time_limit(120s)
-  tab = open_board(1, List.filled(each(0, 15, 63), 100))
+  tab = open_with(board_of_counts(1, List.filled(each(0, 15, 63), 100)))
   tab.set_frame_rate(10)
   tab.run_random_steps(40)
   expect tab.is_visible("Pour Me Two Hundred")

@@ -1,16 +1,17 @@
-import json
 import random
-import test_tabs { BrowserTab, css, open_blank_tab, open_tab, wait }
+import test_tabs { BrowserTab, css, open_tab, wait }
 import ./playing {
-  announced_count, heading, hold_key, open_board, pour_grains, saved_board, tap_key,
+  announced_count, heading, hold_key, open_with, open_with_text, pour_grains, store_board,
+  stored_board, tap_key,
 }
+import ./rules/players { board_of_counts }
 
 with test_tabs
 
 fn progress(tab: BrowserTab) -> List<Text> { tab.texts(css(".progress h2, .progress .score")) }
 
 test "a result reaches the chessboard only after the count, and then the next order comes" {
-  tab = open_board(1, [])
+  tab = open_with(Board(1))
   pour_grains(tab, 5)
   tab.press("enter")
   expect tab.count(css(".chessboard .token")) == 0
@@ -22,7 +23,7 @@ test "a result reaches the chessboard only after the count, and then the next or
 }
 
 test "the chessboard fills along the bottom rank first" {
-  tab = open_board(1, List.filled(9, 200))
+  tab = open_with(board_of_counts(1, List.filled(9, 200)))
 
   // The squares are in reading order, so a1 is the 57th, h1 the 64th and a2 the 49th.
   names = [57, 64, 49].map(n => tab.name_of(css(".chessboard > :nth-child({n}) .token")))
@@ -31,14 +32,14 @@ test "the chessboard fills along the bottom rank first" {
 }
 
 test "Enter pressed twice, or held, neither records twice nor skips the tally" {
-  tab = open_board(1, [])
+  tab = open_with(Board(1))
   tab.press("space")
   tap_key(tab, "enter", 2)
   tab.key_down("enter")
   wait(2s)
   tab.key_repeat("enter")
   expect heading(tab).starts_with("You poured 1.")
-  expect tab.stored(:local, "board") == saved_board(1, [1])
+  expect stored_board(tab) == board_of_counts(1, [1])
 }
 
 test "a key that's still down from the last order doesn't pour the next" {
@@ -70,33 +71,28 @@ test "two tabs that pour the same order record it once" {
 }
 
 test "a tab that missed another's save doesn't overwrite it" {
-  tab = open_board(1, [])
-  tab.store(:local, "board", saved_board(1, [190]), is_heard: false)
+  tab = open_with(Board(1))
+  store_board(tab, board_of_counts(1, [190]), is_heard: false)
   tab.press("space")
   _ = announced_count(tab)
   expect tab.is_visible("Another tab has moved the board on, so this pour isn’t recorded.")
-  expect tab.stored(:local, "board") == saved_board(1, [190])
+  expect stored_board(tab) == board_of_counts(1, [190])
   tab.click("Next order")
   expect progress(tab) == ["Order 2 of 64", "1 of 1 within a tenth"]
 }
 
+// No board can have 65 tallies, so this is written by hand.
+fn overfull_save() -> Text { `{"seed":1,"poured":[` + "9,".repeat(64) + "9]}" }
+
 test "a damaged save gives a fresh board" {
-  tab = open_blank_tab()
-  tab.store(
-    :local,
-    "board",
-    each("nonsense", saved_board(1, [0]), saved_board(1, List.filled(65, 9))),
-  )
-  tab.visit("/")
+  tab = open_with_text(each<Text>("nonsense", `{"seed":1,"poured":[0]}`, overfull_save()))
   expect progress(tab) == ["Order 1 of 64"]
 }
 
 const lost_board = "Your saved board couldn’t be read, so this is a new one."
 
 test "a save that can't be read is announced, until an order is handed in on the new board" {
-  tab = open_blank_tab()
-  tab.store(:local, "board", "garbage")
-  tab.visit("/")
+  tab = open_with_text("garbage")
   expect tab.is_visible("Order 1 of 64") and tab.is_visible(lost_board)
   tab.press("space")
   tab.press("enter")
@@ -108,18 +104,18 @@ test "a save that can't be read is announced, until an order is handed in on the
 test "whatever is saved, the page shows that board or says that it couldn't be read" {
   set_time_limit(120s)
   (save, order) = each<(Text, Int?)>(
-    (saved_board(1, []), 1),
-    (saved_board(1, [190, 40]), 3),
-    (saved_board(1, [190, 40]).first_bytes(20), none),
-    (saved_board(1, [190, 401]), none),
-    (saved_board(1, List.filled(65, 9)), none),
+    (`{"seed":1,"poured":[]}`, 1),
+    (`{"seed":1,"poured":[190,40]}`, 3),
+    (`{"seed":1,"poured":[`, none),
+    (`{"seed":1,"poured":[190,401]}`, none),
+    (overfull_save(), none),
     (`{"poured":[190]}`, none),
     ("null", none),
     ("", none),
   )
 
   // A board that's in play outlasts a save that it can't read, so there's nothing to announce yet.
-  tab = open_board(2, [70])
+  tab = open_with(board_of_counts(2, [70]))
   tab.store(:local, "board", save)
   expect tab.is_visible("Order {order else 2} of 64") and not tab.is_visible(lost_board)
   tab.reload()
@@ -129,9 +125,7 @@ test "whatever is saved, the page shows that board or says that it couldn't be r
 }
 
 test "the notice waits for the player, and then covers no rice, even if nothing can be saved" {
-  tab = open_blank_tab()
-  tab.store(:local, "board", "garbage")
-  tab.visit("/")
+  tab = open_with_text("garbage")
   tab.set_storage_full(each(false, true))
   wait(1m)
   expect tab.is_visible(lost_board)
@@ -161,7 +155,7 @@ test "the game goes on when nothing can be saved" {
 }
 
 test "no key, reload or refusal sweeps a board away" {
-  tab = open_board(1, [190, 40])
+  tab = open_with(board_of_counts(1, [190, 40]))
   tab.press("space")
   tab.click("New board")
   expect tab.is_visible("Sweep the board")
@@ -173,42 +167,43 @@ test "no key, reload or refusal sweeps a board away" {
   }
 
   expect not tab.is_visible("Sweep the board")
-  expect tab.stored(:local, "board") == saved_board(1, [190, 40])
+  expect stored_board(tab) == board_of_counts(1, [190, 40])
   expect heading(tab).starts_with("Here lie")
 }
 
 test "a tab that missed a sweep doesn't bring the old board back, or add to the new one" {
-  tab = open_board(1, [190])
-  tab.store(:local, "board", saved_board(2, [70]), is_heard: false)
+  tab = open_with(board_of_counts(1, [190]))
+  store_board(tab, board_of_counts(2, [70]), is_heard: false)
   tab.press("space")
   _ = announced_count(tab)
-  expect tab.stored(:local, "board") == saved_board(2, [70])
+  expect stored_board(tab) == board_of_counts(2, [70])
 }
 
 test "a yes to sweeping an old board doesn't sweep the one that another tab has played since" {
-  tab = open_board(1, [190, 40])
+  tab = open_with(board_of_counts(1, [190, 40]))
   tab.click("New board")
-  tab.store(:local, "board", saved_board(2, List.filled(40, 100)))
+  store_board(tab, board_of_counts(2, List.filled(40, 100)))
   tab.click("Sweep the board")
-  expect tab.stored(:local, "board") == saved_board(2, List.filled(40, 100))
+  expect stored_board(tab) == board_of_counts(2, List.filled(40, 100))
   expect tab.is_visible("Another tab has moved the board on, so it hasn’t been swept.")
 }
 
 test "a sweep takes no tally that the tab hadn't shown when it asked" {
   set_time_limit(120s)
-  newer = each(saved_board(1, [190, 40, 70]), saved_board(2, [190, 40]), saved_board(2, [70]))
+  newer =
+    each(board_of_counts(1, [190, 40, 70]), board_of_counts(2, [190, 40]), board_of_counts(2, [70]))
   (is_before_asking, is_heard) = (each(true, false), each(true, false))
-  tab = open_board(1, [190, 40])
+  tab = open_with(board_of_counts(1, [190, 40]))
   if not is_before_asking { tab.click("New board") }
-  tab.store(:local, "board", newer, is_heard: is_heard)
+  store_board(tab, newer, is_heard: is_heard)
   if is_before_asking { tab.click("New board") }
   tab.click("Sweep the board")
 
-  left = json.decode<Board>(tab.stored(:local, "board") else "")
+  left = stored_board(tab)
   if is_before_asking and is_heard {
-    expect left.poured.is_empty() and left.seed != json.decode<Board>(newer).seed
+    expect left.poured.is_empty() and left.seed != newer.seed
   } else {
-    expect tab.stored(:local, "board") == newer
+    expect left == newer
   }
 
   expect tab.is_visible("Order {left.poured.size + 1} of 64")
@@ -218,7 +213,7 @@ type Deed = pour_one | pour_two | reload | mute | refuse_a_sweep | sweep
 
 test "whatever two tabs do, the save has each tally since the last sweep, in order" {
   set_time_limit(120s)
-  tabs = [open_board(1, [190]), open_tab("/")]
+  tabs = [open_with(board_of_counts(1, [190])), open_tab("/")]
   for tab in tabs { tab.set_reduced_motion(true) }
 
   var saved_seed = 1, counts: List<Int> = [190]
@@ -242,13 +237,13 @@ test "whatever two tabs do, the save has each tally since the last sweep, in ord
       :sweep => {
         tab.click("New board")
         tab.click("Sweep the board")
-        saved_seed = json.decode<Board>(tab.stored(:local, "board") else "").seed
+        saved_seed = stored_board(tab).seed
         expect saved_seed != 1
         counts.clear()
       }
     }
 
-    expect tab.stored(:local, "board") == saved_board(saved_seed, counts)
+    expect stored_board(tab) == board_of_counts(saved_seed, counts)
     expect tabs.all(other => other.is_visible("Order {counts.size + 1} of 64"))
   }
 }
@@ -258,7 +253,7 @@ test "a pace that was learned by running empty doesn't come back with a reload, 
   (is_jar, is_reloaded) = (each(true, false), each(true, false))
 
   // This order's first pace is as fast as any. At that, 18 taps pour 28 grains.
-  (other, tab) = (open_board(2, List.filled(8, 100)), open_tab("/"))
+  (other, tab) = (open_with(board_of_counts(2, List.filled(8, 100))), open_tab("/"))
   other.set_reduced_motion(true)
   tab.resize(320, 400)
   tab.set_frame_rate(10)
@@ -269,7 +264,7 @@ test "a pace that was learned by running empty doesn't come back with a reload, 
     tab.press("backspace")
   }
 
-  expect tab.stored(:local, "board") == saved_board(2, List.filled(8, 100))
+  expect stored_board(tab) == board_of_counts(2, List.filled(8, 100))
   if is_reloaded { other.reload() }
   tap_key(other, "space", 18)
   expect tab.is_enabled("Hand it in") == is_jar
@@ -277,7 +272,7 @@ test "a pace that was learned by running empty doesn't come back with a reload, 
 }
 
 test "an order that hasn't run empty has the same pace after a reload, even if the last one did" {
-  tab = open_board(2, List.filled(7, 100))
+  tab = open_with(board_of_counts(2, List.filled(7, 100)))
   tab.set_reduced_motion(true)
   for key in ["space", "backspace", "space", "space", "enter", "enter", "backspace"] {
     tab.press(key)
@@ -291,7 +286,7 @@ test "an order that hasn't run empty has the same pace after a reload, even if t
 }
 
 test "an order can be run empty and poured while nothing can be saved" {
-  tab = open_board(1, [])
+  tab = open_with(Board(1))
   tab.set_storage_full(true)
   tab.press("space")
   tab.press("backspace")

@@ -3,34 +3,32 @@ import json
 import test_tabs { BrowserTab, css, open_blank_tab, wait }
 import ./rules/archive { Archive, Entry, archive_of }
 import ./rules/board { Board }
-import ./rules/players { board_of, play_at }
+import ./rules/players { board_of, board_of_counts, play_at }
 import ./rules/round { Hand, tap_to }
-import ./rules/tally { Tally }
 
-// Opens the page with a board that's partly poured.
-pub fn open_board(seed: Int, poured: [Int]) -> BrowserTab {
+// Opens the page with one board on the table, and any others in the archive.
+pub fn open_with(table: Board, archived: [Board] = []) -> BrowserTab {
+  archive = if archived.is_empty() { none } else { json.encode(archive_of(archived)) }
+  open_with_text(json.encode(table), archive: archive)
+}
+
+// Opens the page with these texts saved, which needn't be readable.
+pub fn open_with_text(table: Str, archive: Str? = none) -> BrowserTab {
   tab = open_blank_tab()
-  tab.store(:local, "board", saved_board(seed, poured))
+  tab.store(:local, "board", table)
+  if archive is some(text) { tab.store(:local, "archive", text) }
   tab.visit("/")
   tab
 }
 
-pub fn open_played(tallies: [Tally]) -> BrowserTab {
-  open_board(1, tallies.map(tally => Int(tally.poured)))
-}
-
-// Opens the page with one board on the table, and others in the archive.
-pub fn open_with(table: Board, archived: [Board]) -> BrowserTab {
-  tab = open_blank_tab()
-  tab.store(:local, "board", json.encode(table))
-  tab.store(:local, "archive", json.encode(archive_of(archived)))
-  tab.visit("/")
-  tab
+// Saves a board as another tab would.
+pub fn store_board(tab: BrowserTab, board: Board, is_heard: Bool = true) {
+  tab.store(:local, "board", json.encode(board), is_heard: is_heard)
 }
 
 // Puts all but the last order of a board on the table, as another tab might, and hands that one in.
 pub fn finish(tab: BrowserTab, board: Board) {
-  tab.store(:local, "board", saved_board(board.seed, board.poured[..63].map(count => Int(count))))
+  store_board(tab, board_of_counts(board.seed, board.poured[..63].map(count => Int(count))))
   pour_grains(tab, board.poured[63])
   tab.click("Hand it in")
 }
@@ -49,7 +47,10 @@ pub fn stored_entries(tab: BrowserTab) -> List<Entry> {
 }
 
 pub fn stored_board(tab: BrowserTab) -> Board {
-  json.decode<Board>(tab.stored(:local, "board") else "")
+  text = tab.stored(:local, "board") else panic("no board is saved")
+  board = json.decode<Board>(text)
+  expect text == json.encode(board)
+  board
 }
 
 pub fn all_stored(tab: BrowserTab) -> List<Text?> {
@@ -80,10 +81,6 @@ pub fn strike_board(tab: BrowserTab, number: Int) {
 pub fn sweep_table(tab: BrowserTab) {
   tab.click("New board")
   tab.click("Sweep the board")
-}
-
-pub fn saved_board(seed: Int, poured: [Int]) -> Text {
-  "\{\"seed\":{seed},\"poured\":[{poured.map(count => "{count}").join(",")}]}"
 }
 
 pub fn tap_key(tab: BrowserTab, key: Str, times: Int) {

@@ -1,9 +1,8 @@
 // Pouring an archived board's orders again, from the question to the new board's report.
-import json
 import test_tabs { BrowserTab, css, open_tab, wait }
 import ./playing {
-  all_stored, announced_count, comparison, heading, open_archived, open_played, open_with,
-  pour_grains, quick_seed, stored_board, stored_entries, strike_board, sweep_table,
+  all_stored, announced_count, comparison, heading, open_archived, open_with, pour_grains,
+  quick_seed, store_board, stored_board, stored_entries, strike_board, sweep_table,
 }
 import ./rules/archive { Entry }
 import ./rules/board { Board }
@@ -24,7 +23,7 @@ fn pour_again(tab: BrowserTab, number: Int) {
 }
 
 test "a yes brings order 1 of an empty board, and leaves the archive as it was" {
-  tab = open_played(play_at(0.6, 1))
+  tab = open_with(board_at(0.6, 1))
   before = tab.stored(:local, "archive")
   expect tab.is_visible("New board") and not tab.is_visible("Pour these orders again")
   ask_about(tab, 1)
@@ -48,7 +47,7 @@ test "a yes brings order 1 of an empty board, and leaves the archive as it was" 
 
 test "the question tells the chosen board from the one on the table, whatever becomes of that" {
   set_time_limit(120s)
-  tab = open_with(board_at(0.8, 3), [board_at(0.6, 1), board_at(0.8, 2)])
+  tab = open_with(board_at(0.8, 3), archived: [board_at(0.6, 1), board_at(0.8, 2)])
   fate = match each(0..3) {
     0 => "is kept in the archive, as board 3"
     1 => {
@@ -58,7 +57,7 @@ test "the question tells the chosen board from the one on the table, whatever be
       "has been struck out of the archive, so it will be lost"
     }
     else => {
-      tab.store(:local, "board", json.encode(board_at(0.8, 4)))
+      store_board(tab, board_at(0.8, 4))
       tab.set_storage_full(true)
       "couldn’t be stored in the archive, so it will be lost"
     }
@@ -73,7 +72,7 @@ test "the question tells the chosen board from the one on the table, whatever be
 
 test "a no leaves the tallies, and the grains that were being poured" {
   set_time_limit(120s)
-  tab = open_with(board_of(2, play_at(1.0, 2)[..20]), [board_at(0.6, 1)])
+  tab = open_with(board_of(2, play_at(1.0, 2)[..20]), archived: [board_at(0.6, 1)])
   before = all_stored(tab)
   pour_grains(tab, 3)
   ask_about(tab, 1)
@@ -88,7 +87,7 @@ test "a no leaves the tallies, and the grains that were being poured" {
 
 test "a yes clears the table of a pour, a counted square or an early reading" {
   set_time_limit(120s)
-  tab = open_with(board_of(2, play_at(1.0, 2)[..20]), [board_at(0.6, 1)])
+  tab = open_with(board_of(2, play_at(1.0, 2)[..20]), archived: [board_at(0.6, 1)])
   pour_grains(tab, 3)
   match each(0..3) {
     0 => {}
@@ -109,7 +108,7 @@ fn tab_to(tab: BrowserTab, name: Str) {
 }
 
 test "an undated board is poured again by the keyboard alone" {
-  tab = open_played(play_at(0.6, 1))
+  tab = open_with(board_at(0.6, 1))
   for name in ["The archive", "Board 1", "Pour these orders again", "Sweep the table"] {
     tab_to(tab, name)
     tab.press("enter")
@@ -122,7 +121,7 @@ test "an undated board is poured again by the keyboard alone" {
 }
 
 test "on a phone, a finger reaches the button and its question, and then the top of the counter" {
-  tab = open_played(play_at(0.6, 1))
+  tab = open_with(board_at(0.6, 1))
   tab.resize(360, 640)
   open_archived(tab, 1)
   tab.scroll_by(css("main"), 0.0, 100.0)
@@ -137,24 +136,24 @@ test "on a phone, a finger reaches the button and its question, and then the top
 }
 
 test "a yes sweeps nothing if another tab has played on since the question" {
-  tab = open_with(Board(2), [board_at(0.6, 1)])
+  tab = open_with(Board(2), archived: [board_at(0.6, 1)])
   ask_about(tab, 1)
-  newer = json.encode(board_of(2, play_at(1.0, 2)[..1]))
-  tab.store(:local, "board", newer, is_heard: each(true, false))
+  newer = board_of(2, play_at(1.0, 2)[..1])
+  store_board(tab, newer, is_heard: each(true, false))
   tab.click("Sweep the table")
   expect tab.is_visible("Another tab has moved the board on, so it hasn’t been swept.")
-  expect tab.stored(:local, "board") == newer and tab.is_visible("Pour these orders again")
+  expect stored_board(tab) == newer and tab.is_visible("Pour these orders again")
 }
 
 test "a tab follows another's repeat of the same orders, and leaves its own pour behind" {
-  tab = open_with(Board(1).repeated(7), [board_at(0.6, 1)])
+  tab = open_with(Board(1).repeated(7), archived: [board_at(0.6, 1)])
   pour_grains(tab, 3)
   pour_again(open_tab("/"), 1)
   expect tab.is_visible("Order 1 of 64") and tab.is_disabled("Hand it in")
 }
 
 test "a yes gives the orders that were named, even if another tab has struck their board out" {
-  tab = open_with(Board(3), [board_at(0.6, 1), board_at(0.8, 2)])
+  tab = open_with(Board(3), archived: [board_at(0.6, 1), board_at(0.8, 2)])
   ask_about(tab, 1)
   other = open_tab("/")
   other.click("The archive")
@@ -169,7 +168,7 @@ fn same_orders(tab: BrowserTab) -> List<Text> { tab.texts(css(".same-orders")) }
 fn play_until(tab: BrowserTab, times: F64, orders: Int) {
   board = stored_board(tab)
   more = play_at(times, board.seed)[board.poured.size..orders].list()
-  tab.store(:local, "board", json.encode(poured_on(board, more)))
+  store_board(tab, poured_on(board, more))
 }
 
 // The last order is poured in this tab.
@@ -187,7 +186,7 @@ fn ledger_orders(tab: BrowserTab) -> List<Text> {
 
 test "a repeat outlasts a reload, has the same ledger of orders, and is compared as any board is" {
   set_time_limit(120s)
-  tab = open_with(board_at(0.6, quick_seed), [])
+  tab = open_with(board_at(0.6, quick_seed))
   (first, first_orders) = (stored_entries(tab)[0], ledger_orders(tab))
   pour_again(tab, 1)
   play_until(tab, 0.8, 20)
@@ -215,7 +214,7 @@ test "a repeat outlasts a reload, has the same ledger of orders, and is compared
 
 test "a new board is shuffled afresh, and a repeat names the latest board left that had its orders" {
   set_time_limit(120s)
-  tab = open_with(repeat_at(0.8, quick_seed, 7), [board_at(0.6, quick_seed)])
+  tab = open_with(repeat_at(0.8, quick_seed, 7), archived: [board_at(0.6, quick_seed)])
   first_orders = ledger_orders(tab)
   sweep_table(tab)
   play_until(tab, 0.8, 64)
@@ -236,7 +235,7 @@ test "a new board is shuffled afresh, and a repeat names the latest board left t
 
 test "a repeat keeps its orders when their board is struck out, and then names none" {
   set_time_limit(120s)
-  tab = open_with(board_at(0.6, quick_seed), [])
+  tab = open_with(board_at(0.6, quick_seed))
   first_orders = ledger_orders(tab)
   pour_again(tab, 1)
   play_until(tab, 0.8, 10)
@@ -252,7 +251,7 @@ test "a repeat keeps its orders when their board is struck out, and then names n
 
 test "a repeat with the very same tallies takes the next number, and is read with the first" {
   set_time_limit(120s)
-  tab = open_with(board_at(0.6, quick_seed), [])
+  tab = open_with(board_at(0.6, quick_seed))
   pour_again(tab, 1)
   finish_at(tab, 0.6)
   expect same_orders(tab) == ["The same orders as board 1."]

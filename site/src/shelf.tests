@@ -1,11 +1,11 @@
 import random
 import test_tabs { BrowserTab, css, open_blank_tab, open_tab, role, wait }
 import ./playing {
-  announced_count, finish, open_board, open_played, open_with, pour_grains, quick_board, quick_seed,
-  stored_board, stored_entries, strike_board, sweep_table, sweep_warning, tap_key,
+  announced_count, finish, open_with, open_with_text, pour_grains, quick_board, quick_seed,
+  store_board, stored_board, stored_entries, strike_board, sweep_table, sweep_warning, tap_key,
 }
 import ./rules/archive { Entry }
-import ./rules/players { board_at, board_of, play_at }
+import ./rules/players { board_at, board_of, board_of_counts, play_at }
 import ./rules/tally { Count }
 
 with test_tabs
@@ -15,7 +15,7 @@ const today = Date.of(2027, 3, 1)
 
 test "a board is kept as its last order is handed in, and an unfinished one is lost" {
   set_time_limit(120s)
-  tab = open_board(1, [])
+  tab = open_with(Board(1))
   finish(tab, board_at(0.6, quick_seed))
   tab.reload()
   kept = [Entry { number: 1, board: board_at(0.6, quick_seed), date: today }]
@@ -23,7 +23,7 @@ test "a board is kept as its last order is handed in, and an unfinished one is l
   expect sweep_warning(tab) == "This one is kept in the archive, as board 1."
   sweep_table(tab)
 
-  tab.store(:local, "board", json.encode(board_of(2, play_at(0.6, 2)[..20])))
+  store_board(tab, board_of(2, play_at(0.6, 2)[..20]))
   expect sweep_warning(tab) == "This one isn’t finished, so it will be lost."
   sweep_table(tab)
   expect tab.is_visible("Order 1 of 64") and stored_entries(tab) == kept
@@ -38,7 +38,7 @@ test "a board's date is the player's own" {
 }
 
 test "a board that was finished before the archive enters once, undated, however many tabs open it" {
-  tab = open_played(play_at(0.6, 1))
+  tab = open_with(board_at(0.6, 1))
   before = tab.stored(:local, "board")
   for _ in 0..2 { open_tab("/").reload() }
 
@@ -48,15 +48,15 @@ test "a board that was finished before the archive enters once, undated, however
 }
 
 test "a tab that hears of a finished board gives the other time to store it, and then does so" {
-  tab = open_board(1, [])
-  tab.store(:local, "board", json.encode(board_at(0.6, 1)))
+  tab = open_with(Board(1))
+  store_board(tab, board_at(0.6, 1))
   expect stored_entries(tab).is_empty() and not tab.is_visible(role(:alert))
   wait(2s)
   expect stored_entries(tab) == [Entry { number: 1, board: board_at(0.6, 1) }]
 }
 
 test "a tab that missed another's board doesn't write over it, or take its number" {
-  tab = open_with(Board(3), [board_at(0.6, 1)])
+  tab = open_with(Board(3), archived: [board_at(0.6, 1)])
   var newer = json.decode<Archive>(tab.stored(:local, "archive") else "")
   _ = newer.enter(board_at(0.8, 2), today)
   tab.store(:local, "archive", json.encode(newer), is_heard: false)
@@ -66,8 +66,8 @@ test "a tab that missed another's board doesn't write over it, or take its numbe
 }
 
 test "a board that can't be stored is said to be, and keeps its date until there's room" {
-  tab = open_with(Board(2), [board_at(0.8, 1)])
-  tab.store(:local, "board", json.encode(board_of(2, play_at(0.6, 2)[..63])))
+  tab = open_with(Board(2), archived: [board_at(0.8, 1)])
+  store_board(tab, board_of(2, play_at(0.6, 2)[..63]))
   tab.set_storage_full(true)
   tab.press("space")
   tab.press("enter")
@@ -94,7 +94,7 @@ fn hand_in_orders(tab: BrowserTab, count: Int) {
 test "a board that's finished while storage is full stays finished once the archive has it" {
   set_time_limit(120s)
   saved = each(63, 60)
-  tab = open_board(1, List.filled(saved, 100))
+  tab = open_with(board_of_counts(1, List.filled(saved, 100)))
   tab.set_storage_full(true)
   hand_in_orders(tab, 64 - saved)
   tab.set_storage_full(false)
@@ -109,7 +109,7 @@ test "a board that's finished while storage is full stays finished once the arch
 }
 
 test "if it's reloaded before there's room, its last order is poured again, and it's archived once" {
-  tab = open_board(1, List.filled(63, 100))
+  tab = open_with(board_of_counts(1, List.filled(63, 100)))
   tab.set_storage_full(true)
   hand_in_orders(tab, 1)
   tab.reload()
@@ -121,7 +121,7 @@ test "if it's reloaded before there's room, its last order is poured again, and 
 
 test "a board that was called kept isn't swept unless it still is" {
   is_full = each(false, true)
-  tab = open_played(play_at(0.6, 1))
+  tab = open_with(board_at(0.6, 1))
   tab.click("New board")
   tab.store(:local, "archive", none, is_heard: false)
   tab.set_storage_full(is_full)
@@ -135,18 +135,10 @@ test "a board that was called kept isn't swept unless it still is" {
 const lost_archive =
   "The archive couldn’t be read. The clerk is keeping its text, and starting another."
 
-fn open_damaged(table: Board, text: Str) -> BrowserTab {
-  tab = open_blank_tab()
-  tab.store(:local, "board", json.encode(table))
-  tab.store(:local, "archive", text)
-  tab.visit("/")
-  tab
-}
-
 test "an archive that can't be read is announced and its text kept, and the board goes on" {
   set_time_limit(120s)
   text = each("garbage", "", "null", `{"entries":[{"number":1}]}`)
-  tab = open_damaged(board_of(1, play_at(1.0, 1)[..20]), text)
+  tab = open_with_text(json.encode(board_of(1, play_at(1.0, 1)[..20])), archive: text)
   wait(1m)
   expect tab.is_visible(lost_archive) and tab.is_visible("Order 21 of 64")
 
@@ -163,7 +155,7 @@ test "an archive that can't be read is announced and its text kept, and the boar
 }
 
 test "it's announced even if a finished board starts another at once, and no unread text is lost" {
-  tab = open_damaged(board_at(0.6, 1), "garbage")
+  tab = open_with_text(json.encode(board_at(0.6, 1)), archive: "garbage")
   expect tab.is_visible(lost_archive) and stored_entries(tab).size == 1
   tab.click("OK")
   wait(1s)
@@ -176,7 +168,7 @@ test "it's announced even if a finished board starts another at once, and no unr
 }
 
 test "an unread text stays where it is if there's no room to put it aside" {
-  tab = open_damaged(board_of(1, play_at(1.0, 1)[..63]), "garbage")
+  tab = open_with_text(json.encode(board_of(1, play_at(1.0, 1)[..63])), archive: "garbage")
   tab.set_storage_full(true)
   tab.press("space")
   tab.press("enter")
@@ -185,7 +177,7 @@ test "an unread text stays where it is if there's no room to put it aside" {
 }
 
 test "a board in play that can't be read costs the archive nothing" {
-  tab = open_with(Board(3), [board_at(0.6, 1), board_at(0.8, 2)])
+  tab = open_with(Board(3), archived: [board_at(0.6, 1), board_at(0.8, 2)])
   before = tab.stored(:local, "archive")
   tab.store(:local, "board", "garbage")
   tab.reload()
@@ -200,7 +192,7 @@ type Deed = finish_a_board | reload | strike_the_newest | sweep
 
 test "whatever two tabs do, the archive has each finished board once, until it's struck out" {
   set_time_limit(120s)
-  tabs = [open_board(0, [100]), open_tab("/")]
+  tabs = [open_with(board_of_counts(0, [100])), open_tab("/")]
   var expected = List<Entry>(), finished = 0
   var rng = random.new(each(0..3))
   for _ in 0..12 {
@@ -250,7 +242,7 @@ fn play_to_the_end(tab: BrowserTab) {
 test "a board that's finished in full storage is archived once, whatever another tab does with it" {
   set_time_limit(120s)
   (meanwhile, is_after_asking) = (Meanwhile.all[each(0..5)], each(false, true))
-  (tab, other) = (open_board(1, List.filled(62, 100)), open_tab("/"))
+  (tab, other) = (open_with(board_of_counts(1, List.filled(62, 100))), open_tab("/"))
   tab.set_storage_full(true)
   hand_in_orders(tab, 2)
   tab.set_storage_full(false)

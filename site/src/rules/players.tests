@@ -77,6 +77,13 @@ pub fn play_at(times: F64, seed: Int) -> List<Tally> {
 
 pub fn board_of(seed: Int, tallies: [Tally]) -> Board { poured_on(Board(seed), tallies) }
 
+pub fn board_of_counts(seed: Int, counts: [Int]) -> Board {
+  var board = Board(seed)
+  for count in counts { _ = board.record(board.turn(), count) }
+
+  board
+}
+
 pub fn poured_on(empty: Board, tallies: [Tally]) -> Board {
   var board = empty
   for tally in tallies { _ = board.record(board.turn(), tally.poured) }

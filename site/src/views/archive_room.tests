@@ -1,8 +1,8 @@
 import json
 import test_tabs { BrowserTab, css, open_tab, role, wait }
 import ../playing {
-  all_stored, announced_count, comparison, finish, hold_key, open_board, open_with, pour_grains,
-  quick_board, quick_seed, stored_entries, strike_board, sweep_table, sweep_warning, tap_key,
+  all_stored, announced_count, comparison, finish, hold_key, open_with, pour_grains, quick_board,
+  quick_seed, store_board, stored_entries, strike_board, sweep_table, sweep_warning, tap_key,
 }
 import ../rules/archive { archive_of }
 import ../rules/board { Board }
@@ -18,7 +18,7 @@ fn part_played(orders: Int) -> Board { board_of(1, play_at(1.0, 1)[..orders]) }
 
 test "a board that's reloaded during its last march is listed, with its date and figures" {
   set_time_limit(120s)
-  tab = open_board(1, [])
+  tab = open_with(Board(1))
   finish(tab, board_at(0.6, quick_seed))
   tab.reload()
   tab.click("The archive")
@@ -28,7 +28,7 @@ test "a board that's reloaded during its last march is listed, with its date and
 }
 
 test "the archive isn't offered until the count of its first board ends" {
-  tab = open_board(1, [])
+  tab = open_with(Board(1))
   finish(tab, quick_board(1))
   expect tab.is_visible("Rows of ten, if you please!") and not tab.is_visible("The archive")
   wait(3s)
@@ -36,7 +36,7 @@ test "the archive isn't offered until the count of its first board ends" {
 }
 
 test "nor does it open during a later board's" {
-  tab = open_with(Board(1), [board_at(0.6, 2)])
+  tab = open_with(Board(1), archived: [board_at(0.6, 2)])
   finish(tab, quick_board(1))
   expect tab.is_disabled("The archive")
   wait(3s)
@@ -47,7 +47,7 @@ test "nor does it open during a later board's" {
 }
 
 test "a board stays in the archive while a repeat of its orders is counted" {
-  tab = open_with(Board(1).repeated(7), [board_at(0.6, 1)])
+  tab = open_with(Board(1).repeated(7), archived: [board_at(0.6, 1)])
   tab.press("space")
   tab.press("enter")
   expect tab.is_visible("Rows of ten, if you please!") and tab.is_disabled("The archive")
@@ -58,7 +58,7 @@ test "boards are listed newest first, each figure in its own column" {
     F64(order.asked()) * 1.5.powi(order.look.spread.step) * 0.9.powi(order.look.square.step)
   })
 
-  tab = open_with(Board(9), [board_at(0.8, 1), board_of(2, by_spacing)])
+  tab = open_with(Board(9), archived: [board_at(0.8, 1), board_of(2, by_spacing)])
   tab.click("The archive")
   expect tab.texts(css(".boards thead th"))[..7]
     == ["Board", "Date", "Verdict", "Grain size", "Spacing", "The square", "Within a tenth"]
@@ -73,7 +73,7 @@ test "boards are listed newest first, each figure in its own column" {
 test "keys open the archive from the counter and from any report, and lead back to the same place" {
   set_time_limit(120s)
   (orders, button) = each<(Int, Text?)>((0, none), (20, none), (20, "Early reading"), (64, none))
-  tab = open_with(part_played(orders), [board_at(0.6, 2)])
+  tab = open_with(part_played(orders), archived: [board_at(0.6, 2)])
   if button is some(name) { tab.click(name) }
   before = tab.screen()
   tab.press_in("The archive", "enter")
@@ -87,9 +87,9 @@ test "keys open the archive from the counter and from any report, and lead back 
 
 test "an archived board has the report that it had on the table" {
   parts = css(".verdict h2, .explanation, .overview, .effects, .ledger")
-  tab = open_with(board_at(0.6, 2), [])
+  tab = open_with(board_at(0.6, 2))
   on_table = tab.texts(parts)
-  tab.store(:local, "board", json.encode(part_played(20)))
+  store_board(tab, part_played(20))
   tab.click("The archive")
   tab.click("Board 1")
   expect tab.texts(css(".eyebrow")) == ["Board 1 · Undated · The clerk’s verdict, from 64 orders"]
@@ -99,7 +99,7 @@ test "an archived board has the report that it had on the table" {
 
 test "looking through the archive moves no rice and stores nothing" {
   set_time_limit(120s)
-  tab = open_with(part_played(4), [board_at(0.6, 2), board_at(0.8, 3)])
+  tab = open_with(part_played(4), archived: [board_at(0.6, 2), board_at(0.8, 3)])
   before = all_stored(tab)
   pour_grains(tab, 3)
   tab.click("The archive")
@@ -119,7 +119,7 @@ test "looking through the archive moves no rice and stores nothing" {
 
 test "opening the archive stops a pour, and each screen begins at its top, on a phone too" {
   (width, height) = each((360, 640), (1280, 800))
-  tab = open_with(part_played(4), List.filled_by(5, seed => board_at(0.6, seed)))
+  tab = open_with(part_played(4), archived: List.filled_by(5, seed => board_at(0.6, seed)))
   tab.resize(width, height)
   tab.key_down("space")
   for button in ["The archive", "Board 1", "Back to the table"] {
@@ -133,16 +133,13 @@ test "opening the archive stops a pour, and each screen begins at its top, on a 
 
 // Opens the archive on boards at each of these. 0 stands for 100 grains for every order.
 fn open_archive(boards: [F64]) -> BrowserTab {
-  tab = open_with(
-    Board(0),
-    List.filled_by(boards.size, i => {
-      if boards[i] == 0.0 {
-        board_of(i + 1, play_by(i + 1, _ => 100.0))
-      } else {
-        board_at(boards[i], i + 1)
-      }
-    }),
-  )
+  tab = open_with(Board(0), archived: List.filled_by(boards.size, i => {
+    if boards[i] == 0.0 {
+      board_of(i + 1, play_by(i + 1, _ => 100.0))
+    } else {
+      board_at(boards[i], i + 1)
+    }
+  }))
 
   tab.click("The archive")
   tab
@@ -179,7 +176,7 @@ fn listed(tab: BrowserTab) -> List<Text> { tab.texts(css(".boards tbody td:first
 
 test "a board that's struck out leaves the comparisons and the table alone, and never comes back" {
   set_time_limit(120s)
-  tab = open_with(board_at(1.25, 3), [board_at(0.6, 1), board_at(0.8, 2)])
+  tab = open_with(board_at(1.25, 3), archived: [board_at(0.6, 1), board_at(0.8, 2)])
   (before, on_table) = (all_stored(tab), tab.stored(:local, "board"))
   tab.click("The archive")
   tab.click("Strike out board 2")

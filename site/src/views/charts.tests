@@ -1,6 +1,5 @@
-import json
 import test_tabs { BoundingBox, BrowserTab, css }
-import ../playing { open_played, open_with }
+import ../playing { open_with, store_board }
 import ../rules/board { Board }
 import ../rules/players { Player, board_at, board_of, play_by, play_by_stopwatch }
 
@@ -16,7 +15,7 @@ test "a one-minded player is drawn on their judge's mark" {
     (Player { coverage: 1.0 }, ".coverage circle"),
     (Player { crowding: 1.0 }, ".crowding circle"),
   )
-  tab = open_played(player.play(1))
+  tab = open_with(board_of(1, player.play(1)))
   for axis in ["cx", "cy"] {
     expect (number(tab, ".you", axis) - number(tab, mark, axis)).abs() < 1.0
   }
@@ -25,7 +24,7 @@ test "a one-minded player is drawn on their judge's mark" {
 test "the box round the player is the margin of error" {
   var tallies = Player {}.play(1)
   tallies[0].poured = 400
-  tab = open_played(tallies)
+  tab = open_with(board_of(1, tallies))
 
   // Each effect is 0.0208 ± 0.0358, at 130 to a doubling.
   expect number(tab, ".margin", "width").is_near(9.32, 0.01)
@@ -34,7 +33,9 @@ test "the box round the player is the margin of error" {
 }
 
 test "only the grain plot slopes for someone who matches coverage" {
-  tab = open_played(play_by(1, order => F64(order.asked()) / F64(order.look.grain.step).exp2()))
+  tab = open_with(
+    board_of(1, play_by(1, order => F64(order.asked()) / F64(order.look.grain.step).exp2()))
+  )
   ends = [1, 2, 3]
     .map(n => ".finding:nth-child({n}) .fit")
     .map(line => (number(tab, line, "y1").round(), number(tab, line, "y2").round()))
@@ -47,7 +48,7 @@ test "only the grain plot slopes for someone who matches coverage" {
 }
 
 test "someone who hands in one grain every time isn't drawn on the mark for number" {
-  tab = open_played(play_by(1, _ => 1.0))
+  tab = open_with(board_of(1, play_by(1, _ => 1.0)))
   expect tab.texts(css(".verdict h2")) == ["I can’t tell what you judge by."]
   expect tab.count(css(".map .you")) == 0
 }
@@ -76,7 +77,7 @@ test "the map puts a player by the judge that the clerk names, and nowhere if he
     else => play_by_stopwatch(1, _ => 3.0)
   }
 
-  tab = open_played(tallies)
+  tab = open_with(board_of(1, tallies))
   headline = tab.texts(css(".verdict h2")).join("")
   expect judge_on_map(tab) == Judge.all.first_where(judge => headline.ends_with("by {judge.name}."))
 }
@@ -137,14 +138,14 @@ fn expect_readable_names(tab: BrowserTab) {
 }
 
 test "at grain −13% and spacing −18%, Number is in the middle region, and You doesn't cover it" {
-  tab = open_played(Player { coverage: 0.2, crowding: -0.286 }.play(1))
+  tab = open_with(board_of(1, Player { coverage: 0.2, crowding: -0.286 }.play(1)))
   tab.resize(each(360, 1280), 800)
   expect tab.texts(css(".finding strong")) == ["−13%", "−18%", "0%"]
   expect_readable_names(tab)
 }
 
 test "a wide margin doesn't carry You onto a name that has moved" {
-  tab = open_played(Player { crowding: -0.5, wobble: 0.58 }.play(1)[..16])
+  tab = open_with(board_of(1, Player { crowding: -0.5, wobble: 0.58 }.play(1)[..16]))
   tab.click("Early reading")
   expect number(tab, ".you", "cy") > 19.0 and number(tab, ".margin", "y") < -10.0
   expect_readable_names(tab)
@@ -152,7 +153,7 @@ test "a wide margin doesn't carry You onto a name that has moved" {
 
 test "as they're drawn, no name or motto leaves its region, or meets the mark, a name or a heap" {
   set_time_limit(120s)
-  tab = open_played(Player {}.play(1))
+  tab = open_with(board_of(1, Player {}.play(1)))
   tab.resize(each(360, 1280), 800)
 
   // The first is grain −13% and spacing −18%, and the others land on or beside each name.
@@ -161,7 +162,7 @@ test "as they're drawn, no name or motto leaves its region, or meets the mark, a
   ]
   for (coverage, crowding) in places {
     player = Player { coverage, crowding, wobble: 0.1, bias: -0.3 }
-    tab.store(:local, "board", json.encode(board_of(1, player.play(1))))
+    store_board(tab, board_of(1, player.play(1)))
     expect_readable_names(tab)
   }
 }
@@ -175,7 +176,7 @@ test "the archive's chart follows each figure and its range, and its line skips 
     board_at(1.3, 4),
     board_of(1, one_miss),
   ]
-  tab = open_with(Board(5), boards)
+  tab = open_with(Board(5), archived: boards)
   tab.click("The archive")
   grain = ".trends figure:first-child"
   expect tab.texts(css("{grain} text")) == ["−50%", "0%", "+50%", "1", "2", "3", "4"]

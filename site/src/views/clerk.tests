@@ -1,10 +1,11 @@
 import test_tabs { css, open_tab, wait }
-import ../playing { announced_count, heading, open_board, pour_grains }
+import ../playing { heading, open_with, pour_grains }
+import ../rules/board { Board }
 
 with test_tabs
 
 test "the tally is announced once the grains have marched" {
-  tab = open_board(1, [])
+  tab = open_with(Board(1))
   pour_grains(tab, 30)
   tab.press("enter")
   expect heading(tab) == "Rows of ten, if you please!"
@@ -14,7 +15,7 @@ test "the tally is announced once the grains have marched" {
 }
 
 test "with reduced motion, the tally comes at once" {
-  tab = open_board(1, [])
+  tab = open_with(Board(1))
   tab.set_reduced_motion(true)
   pour_grains(tab, 3)
   tab.press("enter")

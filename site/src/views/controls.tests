@@ -1,8 +1,10 @@
 import test_tabs { BrowserTab, css, open_blank_tab, open_tab, wait }
 import ../playing {
-  announced_count, heading, hold_key, is_rice_in_view, open_board, pour_grains, saved_board,
+  announced_count, heading, hold_key, is_rice_in_view, open_with, pour_grains, store_board,
   stored_board, tap_key,
 }
+import ../rules/board { Board }
+import ../rules/players { board_of_counts }
 
 with test_tabs
 
@@ -11,7 +13,7 @@ test "taps pour or take back at the jar's pace, by key, button or canvas" {
 
   // Taps of 0.439 move 8 grains in 18 and 3 in the next 6. Taps of 1.582 move 28 and 10.
   (position, left) = each((0, 5), (8, 18))
-  tab = open_board(2, List.filled(position, 100))
+  tab = open_with(board_of_counts(2, List.filled(position, 100)))
   for _ in 0..6 {
     tab.press("space")
     tab.click("Hold to pour")
@@ -28,7 +30,7 @@ test "taps pour or take back at the jar's pace, by key, button or canvas" {
 
 test "a twentieth of a second is only a tap on the fastest order, however slow the frames are" {
   set_time_limit(120s)
-  tab = open_board(2, List.filled(8, 100))
+  tab = open_with(board_of_counts(2, List.filled(8, 100)))
   tab.set_reduced_motion(true)
   tab.set_frame_rate(each(60, 10))
   for key in List.filled(7, "space") + List.filled(3, "backspace") {
@@ -99,7 +101,7 @@ test "with two keys down the later one counts, and then the other again" {
 }
 
 test "Space works the button that has the focus, and Enter there hands in" {
-  tab = open_board(1, [])
+  tab = open_with(Board(1))
   pour_grains(tab, 3)
   tab.press_in("Take back", "space")
   tab.press("enter")
@@ -108,11 +110,11 @@ test "Space works the button that has the focus, and Enter there hands in" {
 }
 
 test "a reading isn't offered once another tab has swept its board away" {
-  tab = open_board(1, List.filled(15, 100))
+  tab = open_with(board_of_counts(1, List.filled(15, 100)))
   tab.press("space")
   _ = announced_count(tab)
   expect tab.is_enabled("How am I doing?")
-  tab.store(:local, "board", saved_board(2, []))
+  store_board(tab, Board(2))
   expect tab.is_disabled("How am I doing?")
 }
 
@@ -120,11 +122,11 @@ test "a button that offers a reading opens one, whatever another tab has done to
   set_time_limit(120s)
   (seed, size) = each((1, 17), (2, 3), (2, 16))
   button = each("How am I doing?", "Early reading")
-  tab = open_board(1, List.filled(15, 100))
+  tab = open_with(board_of_counts(1, List.filled(15, 100)))
   tab.set_reduced_motion(true)
   tab.press("space")
   tab.press("enter")
-  tab.store(:local, "board", saved_board(seed, List.filled(size, 100)))
+  store_board(tab, board_of_counts(seed, List.filled(size, 100)))
   is_offered = tab.is_visible(button) and tab.is_enabled(button)
   expect is_offered == (size >= 16)
   if is_offered {
@@ -134,7 +136,7 @@ test "a button that offers a reading opens one, whatever another tab has done to
 }
 
 test "Space at the foot of the page brings the squares into view, and pours until it's let go" {
-  tab = open_board(1, List.filled(20, 100))
+  tab = open_with(board_of_counts(1, List.filled(20, 100)))
   tab.resize(360, 640)
   tab.scroll_by(css("canvas"), 0.0, 2000.0)
   expect not is_rice_in_view(tab, 640)
@@ -179,7 +181,7 @@ test "however the page is scrolled, each press shows the rice that it moves, and
   set_time_limit(120s)
   (width, height) = each((992, 700), (360, 640), (844, 390))
   press = Press.all[each(0..Press.all.size)]
-  tab = open_board(1, List.filled(20, 100))
+  tab = open_with(board_of_counts(1, List.filled(20, 100)))
   tab.resize(width, height)
   tab.set_frame_rate(10)
   hold_key(tab, "space", 2s)
@@ -199,7 +201,7 @@ test "however the page is scrolled, each press shows the rice that it moves, and
 }
 
 test "rice that's running can't be scrolled out of view, and rice at rest can" {
-  tab = open_board(1, List.filled(20, 100))
+  tab = open_with(board_of_counts(1, List.filled(20, 100)))
   tab.resize(360, 640)
   tab.key_down("space")
   tab.scroll_by(css("canvas"), 0.0, 2000.0)

@@ -1,9 +1,10 @@
 // These read the canvas back, pixel by pixel.
 import test_tabs { BrowserTab, TestColor, css, wait }
 import ../paint/stage { Square }
-import ../playing { announced_count, hold_key, open_board, pour_grains, tap_keys }
-import ../rules/board { Turn }
+import ../playing { announced_count, hold_key, open_with, pour_grains, tap_keys }
+import ../rules/board { Board, Turn }
 import ../rules/grain { Grain }
+import ../rules/players { board_of_counts }
 import ../rules/round { Round, tap_to }
 import ../rules/rows { Rows }
 
@@ -36,7 +37,7 @@ fn holding(count: Int) -> Round {
 }
 
 test "the canvas shows the clerk's grains and those that were poured, and not one taken back" {
-  tab = open_board(1, [])
+  tab = open_with(Board(1))
   (width, height, ratio) = each((1280, 800, 1.0), (390, 760, 3.0))
   tab.resize(width, height, pixel_ratio: ratio)
   var round = holding(0)
@@ -59,7 +60,7 @@ fn nudged(grain: Grain, along: Int, across: Int) -> Grain {
 }
 
 test "a grain is drawn at its own size and angle, inside the box that keeps it from the others" {
-  tab = open_board(1, [])
+  tab = open_with(Board(1))
   tab.resize(1280, 800, pixel_ratio: 3.0)
   pour_grains(tab, 4)
   wait(1s)
@@ -75,7 +76,7 @@ test "a grain is drawn at its own size and angle, inside the box that keeps it f
 
 test "the rows hold just the number that's announced, with any surplus in another color" {
   set_time_limit(120s)
-  tab = open_board(1, [])
+  tab = open_with(Board(1))
   tab.set_frame_rate(10)
   (seconds, is_over) = each((1, false), (7, true))
   hold_key(tab, "space", 1s * seconds)
@@ -91,7 +92,7 @@ test "the rows hold just the number that's announced, with any surplus in anothe
 }
 
 test "the clerk's grains are counted too, and each missing grain is outlined" {
-  tab = open_board(1, [])
+  tab = open_with(Board(1))
   tab.resize(1280, 800, pixel_ratio: 3.0)
   tab.set_reduced_motion(true)
   pour_grains(tab, 2)
@@ -106,7 +107,7 @@ test "the clerk's grains are counted too, and each missing grain is outlined" {
 }
 
 test "the canvas keeps its size from the order to the tally, and the controls stay in view" {
-  tab = open_board(1, [])
+  tab = open_with(Board(1))
   (width, height) = each((1280, 720), (360, 640), (844, 390))
   tab.resize(width, height)
   tab.press("space")
@@ -117,7 +118,7 @@ test "the canvas keeps its size from the order to the tally, and the controls st
 }
 
 test "the rice stays in view when the canvas changes size by less than a pixel" {
-  tab = open_board(1, [])
+  tab = open_with(Board(1))
   tab.resize(544, 700)
   before = tab.bounding_box(css("canvas"))
 
@@ -133,7 +134,7 @@ test "the rice stays in view when the canvas changes size by less than a pixel" 
 }
 
 test "the board's buttons don't push the controls out of a wide, low window" {
-  tab = open_board(1, List.filled(20, 100))
+  tab = open_with(board_of_counts(1, List.filled(20, 100)))
   tab.resize(1280, 500)
   button = tab.bounding_box("Hand it in")
   expect button.y + button.height <= 500.0

@@ -1,6 +1,6 @@
 import test_tabs { BrowserTab, css, role, wait }
-import ../playing { is_rice_in_view, open_board, open_played, tap_key }
-import ../rules/players { Player }
+import ../playing { is_rice_in_view, open_with, tap_key }
+import ../rules/players { Player, board_of, board_of_counts }
 
 with test_tabs
 
@@ -10,7 +10,7 @@ test "the ledger lists each order, and sorts by the miss" {
   var tallies = Player {}.play(1)
   tallies[0].poured = 230
   tallies[9].poured = 1
-  tab = open_played(tallies)
+  tab = open_with(board_of(1, tallies))
   expect first_row(tab)
     == ["a1", "25 × 8", "longer grains, a tighter scatter, a larger square", "200", "230", "+15%"]
   tab.click(role(:button, "Miss"))
@@ -18,7 +18,7 @@ test "the ledger lists each order, and sorts by the miss" {
 }
 
 test "the keyboard can look up an order before there's a reading" {
-  tab = open_board(1, [190])
+  tab = open_with(board_of_counts(1, [190]))
   expect tab.attribute(css(".chessboard .token"), "title") == "a1: 190 for 200"
   tab.press_in("The ledger", "enter")
   expect first_row(tab)[3..] == ["200", "190", "−5%"]
@@ -26,7 +26,7 @@ test "the keyboard can look up an order before there's a reading" {
 
 test "whatever a mouse learns by resting on something, the keyboard can read in the ledger" {
   set_time_limit(120s)
-  tab = open_played(Player { wobble: 0.3 }.play(2)[..each(3, 21, 63)])
+  tab = open_with(board_of(1, Player { wobble: 0.3 }.play(2)[..each(3, 21, 63)]))
   tips = List
     .filled_by(64, n => ".chessboard > :nth-child({n + 1}) [title]")
     .filter(selector => tab.count(css(selector)) == 1)
@@ -39,7 +39,7 @@ test "whatever a mouse learns by resting on something, the keyboard can read in 
 }
 
 test "the ledger leaves a pour as it was, and doesn't tell a tally before it's counted" {
-  tab = open_board(1, [190])
+  tab = open_with(board_of_counts(1, [190]))
   tab.key_down("space")
   tab.click("The ledger")
   expect tab.count(css(".held")) == 0
@@ -54,7 +54,7 @@ test "the ledger leaves a pour as it was, and doesn't tell a tally before it's c
 }
 
 test "a report's ledger has room for every order, on a phone too" {
-  tab = open_played(Player {}.play(1))
+  tab = open_with(board_of(1, Player {}.play(1)))
   tab.resize(each(360, 1280), 640)
   (ledger, rows) = (tab.bounding_box(css(".ledger")), tab.bounding_boxes(css(".ledger tbody tr")))
   expect tab.is_visible("All 64 orders") and rows.size == 64
@@ -62,7 +62,7 @@ test "a report's ledger has room for every order, on a phone too" {
 }
 
 test "the ledger at the counter says how many orders it holds, and that it scrolls" {
-  tab = open_played(Player {}.play(1)[..40])
+  tab = open_with(board_of(1, Player {}.play(1)[..40]))
   tab.click("The ledger")
   expect tab.is_visible("40 orders in all. Scroll for any that don’t fit.")
 }
@@ -70,7 +70,7 @@ test "the ledger at the counter says how many orders it holds, and that it scrol
 test "“To the rice” shows both squares and the clerk's words, by key or by pointer" {
   set_time_limit(120s)
   (width, height) = each((992, 700), (768, 1024), (360, 640), (844, 390))
-  tab = open_board(1, List.filled(20, 100))
+  tab = open_with(board_of_counts(1, List.filled(20, 100)))
   tab.resize(width, height)
   is_by_key = each(true, false)
   if is_by_key { tab.press_in("The ledger", "enter") } else { tab.click("The ledger") }

@@ -1,5 +1,7 @@
 import test_tabs { css, open_tab, role, wait }
-import ../playing { is_rice_in_view, open_board, pour_grains, tap_key }
+import ../playing { is_rice_in_view, open_with, pour_grains, tap_key }
+import ../rules/board { Board }
+import ../rules/players { board_of_counts }
 
 with test_tabs
 
@@ -15,7 +17,7 @@ test "opening the help stops a pour, and the game goes on afterward" {
 }
 
 test "Space pours and Enter hands in, even just after the sound button was used" {
-  tab = open_board(1, [])
+  tab = open_with(Board(1))
   tab.click("Turn sound off")
   pour_grains(tab, 3)
   tab.press("enter")
@@ -26,7 +28,7 @@ test "Space pours and Enter hands in, even just after the sound button was used"
 }
 
 test "the help's “To the rice” shows the rice too" {
-  tab = open_board(1, List.filled(20, 100))
+  tab = open_with(board_of_counts(1, List.filled(20, 100)))
   tab.resize(360, 640)
   tab.focus("How it works")
   tab.scroll_by(css("canvas"), 0.0, 2000.0)

@@ -1,10 +1,11 @@
 import test_tabs { BrowserTab, css, open_tab, wait }
 import ../playing {
-  announced_count, comparison, heading, open_archived, open_board, open_played, open_with,
-  pour_grains, saved_board, tap_key,
+  announced_count, comparison, heading, open_archived, open_with, pour_grains, store_board, tap_key,
 }
 import ../rules/board { paces_of }
-import ../rules/players { Player, as_count, board_at, board_of, play_at, play_by, poured_on }
+import ../rules/players {
+  Player, as_count, board_at, board_of, board_of_counts, play_at, play_by, poured_on,
+}
 import ../rules/tally { Tally }
 
 with test_tabs
@@ -13,7 +14,9 @@ fn verdict(tab: BrowserTab) -> List<Text> { tab.texts(css(".verdict h2")) }
 
 test "someone who matches coverage is told so, with each figure" {
   // They pour half with longer grains, and double with shorter ones.
-  tab = open_played(play_by(1, order => F64(order.asked()) / F64(order.look.grain.step).exp2()))
+  tab = open_with(
+    board_of(1, play_by(1, order => F64(order.asked()) / F64(order.look.grain.step).exp2()))
+  )
   expect verdict(tab) == ["You judge by coverage."]
   expect tab.texts(css(".finding strong")) == ["−50%", "0%", "0%"]
   expect tab.texts(css(".finding p")) == [
@@ -29,19 +32,19 @@ test "someone who matches coverage is told so, with each figure" {
 }
 
 test "spacing and the square each get their own figure" {
-  tab = open_played(Player { crowding: 0.8, frame: -0.15 }.play(1))
+  tab = open_with(board_of(1, Player { crowding: 0.8, frame: -0.15 }.play(1)))
   expect verdict(tab) == ["You judge by crowding."]
   expect tab.texts(css(".finding strong")) == ["0%", "+74%", "−10%"]
 }
 
 test "pouring half of every order is a bias, and no distortion" {
-  tab = open_played(play_by(1, order => F64(order.asked() / 2)))
+  tab = open_with(board_of(1, play_by(1, order => F64(order.asked() / 2))))
   expect verdict(tab) == ["You judge by number."]
   expect tab.texts(css(".figures dd")) == ["0 of 64", "−50%", "7,024", "3,512"]
 }
 
 test "a smaller pull is named after the main one" {
-  tab = open_played(Player { coverage: 0.2, crowding: -0.3 }.play(1))
+  tab = open_with(board_of(1, Player { coverage: 0.2, crowding: -0.3 }.play(1)))
   expect tab.texts(css(".explanation")) == [
     "Change the grains or the scatter, and you still go mostly by how many there are. You also lean "
       + "toward coverage (long looks like more) and breadth (wide looks like more).",
@@ -53,7 +56,7 @@ test "one miss in a perfect board gives the range that's worked out by hand" {
   // freedom, so the margin is 2.006 × 0.1238 / √48, or 0.0358.
   var tallies = Player {}.play(1)
   tallies[0].poured = 100
-  tab = open_played(tallies)
+  tab = open_with(board_of(1, tallies))
   expect tab.texts(css(".finding > small"))
     == ["95% range: −4% to +1%", "95% range: −1% to +4%", "95% range: −4% to +1%"]
 }
@@ -61,14 +64,14 @@ test "one miss in a perfect board gives the range that's worked out by hand" {
 test "the same miss the other way empties the jar, so its range is only rough" {
   var tallies = Player {}.play(1)
   tallies[0].poured = 400
-  tab = open_played(tallies)
+  tab = open_with(board_of(1, tallies))
   why = "It can’t allow for 1 pour that emptied the jar or missed fourfold."
   expect tab.texts(css(".finding > small"))
     == ["−1% to +4%", "−4% to +1%", "−1% to +4%"].map(range => "Rough range: {range}. {why}")
 }
 
 test "the sixteenth order brings an early reading, and the game goes on from there" {
-  tab = open_played(Player {}.play(1)[..15])
+  tab = open_with(board_of(1, Player {}.play(1)[..15]))
   expect not tab.is_visible("Early reading")
   tab.press("space")
   _ = announced_count(tab)
@@ -80,7 +83,9 @@ test "the sixteenth order brings an early reading, and the game goes on from the
 }
 
 test "a stopwatch that happens to look steady for 16 orders isn't told that it judges by number" {
-  tab = open_board(2, [120, 36, 166, 49, 29, 176, 55, 80, 70, 84, 84, 58, 114, 146, 63, 62])
+  tab = open_with(board_of_counts(2, [
+    120, 36, 166, 49, 29, 176, 55, 80, 70, 84, 84, 58, 114, 146, 63, 62,
+  ]))
   tab.click("Early reading")
   expect verdict(tab) == ["I can’t tell what you judge by."]
   expect tab.has_text(css(".explanation"), "Were you counting seconds?")
@@ -93,14 +98,14 @@ test "a stopwatch is known by a repeat's own paces, on the table and in the arch
     tallies[i].poured = as_count(F64(tallies[i].poured) * paces[i].exp2())
   }
 
-  tab = open_with(poured_on(Board(1).repeated(7), tallies), [])
+  tab = open_with(poured_on(Board(1).repeated(7), tallies))
   expect tab.has_text(css(".explanation"), "Were you counting seconds?")
   open_archived(tab, 1)
   expect tab.has_text(css(".explanation"), "Were you counting seconds?")
 }
 
 test "a very unsteady player isn't asked about counting seconds" {
-  tab = open_played(Player { wobble: 0.7 }.play(1))
+  tab = open_with(board_of(1, Player { wobble: 0.7 }.play(1)))
   expect verdict(tab) == ["I can’t tell what you judge by."]
   expect tab.texts(css(".explanation")) == [
     "Your pours stray too far from my orders to show a pattern. Take your time, and keep your eyes "
@@ -109,9 +114,9 @@ test "a very unsteady player isn't asked about counting seconds" {
 }
 
 test "a steady player who's off the scale too often is told that, and not to look at the rice" {
-  tab = open_played(play_by(1, order => {
+  tab = open_with(board_of(1, play_by(1, order => {
     F64(order.asked()) * F64(order.look.spread.step - order.look.grain.step).exp2()
-  }))
+  })))
 
   expect verdict(tab) == ["I can’t tell what you judge by."]
   expect tab.texts(css(".finding strong")) == ["−48%", "+93%", "+4%"]
@@ -126,13 +131,13 @@ test "so is one who pours treble, but pouring 100 each time shows no pattern" {
     (play_by(1, order => 3.0 * F64(order.asked())), "24 of the 64 pours emptied the jar"),
     (play_by(1, _ => 100.0), "Your pours stray too far from my orders to show a pattern."),
   )
-  tab = open_played(tallies)
+  tab = open_with(board_of(1, tallies))
   expect verdict(tab) == ["I can’t tell what you judge by."]
   expect tab.has_text(css(".explanation"), said)
 }
 
 test "a look at the reading leaves a pour as it was, and keys there don't pour" {
-  tab = open_played(Player {}.play(1)[..20])
+  tab = open_with(board_of(1, Player {}.play(1)[..20]))
   pour_grains(tab, 3)
   tab.click("Early reading")
   tap_key(tab, "space", 3)
@@ -163,7 +168,7 @@ test "the result can be copied, with the first rank at the bottom" {
   var tallies = Player {}.play(1)[..16].list()
   tallies[0].poured = 400
   tallies[1].poured += 1
-  tab = open_played(tallies)
+  tab = open_with(board_of(1, tallies))
   tab.click("Early reading")
   tab.click("Copy the result")
   expect tab.copied() == """
@@ -175,7 +180,7 @@ test "the result can be copied, with the first rank at the bottom" {
 }
 
 test "a new board has to be confirmed" {
-  tab = open_played(Player {}.play(1))
+  tab = open_with(board_of(1, Player {}.play(1)))
   tab.click("New board")
   tab.press("escape")
   expect verdict(tab) == ["You judge by number."]
@@ -189,15 +194,14 @@ test "a new board has to be confirmed" {
 }
 
 test "when another tab pours the last order, this one shows the verdict" {
-  counts = Player {}.play(1).map(tally => Int(tally.poured))
-  tab = open_played(Player {}.play(1)[..63])
-  tab.store(:local, "board", saved_board(1, counts))
+  tab = open_with(board_of(1, Player {}.play(1)[..63]))
+  store_board(tab, board_of(1, Player {}.play(1)))
   expect verdict(tab) == ["You judge by number."]
 }
 
 test "a range that the jar has cut short isn't called a 95% range" {
   // Longer grains halve this player's pours, but nine of the others need more than the jar holds.
-  tab = open_played(Player { coverage: 1.0, bias: 0.6 }.play(1))
+  tab = open_with(board_of(1, Player { coverage: 1.0, bias: 0.6 }.play(1)))
   expect tab.texts(css(".finding strong"))[0] == "−47%"
   expect tab.texts(css(".finding > small"))[0]
     == "Rough range: −49% to −46%. It can’t allow for 9 pours that emptied the jar or missed fourfold."
@@ -210,7 +214,7 @@ fn by_the_square(times: F64) -> List<Tally> {
 
 test "someone who pours more on a larger square, or less, is told that they judge by the square" {
   (times, figure, way) = each((1.5625, "+56%", "more"), (0.64, "−36%", "less"))
-  tab = open_played(by_the_square(times))
+  tab = open_with(board_of(1, by_the_square(times)))
   expect tab.texts(css(".finding strong")) == ["0%", "0%", figure]
   expect verdict(tab) == ["You judge by the square."]
   expect tab.has_text(css(".explanation"), "you pour {way} on a larger square")
@@ -230,7 +234,7 @@ test "a slight pull of the square is only a leaning, and with none it isn't ment
     (0.87, "−13%", " You also lean toward the square (you pour less on a larger one)."),
     (1.0, "0%", ""),
   )
-  tab = open_played(by_the_square(times))
+  tab = open_with(board_of(1, by_the_square(times)))
   expect tab.texts(css(".finding strong")) == ["0%", "0%", figure]
   expect verdict(tab) == ["You judge by number."]
   expect tab.texts(css(".explanation"))
@@ -239,9 +243,9 @@ test "a slight pull of the square is only a leaning, and with none it isn't ment
 }
 
 test "someone who goes by coverage and by the square is still told coverage" {
-  tab = open_played(play_by(1, order => {
+  tab = open_with(board_of(1, play_by(1, order => {
     F64(order.asked()) / F64(order.look.grain.step).exp2() * 1.5625.powi(order.look.square.step)
-  }))
+  })))
 
   expect verdict(tab) == ["You judge by coverage."]
   expect tab.has_text(css(".explanation"), "the square (you pour more on a larger one)")
@@ -250,7 +254,7 @@ test "someone who goes by coverage and by the square is still told coverage" {
 
 test "each board is compared with the one before it, on the table and in the archive" {
   boards = [board_at(0.6, 1), board_at(0.8, 2), board_at(1.25, 3)]
-  tab = open_with(board_at(0.5, 4), boards)
+  tab = open_with(board_at(0.5, 4), archived: boards)
   expect comparison(tab) == [
     "Compared with board 3",
     "Grain size seems to fool you the other way now, from +25% to −50%.",
@@ -275,7 +279,7 @@ test "each board is compared with the one before it, on the table and in the arc
 
 test "a board that the clerk can't judge compares nothing, and is passed over" {
   boards = [board_at(0.6, 1), board_at(0.8, 2), board_of(3, play_by(3, _ => 100.0))]
-  tab = open_with(board_at(0.8, 4), boards)
+  tab = open_with(board_at(0.8, 4), archived: boards)
   expect comparison(tab)[0] == "Compared with board 2"
   expect comparison(tab).count(line => line.contains("no clear change")) == 3
   open_archived(tab, 3)
@@ -283,7 +287,7 @@ test "a board that the clerk can't judge compares nothing, and is passed over" {
 }
 
 test "an early reading compares nothing" {
-  tab = open_with(board_of(2, play_at(0.8, 2)[..48]), [board_at(0.6, 1)])
+  tab = open_with(board_of(2, play_at(0.8, 2)[..48]), archived: [board_at(0.6, 1)])
   tab.click("Early reading")
   expect verdict(tab) == ["You judge by number."] and comparison(tab).is_empty()
 }
