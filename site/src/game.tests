@@ -124,7 +124,7 @@ test "whatever is saved, the page shows that board or says that it couldn't be r
   expect tab.stored(:local, "board") == save
 }
 
-test "the notice waits for the player, and then covers no rice, even if nothing can be saved" {
+test "a lost board's notice waits for the player, and then covers no rice, even in full storage" {
   tab = open_with_text("garbage")
   tab.set_storage_full(each(false, true))
   wait(1m)

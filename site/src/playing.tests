@@ -57,7 +57,7 @@ pub fn all_stored(tab: BrowserTab) -> List<Text?> {
   tab.stored_keys(:local).map(key => tab.stored(:local, key))
 }
 
-pub fn open_archived(tab: BrowserTab, number: Int) {
+pub fn go_to_report_of(tab: BrowserTab, number: Int) {
   tab.click("The archive")
   tab.click("Board {number}")
 }
@@ -78,7 +78,7 @@ pub fn strike_board(tab: BrowserTab, number: Int) {
   tab.click("Strike it out")
 }
 
-pub fn sweep_table(tab: BrowserTab) {
+pub fn start_new_board(tab: BrowserTab) {
   tab.click("New board")
   tab.click("Sweep the board")
 }

@@ -1,8 +1,8 @@
 // Pouring an archived board's orders again, from the question to the new board's report.
 import test_tabs { BrowserTab, css, open_tab, wait }
 import ./playing {
-  all_stored, announced_count, comparison, heading, open_archived, open_with, pour_grains,
-  quick_seed, store_board, stored_board, stored_entries, strike_board, sweep_table,
+  all_stored, announced_count, comparison, go_to_report_of, heading, open_with, pour_grains,
+  quick_seed, start_new_board, store_board, stored_board, stored_entries, strike_board,
 }
 import ./rules/archive { Entry }
 import ./rules/board { Board }
@@ -13,7 +13,7 @@ with test_tabs
 fn question(tab: BrowserTab) -> List<Text> { tab.texts(css("dialog.confirm :is(h2, p)")) }
 
 fn ask_about(tab: BrowserTab, number: Int) {
-  open_archived(tab, number)
+  go_to_report_of(tab, number)
   tab.click("Pour these orders again")
 }
 
@@ -123,7 +123,7 @@ test "an undated board is poured again by the keyboard alone" {
 test "on a phone, a finger reaches the button and its question, and then the top of the counter" {
   tab = open_with(board_at(0.6, 1))
   tab.resize(360, 640)
-  open_archived(tab, 1)
+  go_to_report_of(tab, 1)
   tab.scroll_by(css("main"), 0.0, 100.0)
   tab.tap("Pour these orders again")
   for box in tab.bounding_boxes(css("dialog.confirm, dialog.confirm :is(h2, p, button)")) {
@@ -207,7 +207,7 @@ test "a repeat outlasts a reload, has the same ledger of orders, and is compared
   expect first_orders.size == 256 and ledger_orders(tab) == first_orders
   expect same_orders(tab) == ["The same orders as board 1."]
   expect comparison(tab)[1] == "Grain size fools you less than on board 1, from −40% to −20%."
-  open_archived(tab, 1)
+  go_to_report_of(tab, 1)
   expect same_orders(tab).is_empty() and comparison(tab).is_empty()
   expect stored_entries(tab)[0] == first
 }
@@ -216,15 +216,15 @@ test "a new board is shuffled afresh, and a repeat names the latest board left t
   set_time_limit(120s)
   tab = open_with(repeat_at(0.8, quick_seed, 7), archived: [board_at(0.6, quick_seed)])
   first_orders = ledger_orders(tab)
-  sweep_table(tab)
+  start_new_board(tab)
   play_until(tab, 0.8, 64)
   wait(2s)
-  open_archived(tab, 3)
+  go_to_report_of(tab, 3)
   expect ledger_orders(tab) != first_orders and same_orders(tab).is_empty()
 
   pour_again(tab, 1)
   finish_at(tab, 0.75)
-  open_archived(tab, 4)
+  go_to_report_of(tab, 4)
   expect same_orders(tab) == ["The same orders as board 2."]
   expect comparison(tab)[0] == "Compared with board 3"
   tab.click("The archive")
@@ -244,7 +244,7 @@ test "a repeat keeps its orders when their board is struck out, and then names n
   tab.reload()
   expect tab.is_visible("Order 11 of 64")
   finish_at(tab, 0.8)
-  open_archived(tab, 2)
+  go_to_report_of(tab, 2)
   expect ledger_orders(tab) == first_orders
   expect same_orders(tab).is_empty() and comparison(tab).is_empty()
 }

@@ -2,7 +2,7 @@ import random
 import test_tabs { BrowserTab, css, open_blank_tab, open_tab, role, wait }
 import ./playing {
   announced_count, finish, open_with, open_with_text, pour_grains, quick_board, quick_seed,
-  store_board, stored_board, stored_entries, strike_board, sweep_table, sweep_warning, tap_key,
+  start_new_board, store_board, stored_board, stored_entries, strike_board, sweep_warning, tap_key,
 }
 import ./rules/archive { Entry }
 import ./rules/players { board_at, board_of, board_of_counts, play_at }
@@ -21,11 +21,11 @@ test "a board is kept as its last order is handed in, and an unfinished one is l
   kept = [Entry { number: 1, board: board_at(0.6, quick_seed), date: today }]
   expect stored_entries(tab) == kept
   expect sweep_warning(tab) == "This one is kept in the archive, as board 1."
-  sweep_table(tab)
+  start_new_board(tab)
 
   store_board(tab, board_of(2, play_at(0.6, 2)[..20]))
   expect sweep_warning(tab) == "This one isn’t finished, so it will be lost."
-  sweep_table(tab)
+  start_new_board(tab)
   expect tab.is_visible("Order 1 of 64") and stored_entries(tab) == kept
 }
 
@@ -108,7 +108,7 @@ test "a board that's finished while storage is full stays finished once the arch
   expect tab.is_visible("There’s no joint verdict.")
 }
 
-test "if it's reloaded before there's room, its last order is poured again, and it's archived once" {
+test "a reload while storage is full reopens a board's last order, and it's then archived once" {
   tab = open_with(board_of_counts(1, List.filled(63, 100)))
   tab.set_storage_full(true)
   hand_in_orders(tab, 1)
@@ -154,7 +154,7 @@ test "an archive that can't be read is announced and its text kept, and the boar
   expect tab.stored(:local, "archive.unread") == text and not tab.is_visible(lost_archive)
 }
 
-test "it's announced even if a finished board starts another at once, and no unread text is lost" {
+test "a lost archive is announced even if a board starts another at once, and its text is kept" {
   tab = open_with_text(json.encode(board_at(0.6, 1)), archive: "garbage")
   expect tab.is_visible(lost_archive) and stored_entries(tab).size == 1
   tab.click("OK")
@@ -212,7 +212,7 @@ test "whatever two tabs do, the archive has each finished board once, until it's
         strike_board(tab, newest.number)
         tab.click("Back to the table")
       }
-      :sweep => if tab.is_visible("New board") { sweep_table(tab) }
+      :sweep => if tab.is_visible("New board") { start_new_board(tab) }
     }
 
     expect stored_entries(tab) == expected
@@ -227,7 +227,7 @@ type Meanwhile = nothing | pour_one | finish_it | sweep_it | finish_and_sweep
 fn play_meanwhile(tab: BrowserTab, meanwhile: Meanwhile) {
   if meanwhile == :pour_one and tab.is_visible("Hold to pour") { hand_in_orders(tab, 1) }
   if meanwhile is :finish_it | :finish_and_sweep { play_to_the_end(tab) }
-  if meanwhile is :sweep_it | :finish_and_sweep { sweep_table(tab) }
+  if meanwhile is :sweep_it | :finish_and_sweep { start_new_board(tab) }
 }
 
 // Each order gets two grains, so that this board differs from one of `hand_in_orders`.

@@ -59,7 +59,7 @@ test "the pull is how much of the pace reaches the pour, whatever else distorts 
   expect (pull.share > 0.98) == (part > 0.0)
 }
 
-test "the margins for spacing and the square hold the truth as often" {
+test "the margins for spacing and the square hold the truth about 95 times in 100" {
   set_time_limit(120s)
   count = each(16, 64)
   player = Player { crowding: 0.3, frame: -0.1, wobble: 0.25 }

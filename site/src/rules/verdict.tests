@@ -29,7 +29,11 @@ test "pouring the same for every order isn't judging number" {
   expect verdict_of(1, play_by(1, _ => grains)) == verdict
 }
 
-test "nor is it at any reading of any board" (seed: Int, grains: Count, quarters: Quarters) {
+test "pouring the same for every order gets no judge named, at any reading of any board" (
+  seed: Int,
+  grains: Count,
+  quarters: Quarters,
+) {
   reading = reading_of(seed, play_by(seed, _ => F64(grains))[..16 * quarters])
 
   // Misses that are all cut off at four times seem to follow the number.
@@ -84,7 +88,7 @@ test "a stopwatch is found out at every reading, even the first" {
   expect found == Survey { named: [0; 4], asked: [200; 4] }
 }
 
-test "so is one that gives each order the same time, or each grain" {
+test "a stopwatch that gives each order, or each grain, the same time is found out at every reading" {
   set_time_limit(120s)
   (fixed, per_grain) = each((3.0, 0.0), (0.0, 0.035))
   found = survey(100, seed => play_by_stopwatch(seed, asked => fixed + per_grain * asked))

@@ -2,11 +2,11 @@ import json
 import test_tabs { BrowserTab, css, open_tab, role, wait }
 import ../playing {
   all_stored, announced_count, comparison, finish, hold_key, open_with, pour_grains, quick_board,
-  quick_seed, store_board, stored_entries, strike_board, sweep_table, sweep_warning, tap_key,
+  quick_seed, start_new_board, store_board, stored_entries, strike_board, sweep_warning, tap_key,
 }
 import ../rules/archive { archive_of }
 import ../rules/board { Board }
-import ../rules/players { board_at, board_of, play_at, play_by }
+import ../rules/players { board_at, board_of, board_of_counts, play_at, play_by }
 
 with test_tabs
 
@@ -35,7 +35,7 @@ test "the archive isn't offered until the count of its first board ends" {
   expect tab.is_enabled("The archive")
 }
 
-test "nor does it open during a later board's" {
+test "the archive can't be opened while a later board's last order is counted" {
   tab = open_with(Board(1), archived: [board_at(0.6, 2)])
   finish(tab, quick_board(1))
   expect tab.is_disabled("The archive")
@@ -131,35 +131,42 @@ test "opening the archive stops a pour, and each screen begins at its top, on a 
   expect tab.is_visible("Hold to pour") and tab.count(css(".held")) == 0
 }
 
-// Opens the archive on boards at each of these. 0 stands for 100 grains for every order.
-fn open_archive(boards: [F64]) -> BrowserTab {
-  tab = open_with(Board(0), archived: List.filled_by(boards.size, i => {
-    if boards[i] == 0.0 {
-      board_of(i + 1, play_by(i + 1, _ => 100.0))
-    } else {
-      board_at(boards[i], i + 1)
-    }
-  }))
+// How a board was poured: as by `play_at`, or with 100 grains for every order.
+type Pouring = at(F64) | always_100
 
+// Opens the page at the archive's list, which has a board for each of these.
+fn open_archive_of(boards: [Pouring]) -> BrowserTab {
+  archived = List.filled_by(boards.size, i => match boards[i] {
+    :at(times) => board_at(times, i + 1)
+    :always_100 => board_of_counts(i + 1, List.filled(64, 100))
+  })
+
+  tab = open_with(Board(0), archived: archived)
   tab.click("The archive")
   tab
 }
 
 test "the clerk says why there's no joint verdict" {
-  (boards, why) = each<(List<F64>, Text)>(
-    ([0.0, 0.0], "A joint verdict needs two boards that I can judge, and I have none."),
-    ([0.8, 0.0], "A joint verdict needs another board that I can judge."),
-    ([0.6, 0.8, 1.25], "Your eye has just changed, between boards 2 and 3."),
-    ([0.6, 0.8, 1.25, 0.5], "Your eye seems to have just changed, between boards 3 and 4."),
+  (boards, why) = each<(List<Pouring>, Text)>(
+    (
+      [:always_100, :always_100],
+      "A joint verdict needs two boards that I can judge, and I have none.",
+    ),
+    ([:at(0.8), :always_100], "A joint verdict needs another board that I can judge."),
+    ([:at(0.6), :at(0.8), :at(1.25)], "Your eye has just changed, between boards 2 and 3."),
+    (
+      [:at(0.6), :at(0.8), :at(1.25), :at(0.5)],
+      "Your eye seems to have just changed, between boards 3 and 4.",
+    ),
   )
-  said = joint(open_archive(boards))
+  said = joint(open_archive_of(boards))
   expect said[0] == "There’s no joint verdict." and said[1].starts_with(why)
 }
 
 test "the joint verdict skips a board that isn't judged, and stops at a change or at five" {
   (more, from) = each((0, "boards 2 and 4"), (2, "boards 2, 4, 5 and 6"), (4, "boards 4 to 8"))
-  var boards: List<F64> = [0.6, 0.8, 0.0, 0.8]
-  tab = open_archive(boards + List.filled(more, 0.8))
+  var boards: List<Pouring> = [:at(0.6), :at(0.8), :always_100, :at(0.8)]
+  tab = open_archive_of(boards + List.filled(more, Pouring.at(0.8)))
   expect rows(tab)[more + 1].starts_with("Board 3 Undated I can’t tell what you judge by.")
   expect joint(tab)[..2] == ["The joint verdict, from {from}", "You judge by number."]
   expect tab.texts(css(".finding strong")) == ["−20%", "0%", "0%"]
@@ -168,7 +175,7 @@ test "the joint verdict skips a board that isn't judged, and stops at a change o
 
 test "joint ranges are rough if a board's are" {
   // At 0.5, three pours of 200 shorter grains empty the jar.
-  expect open_archive([0.5, 0.5]).texts(css(".finding small"))[0]
+  expect open_archive_of([:at(0.5), :at(0.5)]).texts(css(".finding small"))[0]
     == "Rough range: −50% to −50%. It can’t allow for 6 pours that emptied the jar or missed fourfold."
 }
 
@@ -195,7 +202,7 @@ test "a board that's struck out leaves the comparisons and the table alone, and 
   expect tab.texts(css(".finding strong")) == ["+25%", "0%", "0%"] and comparison(tab).is_empty()
   expect tab.stored(:local, "board") == on_table
   expect sweep_warning(tab) == "This one has been struck out of the archive, so it will be lost."
-  sweep_table(tab)
+  start_new_board(tab)
   finish(tab, quick_board(4))
   tab.reload()
   tab.click("The archive")
@@ -203,7 +210,7 @@ test "a board that's struck out leaves the comparisons and the table alone, and 
 }
 
 test "striking out the only board leaves a way back, and no archive to open" {
-  tab = open_archive([0.6])
+  tab = open_archive_of([:at(0.6)])
   strike_board(tab, 1)
   expect tab.is_visible("The archive is empty.")
   tab.click("Back to the table")
@@ -211,7 +218,7 @@ test "striking out the only board leaves a way back, and no archive to open" {
 }
 
 test "a strike that can't be stored is said to have failed" {
-  tab = open_archive([0.6])
+  tab = open_archive_of([:at(0.6)])
   tab.set_storage_full(true)
   strike_board(tab, 1)
   expect tab.is_visible("That couldn’t be stored, so board 1 is still here.")
@@ -219,7 +226,7 @@ test "a strike that can't be stored is said to have failed" {
 }
 
 test "a yes strikes out no other board that has taken the number since" {
-  tab = open_archive([0.6])
+  tab = open_archive_of([:at(0.6)])
   tab.click("Strike out board 1")
   tab.store(
     :local,
@@ -232,7 +239,7 @@ test "a yes strikes out no other board that has taken the number since" {
 }
 
 test "a report gives way to the list when another tab strikes its board out" {
-  tab = open_archive([0.6, 0.8])
+  tab = open_archive_of([:at(0.6), :at(0.8)])
   tab.click("Board 1")
   other = open_tab("/")
   other.click("The archive")
@@ -242,7 +249,7 @@ test "a report gives way to the list when another tab strikes its board out" {
 
 test "random clicks, keys and reloads in the archive break nothing" {
   set_time_limit(120s)
-  tab = open_archive([0.6, 0.8, 0.0, 0.8])
+  tab = open_archive_of([:at(0.6), :at(0.8), :always_100, :at(0.8)])
   tab.set_frame_rate(10)
   tab.run_random_steps(40)
   expect tab.is_visible("Pour Me Two Hundred")

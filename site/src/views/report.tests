@@ -1,6 +1,7 @@
 import test_tabs { BrowserTab, css, open_tab, wait }
 import ../playing {
-  announced_count, comparison, heading, open_archived, open_with, pour_grains, store_board, tap_key,
+  announced_count, comparison, go_to_report_of, heading, open_with, pour_grains, store_board,
+  tap_key,
 }
 import ../rules/board { paces_of }
 import ../rules/players {
@@ -61,7 +62,7 @@ test "one miss in a perfect board gives the range that's worked out by hand" {
     == ["95% range: −4% to +1%", "95% range: −1% to +4%", "95% range: −4% to +1%"]
 }
 
-test "the same miss the other way empties the jar, so its range is only rough" {
+test "one pour that empties the jar makes a perfect board's ranges only rough" {
   var tallies = Player {}.play(1)
   tallies[0].poured = 400
   tab = open_with(board_of(1, tallies))
@@ -100,7 +101,7 @@ test "a stopwatch is known by a repeat's own paces, on the table and in the arch
 
   tab = open_with(poured_on(Board(1).repeated(7), tallies))
   expect tab.has_text(css(".explanation"), "Were you counting seconds?")
-  open_archived(tab, 1)
+  go_to_report_of(tab, 1)
   expect tab.has_text(css(".explanation"), "Were you counting seconds?")
 }
 
@@ -126,7 +127,7 @@ test "a steady player who's off the scale too often is told that, and not to loo
   ]
 }
 
-test "so is one who pours treble, but pouring 100 each time shows no pattern" {
+test "pouring treble is called off the scale, but pouring 100 each time shows no pattern" {
   (tallies, said) = each(
     (play_by(1, order => 3.0 * F64(order.asked())), "24 of the 64 pours emptied the jar"),
     (play_by(1, _ => 100.0), "Your pours stray too far from my orders to show a pattern."),
@@ -265,15 +266,15 @@ test "each board is compared with the one before it, on the table and in the arc
   unchanged = ["Spacing", "The square"].map(
     it => "{it} shows no clear change. Any difference could be chance."
   )
-  open_archived(tab, 3)
+  go_to_report_of(tab, 3)
   expect comparison(tab)
     == ["Compared with board 2", "Grain size fools you the other way now, from −20% to +25%."]
       + unchanged
-  open_archived(tab, 2)
+  go_to_report_of(tab, 2)
   expect comparison(tab)
     == ["Compared with board 1", "Grain size fools you less than on board 1, from −40% to −20%."]
       + unchanged
-  open_archived(tab, 1)
+  go_to_report_of(tab, 1)
   expect comparison(tab).is_empty()
 }
 
@@ -282,7 +283,7 @@ test "a board that the clerk can't judge compares nothing, and is passed over" {
   tab = open_with(board_at(0.8, 4), archived: boards)
   expect comparison(tab)[0] == "Compared with board 2"
   expect comparison(tab).count(line => line.contains("no clear change")) == 3
-  open_archived(tab, 3)
+  go_to_report_of(tab, 3)
   expect verdict(tab) == ["I can’t tell what you judge by."] and comparison(tab).is_empty()
 }
 
