@@ -16,13 +16,31 @@ pub fn with_room(round: Round) -> Round {
   twin
 }
 
+// How long a press lasts and the rest after it, in frames of `frame_seconds`. If it isn't let go,
+// the next press carries on from it.
+pub data Beat {
+  frames_down: Int = 0,
+  frames_up: Int = 0,
+  frame_seconds: F64 = 0.05,
+  is_let_go: Bool = true,
+}
+
+pub fn press(edit round: Round, hand: Hand, beat: Beat = Beat {}) {
+  round.set_hand(hand)
+  for _ in 0..beat.frames_down { round.advance(beat.frame_seconds) }
+
+  if not beat.is_let_go { return }
+  round.set_hand(:idle)
+  round.advance(F64(beat.frames_up) * beat.frame_seconds)
+}
+
 // Taps until the square holds just `count`, as a player who counts the grains would. Returns the
 // taps.
 pub fn tap_to(edit round: Round, count: Int) -> List<Hand> {
   var taps = List<Hand>()
   while round.poured.grains.size != count {
     hand: Hand = if round.poured.grains.size < count { :pouring } else { :lifting }
-    hold(edit round, hand, 0)
+    press(edit round, hand)
     taps.push(hand)
   }
 
@@ -30,13 +48,6 @@ pub fn tap_to(edit round: Round, count: Int) -> List<Hand> {
 }
 
 fn new_round() -> Round { Round(deal(1)[0], random.new(1)) }
-
-fn hold(edit round: Round, hand: Hand, frames: Int) {
-  round.set_hand(hand)
-  for _ in 0..frames { round.advance(0.05) }
-
-  round.set_hand(:idle)
-}
 
 test "the clerk can lay out his square for every order" {
   for number, order in deal(3) {
@@ -47,25 +58,25 @@ test "the clerk can lay out his square for every order" {
 test "a tap moves as much in either direction" {
   // This jar's taps are 1.245 grains, so 20 of them move 25, and 30 move 38.
   var round = new_round()
-  for _ in 0..20 { hold(edit round, :pouring, 0) }
+  for _ in 0..20 { press(edit round, :pouring) }
 
   expect round.tally()?.poured == 25
-  for _ in 0..10 { hold(edit round, :lifting, 0) }
+  for _ in 0..10 { press(edit round, :lifting) }
 
   expect round.tally()?.poured == 12
 }
 
 test "an order's first tap pours one grain, whatever its pace" (seed: Int) {
   var round = Round(deal(seed)[0], random.new(seed))
-  hold(edit round, :pouring, 1)
+  press(edit round, :pouring, Beat { frames_down: 1 })
   expect round.tally()?.poured == 1
 }
 
 test "a long pour ends when the jar is empty, and all of it can be taken back" {
   var round = new_round()
-  hold(edit round, :pouring, 600)
+  press(edit round, :pouring, Beat { frames_down: 600 })
   expect round.tally()?.poured == 400
-  hold(edit round, :lifting, 1200)
+  press(edit round, :lifting, Beat { frames_down: 1200 })
   expect round.tally() is none
   expect round.lifted.is_empty()
 }

@@ -3,26 +3,26 @@ import random
 import ./board { Turn }
 import ./orders { Order, Request }
 import ./players { reading_of }
-import ./round { Hand, Round, roomy, tap_to, with_room }
+import ./round { Beat, Hand, Round, press, roomy, tap_to, with_room }
 import ./tally { Tally }
 import ./verdict { verdict_on }
 
-// How long each press lasts and the rest after it, in frames of `frame_seconds`.
-data Beat { frames_down: Int = 1, frames_up: Int = 3, frame_seconds: F64 = 0.05 }
+const tap = Beat { frames_down: 1, frames_up: 3 }
 
-fn tap(edit round: Round, hand: Hand, beat: Beat = Beat {}) {
-  round.set_hand(hand)
-  for _ in 0..beat.frames_down { round.advance(beat.frame_seconds) }
+// This fills the square in long frames, for a test that starts from an empty jar.
+const long_hold = Beat { frames_down: 1, frame_seconds: 0.1, is_let_go: false }
+
+// Presses `most` times, or until there's no rice left to move, and lets go. Returns how many times.
+fn repeat_press(edit round: Round, hand: Hand, beat: Beat, most: Int = 10_000) -> Int {
+  end = if hand == :pouring { 400 } else { 0 }
+  var count = 0
+  while count < most and round.poured.grains.size != end {
+    press(edit round, hand, beat)
+    count += 1
+  }
 
   round.set_hand(:idle)
-  round.advance(F64(beat.frames_up) * beat.frame_seconds)
-}
-
-fn empty_the_jar(edit round: Round) {
-  round.set_hand(:pouring)
-  while round.is_flowing() { round.advance(0.1) }
-
-  round.set_hand(:idle)
+  count
 }
 
 test "no number of taps fills the opening order on 50 boards in 200, pouring or taking back" {
@@ -31,9 +31,9 @@ test "no number of taps fills the opening order on 50 boards in 200, pouring or 
   var hits_by_taps = List.filled(600, 0)
   for seed in 0..200 {
     var round = with_room(Turn { seed, position: 0 }.round())
-    if hand == :lifting { empty_the_jar(edit round) }
+    if hand == :lifting { _ = repeat_press(edit round, :pouring, long_hold) }
     for edit hits in hits_by_taps {
-      tap(edit round, hand)
+      press(edit round, hand, tap)
       if 180 <= round.poured.grains.size <= 220 { hits += 1 }
     }
 
@@ -48,7 +48,7 @@ test "tapping once for each grain that's asked isn't judging number" {
   seed = each(0..5)
   tallies: List<Tally> = List.filled_by(64, position => {
     var round = Turn { seed, position }.round()
-    for _ in 0..round.order.asked() { tap(edit round, :pouring) }
+    for _ in 0..round.order.asked() { press(edit round, :pouring, tap) }
 
     round.tally() else panic("nothing was poured")
   })
@@ -65,7 +65,7 @@ test "no number of taps at any beat gets within a tenth on one pour in four, for
   asked = order.asked()
   starts: List<Round> = List.filled_by(200, seed => {
     var round = Round(order, random.new(seed))
-    if hand == :lifting { empty_the_jar(edit round) }
+    if hand == :lifting { _ = repeat_press(edit round, :pouring, long_hold) }
     round
   })
 
@@ -75,7 +75,7 @@ test "no number of taps at any beat gets within a tenth on one pour in four, for
     for start in starts {
       var round = copy start, taps = 0
       loop {
-        tap(edit round, hand, Beat { frames_down })
+        press(edit round, hand, Beat { ..tap, frames_down })
         taps += 1
         surplus = round.poured.grains.size - asked
         if surplus.abs() * 10 <= asked {
@@ -96,10 +96,10 @@ test "a tap moves three grains at most, and three in a row move some, on any ord
 
   // A twentieth of a second may have no frame in it, or four, or a stalled one and then more.
   beat = each(
-    Beat {},
-    Beat { frames_down: 0 },
-    Beat { frames_down: 4, frame_seconds: 1.0 / 60.0 },
-    Beat { frames_down: 2, frame_seconds: 0.075 },
+    tap,
+    Beat { ..tap, frames_down: 0 },
+    Beat { ..tap, frames_down: 4, frame_seconds: 1.0 / 60.0 },
+    Beat { ..tap, frames_down: 2, frame_seconds: 0.075 },
   )
 
   // This board's paces run from 0.50 to 1.98 times the usual one.
@@ -107,7 +107,7 @@ test "a tap moves three grains at most, and three in a row move some, on any ord
     var round = Turn { seed: 2, position }.round(), sizes: List<Int> = [100]
     _ = tap_to(edit round, 100)
     for _ in 0..20 {
-      tap(edit round, hand, beat)
+      press(edit round, hand, beat)
       sizes.push(round.poured.grains.size)
     }
 
@@ -120,25 +120,9 @@ test "a tap moves three grains at most, and three in a row move some, on any ord
 }
 
 // A player who doesn't look goes by a count, of taps or of the twentieths of a second in a hold.
-type Measure = taps | time
-
-fn press_once(edit round: Round, hand: Hand, measure: Measure) {
-  round.set_hand(hand)
-  round.advance(0.05)
-  if measure == :taps { round.set_hand(:idle) }
-}
-
-// Presses for a count of `most`, or until there's no rice left to move. Returns the count.
-fn press_for(edit round: Round, hand: Hand, measure: Measure, most: Int = 10_000) -> Int {
-  end = if hand == :pouring { 400 } else { 0 }
-  var count = 0
-  while count < most and round.poured.grains.size != end {
-    press_once(edit round, hand, measure)
-    count += 1
-  }
-
-  round.set_hand(:idle)
-  count
+table Measure | beat: Beat {
+  taps        | Beat { frames_down: 1 }
+  time        | Beat { frames_down: 1, is_let_go: false }
 }
 
 fn is_within_a_tenth(round: Round) -> Bool { round.tally()?.is_within_a_tenth() else false }
@@ -150,23 +134,28 @@ test "a share of what it took to empty the jar or the square hits under one pour
   var hits: [Int; 3] = [0; 3]
   for seed in 0..200 {
     var round = Round(order, random.new(seed))
-    filling = press_for(edit round, :pouring, measure)
+    filling = repeat_press(edit round, :pouring, measure.beat)
 
     // A hold takes back at half the rate, and the player allows for that.
     slowness = if measure == :time { 2 } else { 1 }
     var from_full = copy round
-    _ = press_for(
+    _ = repeat_press(
       edit from_full,
       :lifting,
-      measure,
+      measure.beat,
       most: slowness * filling * (400 - order.asked()) / 400,
     )
     if is_within_a_tenth(from_full) { hits[0] += 1 }
 
-    clearing = press_for(edit round, :lifting, measure)
+    clearing = repeat_press(edit round, :lifting, measure.beat)
     for i, whole_jar in [filling, clearing / slowness] {
       var from_empty = copy round
-      _ = press_for(edit from_empty, :pouring, measure, most: whole_jar * order.asked() / 400)
+      _ = repeat_press(
+        edit from_empty,
+        :pouring,
+        measure.beat,
+        most: whole_jar * order.asked() / 400,
+      )
       if is_within_a_tenth(from_empty) { hits[i + 1] += 1 }
     }
   }
@@ -180,7 +169,7 @@ fn counts_that_hit(take round: Round, measure: Measure) -> List<Int> {
   hand: Hand = if round.poured.grains.size < asked { :pouring } else { :lifting }
   var rest = round, counts = List<Int>(), count = 0
   while is_within_a_tenth(rest) or (rest.poured.grains.size < asked) == (hand == :pouring) {
-    press_once(edit rest, hand, measure)
+    press(edit rest, hand, measure.beat)
     count += 1
     if is_within_a_tenth(rest) { counts.push(count) }
   }
@@ -212,7 +201,7 @@ test "however often the jar and the square are emptied, no multiple of any count
   for seed in 0..200 {
     var round = Round(order, random.new(seed)), counts = List<Int>()
     for trip, hand in [Hand.pouring, Hand.lifting, Hand.pouring] {
-      counts.push(press_for(edit round, hand, counted_by))
+      counts.push(repeat_press(edit round, hand, counted_by.beat))
       hitting = counts_that_hit(round, poured_by)
       for earlier, counted in counts {
         chances.get_or_insert((earlier, trip), []).push(Chance { counted, hitting })
@@ -229,7 +218,9 @@ test "whether as many taps back as in leave the square empty says nothing of the
   var chances = Map<Bool, List<Chance>>()
   for seed in 0..2000 {
     var round = Round(order, random.new(seed))
-    for hand in [Hand.pouring, Hand.lifting] { _ = press_for(edit round, hand, :taps, most: taps) }
+    for hand in [Hand.pouring, Hand.lifting] {
+      _ = repeat_press(edit round, hand, Measure.taps.beat, most: taps)
+    }
 
     edit alike = chances.get_or_insert(round.tally() is none, [])
     if alike.size < 300 {
