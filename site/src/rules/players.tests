@@ -1,10 +1,11 @@
 // Made-up players for tests. They go by what's on the two squares, as a person would.
-import random
+import random { Rng }
 import ./board { Board, Turn, paces_of }
 import ./look { Look }
 import ./orders { Order, deal }
 import ./reading { Effect, Reading, take_reading }
 import ./round { spout_of }
+import ./spout { Spout }
 import ./tally { Count, Tally }
 
 // How much of a player's sense of "how many" comes from each cue, and how unsteady their hand is.
@@ -44,6 +45,22 @@ pub fn play_by(seed: Int, pour: fn(Order) -> F64) -> List<Tally> {
 // Holds each pour for the time that's chosen for the number, to the nearest tenth of a second.
 pub fn play_by_stopwatch(seed: Int, seconds_for: fn(F64) -> F64) -> List<Tally> {
   play_at_jar(seed, (asked, seconds, _) => seconds >= (10.0 * seconds_for(asked)).round() / 10.0)
+}
+
+// A stopwatch that's started after running empty. Each order runs at a new pace from `chance`, which
+// the clerk doesn't know.
+pub fn play_by_stopwatch_at_new_paces(
+  seed: Int,
+  chance: Rng,
+  seconds_for: fn(F64) -> F64,
+) -> List<Tally> {
+  var rng = copy chance
+  play_by(seed, order => {
+    var spout = Spout(order.asked(), edit rng), grains = 0
+    for _ in 0..60 { grains += spout.run(seconds_for(F64(order.asked())) / 60.0) }
+
+    F64(grains)
+  })
 }
 
 // Pours from each order's real jar until `is_enough`, given what's asked, the seconds and the

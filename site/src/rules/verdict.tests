@@ -1,8 +1,9 @@
 import random
 import ./board { paces_of }
-import ./players { Player, play_at_jar, play_by, play_by_stopwatch, reading_of }
+import ./players {
+  Player, play_at_jar, play_by, play_by_stopwatch, play_by_stopwatch_at_new_paces, reading_of,
+}
 import ./reading { take_reading }
-import ./spout { Spout }
 import ./tally { Count, Tally }
 
 type Quarters = Int where 1 <= it <= 4
@@ -46,16 +47,11 @@ test "pours that are all off the scale aren't taken for a steady eye" {
   expect verdict_of(1, tallies[..each(16, 64)]) == :off_the_scale
 }
 
+// The time that gives the number at the usual pace.
+fn usual_seconds_for(asked: F64) -> F64 { asked / (10.0 + asked / 7.0) }
+
 test "pouring by a stopwatch isn't judging number" {
-  var rng = random.new(each(0..20))
-  tallies = play_by(1, order => {
-    var spout = Spout(order.asked(), edit rng), grains = 0
-    usual_seconds = F64(order.asked()) / (10.0 + F64(order.asked()) / 7.0)
-    for _ in 0..60 { grains += spout.run(usual_seconds / 60.0) }
-
-    F64(grains)
-  })
-
+  tallies = play_by_stopwatch_at_new_paces(1, random.new(each(0..20)), usual_seconds_for)
   expect verdict_of(1, tallies) == :guessing
 }
 
@@ -78,9 +74,6 @@ fn survey(boards: Int, play: fn(Int) -> List<Tally>) -> Survey {
 
   found
 }
-
-// The time that gives the number at the usual pace.
-fn usual_seconds_for(asked: F64) -> F64 { asked / (10.0 + asked / 7.0) }
 
 test "a stopwatch is found out at every reading, even the first" {
   set_time_limit(120s)
@@ -159,18 +152,12 @@ test "the square changes no verdict but number" (seed: Int, quarters: Quarters) 
 
 test "a stopwatch that's started after running empty gets no judge named for a whole board" {
   set_time_limit(120s)
-
-  // Each order runs at a new pace, which the clerk doesn't know.
   found = survey(200, seed => {
-    var rng = random.stream(seed, 99)
-    play_by(seed, order => {
-      var spout = Spout(order.asked(), edit rng), grains = 0
-      for _ in 0..60 {
-        grains += spout.run((0.2 + usual_seconds_for(F64(order.asked()))) / 60.0)
-      }
-
-      F64(grains)
-    })
+    play_by_stopwatch_at_new_paces(
+      seed,
+      random.stream(seed, 99),
+      asked => 0.2 + usual_seconds_for(asked),
+    )
   })
 
   expect found.named[0] <= 60 and found.named[1] <= 10 and found.named[2..] == [0, 0]
