@@ -25,6 +25,21 @@ WATCH_GRAINS = """{
   };
 }"""
 
+# Keeps the box around each text of the latest frame, in CSS pixels.
+WATCH_TEXT = """{
+  const pen = CanvasRenderingContext2D.prototype, { clearRect, fillText } = pen;
+  pen.clearRect = function (...area) {
+    window.texts = [];
+    clearRect.apply(this, area);
+  };
+  pen.fillText = function (text, x, y, widest) {
+    const size = this.measureText(text), half = Math.min(size.width, widest ?? Infinity) / 2;
+    const [top, bottom] = [y - size.actualBoundingBoxAscent, y + size.actualBoundingBoxDescent];
+    texts.push({ text, left: x - half, right: x + half, top, bottom });
+    fillText.apply(this, arguments);
+  };
+}"""
+
 # Keeps each note's pitch, and whether it was left to wait for a clock that had stopped.
 WATCH_NOTES = """{
   const { start } = OscillatorNode.prototype;
@@ -49,7 +64,7 @@ class Tab:
         target = self.send("Target.createTarget", url="about:blank")
         self.session = self.send("Target.attachToTarget", flatten=True, **target)
         self.send("Page.enable")
-        self.run_before_each_page(WATCH_GRAINS + WATCH_NOTES)
+        self.run_before_each_page(WATCH_GRAINS + WATCH_TEXT + WATCH_NOTES)
 
     def receive(self):
         while b"\0" not in self.unread:
@@ -159,12 +174,15 @@ class Tab:
           }
         })()""" % (1000 * seconds))
 
-    def open_board(self, address, poured):
-        """Opens the game on board 1, with some orders already poured."""
-        board = json.dumps({"seed": 1, "poured": poured})
+    def open_board(self, address, poured, seed=1):
+        """Opens the game with some orders of a board already poured."""
+        board = json.dumps({"seed": seed, "poured": poured})
         script = self.run_before_each_page(f"localStorage.board = '{board}'")
-        self.visit(address)
+        self.open_game(address)
         self.send("Page.removeScriptToEvaluateOnNewDocument", **script)
+
+    def open_game(self, address):
+        self.visit(address)
         while not self.run("!!document.querySelector('canvas')"):
             self.play_for(0.1)
 

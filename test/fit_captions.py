@@ -9,21 +9,6 @@ from chromium import open_site
 
 SCREENS = [(320, 480), (320, 568), (375, 553), (390, 664), (568, 320), (667, 331), (1280, 720)]
 
-# Keeps the box around each text of the latest frame, in CSS pixels.
-WATCH_TEXT = """{
-  const pen = CanvasRenderingContext2D.prototype, { clearRect, fillText } = pen;
-  pen.clearRect = function (...area) {
-    window.texts = [];
-    clearRect.apply(this, area);
-  };
-  pen.fillText = function (text, x, y, widest) {
-    const size = this.measureText(text), half = Math.min(size.width, widest ?? Infinity) / 2;
-    const [top, bottom] = [y - size.actualBoundingBoxAscent, y + size.actualBoundingBoxDescent];
-    texts.push({ text, left: x - half, right: x + half, top, bottom });
-    fillText.apply(this, arguments);
-  };
-}"""
-
 
 def check_screen(tab, screen):
     tab.resize(*screen, 1)
@@ -44,7 +29,6 @@ def check_screen(tab, screen):
 
 
 with open_site() as (tab, address):
-    tab.run_before_each_page(WATCH_TEXT)
     tab.set_reduced_motion(True)
     tab.open_board(address, [])
 

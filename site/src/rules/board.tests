@@ -11,6 +11,8 @@ test "a seed gives the same paces as it did when the board was saved" {
   paces = paces_of(2).map(pace => pace.to_fixed(3))
   expect paces[..4] == ["-0.865", "-0.093", "0.211", "-0.454"]
   expect paces[60..] == ["0.869", "-0.811", "0.527", "0.778"]
+  expect paces_of(2, repeat_seed: 7)[..4].map(pace => pace.to_fixed(3))
+    == ["-0.165", "-0.050", "-0.207", "0.844"]
 }
 
 test "the same request pours at different paces on one board" {

@@ -47,8 +47,8 @@ pub fn play_by_stopwatch(seed: Int, seconds_for: fn(F64) -> F64) -> List<Tally> 
   play_at_jar(seed, (asked, seconds, _) => seconds >= (10.0 * seconds_for(asked)).round() / 10.0)
 }
 
-// A stopwatch that's started after running empty. Each order runs at a new pace from `chance`, which
-// the clerk doesn't know.
+// A stopwatch that's started after running empty. Each order runs at a new pace from `chance`,
+// which the clerk doesn't know.
 pub fn play_by_stopwatch_at_new_paces(
   seed: Int,
   chance: Rng,

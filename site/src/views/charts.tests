@@ -1,5 +1,5 @@
 import test_tabs { BoundingBox, BrowserTab, css }
-import ../playing { open_with, store_board }
+import ../playing { open_with, store_board, strike_board }
 import ../rules/board { Board }
 import ../rules/players { Player, board_at, board_of, play_by, play_by_stopwatch }
 
@@ -194,4 +194,17 @@ test "the archive's chart follows each figure and its range, and its line skips 
   bars = [1, 2, 3].map(n => ".trends figure:nth-child({n}) g:nth-of-type(4) line")
   expect bars.map(bar => ["y1", "y2"].map(end => number(tab, bar, end).to_fixed(1)).join(" "))
     == ["-1.7 6.4", "-6.4 1.7", "-1.7 6.4"]
+}
+
+test "of 13 boards, each chart numbers every third, counting back from the newest" {
+  set_time_limit(120s)
+  tab = open_with(Board(0), archived: List.filled_by(14, i => board_at(1.0, i + 1)))
+  tab.click("The archive")
+  strike_board(tab, 9)
+  for n in 1..=3 {
+    expect tab.texts(css(".trends figure:nth-child({n}) .board-number"))
+      == ["1", "4", "7", "11", "14"]
+  }
+
+  expect tab.texts(css(".eyebrow")) == ["The joint verdict, from boards 10 to 14"]
 }

@@ -212,3 +212,13 @@ test "rice that's running can't be scrolled out of view, and rice at rest can" {
   wait(1s)
   expect not is_rice_in_view(tab, 640)
 }
+
+test "a key with Ctrl, Alt or Meta held moves no rice, and hands nothing in" {
+  set_time_limit(120s)
+  key = each("space", "backspace", "enter")
+  tab = open_with(Board(1))
+  pour_grains(tab, 10)
+  for modifier in ["ctrl", "alt", "meta"] { tap_key(tab, "{modifier}+{key}", 3) }
+
+  expect stored_board(tab) == Board(1) and announced_count(tab) == 10
+}

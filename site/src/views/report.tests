@@ -180,6 +180,17 @@ test "the result can be copied, with the first rank at the bottom" {
     """
 }
 
+test "a short pour is copied in blue, and the page says that the result was copied" {
+  var tallies = Player {}.play(1)[..16].list()
+  tallies[0].poured = 100
+  tab = open_with(board_of(1, tallies))
+  tab.click("Early reading")
+  tab.click("Copy the result")
+  expect tab.is_visible("Copied. Paste it to a friend.")
+  expect (tab.copied() else "").lines()[2..]
+    == ["🟦🟨🟨🟨🟨🟨🟨🟨", "Grain size −6% · Spacing +6% · The square −6%"]
+}
+
 test "a new board has to be confirmed" {
   tab = open_with(board_of(1, Player {}.play(1)))
   tab.click("New board")
