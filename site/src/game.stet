@@ -4,7 +4,7 @@ import random
 import storage
 import widgets/toasts
 import ./rules/archive { Standing }
-import ./rules/board { Board, Turn, paces_of, sweep }
+import ./rules/board { Board, Turn, sweep }
 import ./rules/march { March }
 import ./rules/orders { deal }
 import ./rules/reading { take_reading }
@@ -38,7 +38,7 @@ pub var tilt = 0.0
 
 // The square is the one for the turn that its tally goes under, and is left alone once it's handed
 // in.
-tested claim @round.order == deal(@turn.seed)[@turn.position]
+tested claim @round.order == deal(@turn.board.seed)[@turn.position]
 tested claim if @march is some(march) { @round.tally() == march.tally }
 
 pub live is_counting = @march is some(march) and not march.is_over()
@@ -59,11 +59,10 @@ pub live current_board = @saved.value
 pub live is_complete = @saved.value.is_complete()
 
 // Finding the paces lays out all 64 orders, so it's done once for a board.
-live seed = @saved.value.seed
-live repeat_seed = @saved.value.repeat_seed
-live paces = paces_of(@seed, repeat_seed: @repeat_seed)
+live board_id = @saved.value.id()
+live first_paces = @board_id.first_paces()
 
-pub live reading = take_reading(@tallies, @paces)
+pub live reading = take_reading(@tallies, @first_paces)
 pub live report = if @is_report_open { @reading } else { none }
 pub live is_at_counter = @report is none and not @is_archive_open
 

@@ -43,7 +43,7 @@ pub fn keep(board: Board, date: Date? = none) -> Standing {
     any Storage.get(_, name) returned table {
       name == "board"
         and if table is some(text) and json.try_decode<Board>(text) is some(saved) {
-          saved == board or saved.seed != board.seed or saved.repeat_seed != board.repeat_seed
+          saved == board or saved.id() != board.id()
         }
     }
   }
@@ -68,11 +68,11 @@ pub fn keep(board: Board, date: Date? = none) -> Standing {
 fn has_rival(board: Board) -> Bool {
   if Storage.get(:local, board_key) is some(text)
       and json.try_decode<Board>(text) is some(saved)
-      and saved.is_version_of(board) {
+      and saved.id() == board.id() {
     return saved != board
   }
 
-  @archive.has_version_of(board)
+  @archive.has_held(board.id())
 }
 
 // Returns false if the board is still there, since the change couldn't be stored.

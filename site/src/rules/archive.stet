@@ -1,7 +1,7 @@
 // Every board that has been finished, in the order that they were.
 import json { Json }
 import time { Date }
-import ./board { Board }
+import ./board { Board, BoardId }
 
 // A board is undated if it was found finished, as one from before the archive is.
 pub data Entry { key number: Int, board: Board, date: Date? = none, is_struck: Bool = false }
@@ -55,9 +55,7 @@ pub fn Archive.standing_of(self, board: Board) -> Standing {
 }
 
 // A board that's struck out counts too.
-pub fn Archive.has_version_of(self, board: Board) -> Bool {
-  @entries.any(entry => entry.board.is_version_of(board))
-}
+pub fn Archive.has_held(self, id: BoardId) -> Bool { @entries.any(entry => entry.board.id() == id) }
 
 // Returns false if the board is unfinished, or has been entered before.
 pub fn Archive.enter(edit self, board: Board, date: Date?) -> Bool {

@@ -1,15 +1,41 @@
-// A player's progress through the 64 orders. This is all that's saved.
+// A player's progress through the 64 orders.
 import json { Json }
 import random
 import ./orders { deal, orders_in_board }
 import ./round { Round }
 import ./tally { Count, Tally }
 
-// `seed` deals the orders. A board that repeats another's has that seed too, and `repeat_seed`
-// tells it apart, even if their tallies are the same.
+// Which board this is, whatever has been poured on it. `seed` deals the orders. A board that
+// repeats another's has that seed too, and `repeat_seed` tells it apart, even if their tallies are
+// the same.
+pub data BoardId { seed: Int, repeat_seed: Int? = none }
+
+// An order that's repeated gets a new pace, or its time could be learned from the last board.
+fn BoardId.pace_seed(self) -> Int { @repeat_seed else @seed }
+
+// The pace at which each order begins. One that's run empty goes on at others, which aren't kept.
+pub fn BoardId.first_paces(self) -> List<F64> {
+  claim result.size == orders_in_board
+
+  List.filled_by(orders_in_board, position => Turn { board: self, position }.round().pace())
+}
+
+// One order of one board.
+pub data Turn { board: BoardId, position: Int } where 0 <= position < orders_in_board
+
+pub fn Turn.name(self) -> Text { "{@board.seed}/{@board.pace_seed()}/{@position}" }
+
+pub fn Turn.round(self) -> Round {
+  claim result.order == deal(@board.seed)[@position]
+
+  Round(deal(@board.seed)[@position], random.stream(@board.pace_seed(), @position + 1))
+}
+
+// A save has the parts of the id beside the tallies, so they're fields here. `seed` says only which
+// orders a board has. To tell boards apart, use `id`.
 pub type Board {
   pub readonly seed: Int,
-  pub readonly repeat_seed: Int? = none,
+  repeat_seed: Int? = none,
   pub readonly poured: List<Count> = [],
 }
   claim @poured.size <= orders_in_board
@@ -21,24 +47,10 @@ pub type Board {
 
 pub Board is Json
 
-// One order of one board.
-pub data Turn { seed: Int, repeat_seed: Int? = none, position: Int }
-  where 0 <= position < orders_in_board
+pub fn Board.id(self) -> BoardId {
+  claim result.seed == @seed and result.repeat_seed == @repeat_seed
 
-pub fn Turn.name(self) -> Text { "{@seed}/{@repeat_seed else @seed}/{@position}" }
-
-// An order that's repeated gets a new pace, or its time could be learned from the last board.
-pub fn Turn.round(self) -> Round {
-  claim result.order == deal(@seed)[@position]
-
-  Round(deal(@seed)[@position], random.stream(@repeat_seed else @seed, @position + 1))
-}
-
-// How fast the jar runs for each order of a board.
-pub fn paces_of(seed: Int, repeat_seed: Int? = none) -> List<F64> {
-  claim result.size == orders_in_board
-
-  List.filled_by(orders_in_board, position => Turn { seed, repeat_seed, position }.round().pace())
+  BoardId { seed: @seed, repeat_seed: @repeat_seed }
 }
 
 pub fn Board.new(seed: Int) -> Board { Board { seed } }
@@ -53,20 +65,14 @@ pub fn Board.repeated(self, repeat_seed: Int) -> Board {
 
 pub fn Board.is_complete(self) -> Bool { @poured.size == orders_in_board }
 
-// Whether both began as one board, whatever has been poured on each since.
-pub fn Board.is_version_of(self, other: Board) -> Bool {
-  @seed == other.seed and @repeat_seed == other.repeat_seed
-}
-
 // The order to pour next, or the last one if the board is complete.
 pub fn Board.turn(self) -> Turn {
-  Turn { seed: @seed, repeat_seed: @repeat_seed, position: min(@poured.size, orders_in_board - 1) }
+  Turn { board: @id(), position: min(@poured.size, orders_in_board - 1) }
 }
 
 // Returns false if this isn't the order that's due, as when another tab has poured it already.
 pub fn Board.record(edit self, turn: Turn, count: Count) -> Bool {
-  spec is_this_board = turn.seed == old @seed and turn.repeat_seed == old @repeat_seed
-  claim result == (is_this_board and turn.position == old @poured.size)
+  claim result == (turn.board == old @id() and turn.position == old @poured.size)
   claim @seed == old @seed
 
   // A tally goes under its own order, and no earlier one is ever changed.

@@ -8,10 +8,10 @@ fn grains_in_three_seconds(turn: Turn) -> Int {
 
 // A save has no paces, and a reading needs them to know a stopwatch.
 test "a seed gives the same paces as it did when the board was saved" {
-  paces = paces_of(2).map(pace => pace.to_fixed(3))
+  paces = BoardId { seed: 2 }.first_paces().map(pace => pace.to_fixed(3))
   expect paces[..4] == ["-0.865", "-0.093", "0.211", "-0.454"]
   expect paces[60..] == ["0.869", "-0.811", "0.527", "0.778"]
-  expect paces_of(2, repeat_seed: 7)[..4].map(pace => pace.to_fixed(3))
+  expect BoardId { seed: 2, repeat_seed: 7 }.first_paces()[..4].map(pace => pace.to_fixed(3))
     == ["-0.165", "-0.050", "-0.207", "0.844"]
 }
 
@@ -20,7 +20,7 @@ test "the same request pours at different paces on one board" {
   var counts = List<Int>()
   for position, order in deal(seed) {
     if order.request == :ninety {
-      counts.push(grains_in_three_seconds(Turn { seed, position }))
+      counts.push(grains_in_three_seconds(Turn { board: BoardId { seed }, position }))
     }
   }
 
@@ -41,8 +41,9 @@ test "a time that was learned on a board is seldom right when its orders are rep
   var close = 0
   for seed in 0..10 {
     for position in 0..64 {
-      learned = grains_in_three_seconds(Turn { seed, position })
-      again = grains_in_three_seconds(Turn { seed, repeat_seed: 100 + seed, position })
+      learned = grains_in_three_seconds(Turn { board: BoardId { seed }, position })
+      again =
+        grains_in_three_seconds(Turn { board: BoardId { seed, repeat_seed: 100 + seed }, position })
       if 10 * (again - learned).abs() <= learned { close += 1 }
     }
   }
@@ -60,5 +61,5 @@ test "a pour for one board isn't recorded on another that has its orders" {
 test "a board that's no repeat is saved as it was before there were any" {
   text = `{"seed":2,"poured":[190,40]}`
   board = json.decode<Board>(text)
-  expect board.repeat_seed is none and json.encode(board) == text
+  expect board.id().repeat_seed is none and json.encode(board) == text
 }

@@ -1,6 +1,6 @@
 // What the archive's boards show of the player's eye.
 import ./archive { Entry }
-import ./board { Board, paces_of }
+import ./board { Board }
 import ./change { change_in }
 import ./look { Feature }
 import ./orders { deal }
@@ -14,7 +14,7 @@ pub fn Record.of(entry: Entry) -> Record {
   claim result.entry == entry
 
   board = entry.board
-  reading = take_reading(board.tallies(), paces_of(board.seed, repeat_seed: board.repeat_seed))
+  reading = take_reading(board.tallies(), board.id().first_paces())
   Record { entry, reading: reading else panic("an archived board isn't finished") }
 }
 

@@ -1,6 +1,6 @@
 // Made-up players for tests. They go by what's on the two squares, as a person would.
 import random { Rng }
-import ./board { Board, Turn, paces_of }
+import ./board { Board, BoardId, Turn }
 import ./look { Look }
 import ./orders { Order, deal }
 import ./reading { Effect, Reading, take_reading }
@@ -68,7 +68,7 @@ pub fn play_by_stopwatch_at_new_paces(
 pub fn play_at_jar(seed: Int, is_enough: fn(F64, F64, F64) -> Bool) -> List<Tally> {
   var tallies = List<Tally>()
   for position in 0..64 {
-    round = Turn { seed, position }.round()
+    round = Turn { board: BoardId { seed }, position }.round()
     var spout = spout_of(round), frames = 0
     var grains = spout.open()
     while not is_enough(F64(round.order.asked()), F64(frames) / 20.0, F64(grains)) {
@@ -83,7 +83,7 @@ pub fn play_at_jar(seed: Int, is_enough: fn(F64, F64, F64) -> Bool) -> List<Tall
 }
 
 pub fn reading_of(seed: Int, tallies: [Tally]) -> Reading {
-  take_reading(tallies, paces_of(seed)) else panic("too few orders")
+  take_reading(tallies, BoardId { seed }.first_paces()) else panic("too few orders")
 }
 
 // Pours `times` what's asked for longer grains, that much less for shorter ones, and is otherwise

@@ -1,5 +1,5 @@
 import random
-import ./board { paces_of }
+import ./board { BoardId }
 import ./players { Player, as_count, play_by, reading_of }
 
 test "a perfect player shows no distortion" {
@@ -50,7 +50,7 @@ test "one slip of the hand moves an effect by just 2 in 48" {
 test "the pull is how much of the pace reaches the pour, whatever else distorts it" {
   (part, count) = (each(0.0, 0.3, 0.7), each(16, 40, 64))
   var tallies = Player { coverage: 0.2, crowding: -0.1 }.play(3)
-  for i, pace in paces_of(3) {
+  for i, pace in BoardId { seed: 3 }.first_paces() {
     tallies[i].poured = as_count(F64(tallies[i].poured) * (part * pace).exp2())
   }
 

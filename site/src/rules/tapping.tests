@@ -1,6 +1,6 @@
 // A count of taps mustn't stand in for looking.
 import random
-import ./board { Turn }
+import ./board { BoardId, Turn }
 import ./orders { Order, Request }
 import ./players { reading_of }
 import ./round { Beat, Hand, Round, press, roomy, tap_to, with_room }
@@ -30,7 +30,7 @@ test "no number of taps fills the opening order on 50 boards in 200, pouring or 
   hand = each(Hand.pouring, Hand.lifting)
   var hits_by_taps = List.filled(600, 0)
   for seed in 0..200 {
-    var round = with_room(Turn { seed, position: 0 }.round())
+    var round = with_room(Turn { board: BoardId { seed }, position: 0 }.round())
     if hand == :lifting { _ = repeat_press(edit round, :pouring, long_hold) }
     for edit hits in hits_by_taps {
       press(edit round, hand, tap)
@@ -47,7 +47,7 @@ test "tapping once for each grain that's asked isn't judging number" {
   set_time_limit(120s)
   seed = each(0..5)
   tallies: List<Tally> = List.filled_by(64, position => {
-    var round = Turn { seed, position }.round()
+    var round = Turn { board: BoardId { seed }, position }.round()
     for _ in 0..round.order.asked() { press(edit round, :pouring, tap) }
 
     round.tally() else panic("nothing was poured")
@@ -104,7 +104,7 @@ test "a tap moves three grains at most, and three in a row move some, on any ord
 
   // This board's paces run from 0.50 to 1.98 times the usual one.
   for position in 0..64 {
-    var round = Turn { seed: 2, position }.round(), sizes: List<Int> = [100]
+    var round = Turn { board: BoardId { seed: 2 }, position }.round(), sizes: List<Int> = [100]
     _ = tap_to(edit round, 100)
     for _ in 0..20 {
       press(edit round, hand, beat)

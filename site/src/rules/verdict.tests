@@ -1,5 +1,5 @@
 import random
-import ./board { paces_of }
+import ./board { BoardId }
 import ./players {
   Player, play_at_jar, play_by, play_by_stopwatch, play_by_stopwatch_at_new_paces, reading_of,
 }
@@ -62,7 +62,7 @@ data Survey { named: [Int; 4] = [0; 4], asked: [Int; 4] = [0; 4] }
 fn survey(boards: Int, play: fn(Int) -> List<Tally>) -> Survey {
   var found = Survey {}
   for seed in 0..boards {
-    (tallies, paces) = (play(seed), paces_of(seed))
+    (tallies, paces) = (play(seed), BoardId { seed }.first_paces())
     for i, count in [16, 32, 48, 64] {
       match verdict_on(take_reading(tallies[..count], paces) else panic("too few orders")) {
         :clear(_) | :likely(_) => found.named[i] += 1

@@ -2,7 +2,7 @@
 import test_tabs { BrowserTab, TestColor, css, wait }
 import ../paint/stage { Square }
 import ../playing { announced_count, hold_key, open_with, pour_grains, tap_keys }
-import ../rules/board { Board, Turn }
+import ../rules/board { Board, BoardId, Turn }
 import ../rules/grain { Grain }
 import ../rules/players { board_of_counts }
 import ../rules/round { Round, tap_to }
@@ -31,7 +31,7 @@ fn times(count: Int, paint: Paint) -> List<Paint> { List.filled(count, paint) }
 
 // The first round of board 1, with some grains poured. The page's land in the same places.
 fn holding(count: Int) -> Round {
-  var round = Turn { seed: 1, position: 0 }.round()
+  var round = Turn { board: BoardId { seed: 1 }, position: 0 }.round()
   _ = tap_to(edit round, count)
   round
 }

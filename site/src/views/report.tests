@@ -3,7 +3,7 @@ import ../playing {
   announced_count, comparison, go_to_report_of, heading, open_with, pour_grains, store_board,
   tap_key,
 }
-import ../rules/board { paces_of }
+import ../rules/board { BoardId }
 import ../rules/players {
   Player, as_count, board_at, board_of, board_of_counts, play_at, play_by, poured_on,
 }
@@ -93,7 +93,7 @@ test "a stopwatch that happens to look steady for 16 orders isn't told that it j
 }
 
 test "a stopwatch is known by a repeat's own paces, on the table and in the archive" {
-  paces = paces_of(1, repeat_seed: 7)
+  paces = BoardId { seed: 1, repeat_seed: 7 }.first_paces()
   var tallies = Player {}.play(1)
   for i in 0..64 {
     tallies[i].poured = as_count(F64(tallies[i].poured) * paces[i].exp2())
