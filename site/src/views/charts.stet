@@ -16,7 +16,7 @@ fn map_y(spread: F64) -> F64 { -130.0 * spread.clamp(-1.35, 1.35) }
 // either one's mark would land on number.
 pub view JudgeMap(reading: Reading) {
   live has_mark = verdict_on(reading).judge() is some(judge) and not judge.goes_by_square()
-  live mark = if @has_mark { extent_of_mark(reading.grain, reading.spread) } else { none }
+  live mark = if @has_mark { area_of_mark(reading.grain, reading.spread) } else { none }
 
   <svg
     class="map"
@@ -51,7 +51,7 @@ view PlayerMark(grain: Effect, spread: Effect) {
 // name's two places to the other.
 fn label_y(spread: Effect) -> F64 { map_y(spread.size + min(spread.margin, 0.18)) - 6.0 }
 
-view Landmark(judge: Judge, mark: Extent?) {
+view Landmark(judge: Judge, mark: MarkArea?) {
   (left, right) = look_alikes(judge) else return
   (x, y) = (map_x(judge.grain), map_y(judge.spread))
   heaps_y = layout_of(judge, mark).heaps_y
@@ -65,13 +65,13 @@ view Landmark(judge: Judge, mark: Extent?) {
 }
 
 // What the player's dot and its label cover, about the line `x`.
-data Extent { x: F64, top: F64, bottom: F64 }
+data MarkArea { x: F64, top: F64, bottom: F64 }
 
 const half_mark_width = 18.0
 const half_name_width = 62.0
 
-fn extent_of_mark(grain: Effect, spread: Effect) -> Extent {
-  Extent { x: map_x(grain.size), top: label_y(spread) - 16.0, bottom: map_y(spread.size) + 7.0 }
+fn area_of_mark(grain: Effect, spread: Effect) -> MarkArea {
+  MarkArea { x: map_x(grain.size), top: label_y(spread) - 16.0, bottom: map_y(spread.size) + 7.0 }
 }
 
 // Where a judge's name goes, and how high its heaps are.
@@ -80,7 +80,7 @@ data Layout { x: F64, y: F64, heaps_y: F64 }
 // Names keep away from the lines between the marks, which is where most players land. If one lands
 // on a name all the same, it moves within its region: aside where that's wide enough, and otherwise
 // to the top, where its heaps make way.
-fn layout_of(judge: Judge, mark: Extent?) -> Layout {
+fn layout_of(judge: Judge, mark: MarkArea?) -> Layout {
   x = map_x(judge.grain)
   y = map_y(judge.spread) + (if judge == :crowding { -75.0 } else { 44.0 })
   usual = Layout { x, y, heaps_y: map_y(judge.spread) - 33.0 }
@@ -97,7 +97,7 @@ fn layout_of(judge: Judge, mark: Extent?) -> Layout {
   }
 }
 
-view Name(judge: Judge, mark: Extent?) {
+view Name(judge: Judge, mark: MarkArea?) {
   Layout { x, y, .. } = layout_of(judge, mark)
 
   <text class="name" x={x} y={y}>{judge.title}</text>

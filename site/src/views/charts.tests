@@ -98,7 +98,7 @@ test "a name is in its region and clear of the mark, wherever that lands and how
   margin = each(0.0, 0.1, 0.34)
   for across in -40..=40 {
     for up in -40..=40 {
-      mark = extent_of_mark(
+      mark = area_of_mark(
         Effect { size: F64(across) / 25.0, margin },
         Effect { size: F64(up) / 25.0, margin },
       )

@@ -5,12 +5,12 @@ import ../rules/board { square_name }
 import ../rules/tally { Tally }
 import ../words
 
-data Entry { position: Int, order: Text, look: Text, asked: Int, poured: Int, miss: F64 }
+data LedgerLine { position: Int, order: Text, look: Text, asked: Int, poured: Int, miss: F64 }
 
-Entry is fields.Fields
+LedgerLine is fields.Fields
 
-fn entry_for(position: Int, tally: Tally) -> Entry {
-  Entry {
+fn line_for(position: Int, tally: Tally) -> LedgerLine {
+  LedgerLine {
     position,
     order: "{tally.order.request.shown} × {tally.order.request.times}",
     look: words.differences(tally.order).join(", "),
@@ -21,7 +21,7 @@ fn entry_for(position: Int, tally: Tally) -> Entry {
 }
 
 pub view Ledger(tallies: [Tally]) {
-  live entries = List.filled_by(tallies.size, position => entry_for(position, tallies[position]))
+  live lines = List.filled_by(tallies.size, position => line_for(position, tallies[position]))
   live columns = [
     data_table.column("position", "Square", width: 90),
     data_table.column("order", "Order", sortable: false, width: 140),
@@ -31,14 +31,14 @@ pub view Ledger(tallies: [Tally]) {
     data_table.column("miss", "Miss", width: 100, numeric: true),
   ]
   live table =
-    data_table.table(@entries, entry => square_name(entry.position), @columns, is_paged: false)
+    data_table.table(@lines, line => square_name(line.position), @columns, is_paged: false)
 
   <data_table.Table table={@table} label="The clerk’s ledger" class="ledger in-pane">
-    view cell(entry, field) {
+    view cell(line, field) {
       match field {
-        "position" => "{square_name(entry.position)}"
-        "miss" => "{words.signed_percent(entry.miss)}"
-        else => "{@table.cell_text(entry, field)}"
+        "position" => "{square_name(line.position)}"
+        "miss" => "{words.signed_percent(line.miss)}"
+        else => "{@table.cell_text(line, field)}"
       }
     }
   </data_table.Table>
