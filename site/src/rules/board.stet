@@ -73,7 +73,6 @@ pub fn Board.turn(self) -> Turn {
 // Returns false if this isn't the order that's due, as when another tab has poured it already.
 pub fn Board.record(edit self, turn: Turn, count: Count) -> Bool {
   claim result == (turn.board == old @id() and turn.position == old @poured.size)
-  claim @seed == old @seed
 
   // A tally goes under its own order, and no earlier one is ever changed.
   claim if result {

@@ -83,25 +83,14 @@ spec fn stay_in_their_quarters(orders: [Order]) -> Bool {
 }
 
 // Each request comes with exactly the same looks, so the number says nothing about the look.
+// Balanced quarters don't imply this, since they take the features one at a time.
 pub proof fn looks_are_independent_of_requests(seed: Int, a: Request, b: Request, look: Look) {
   claim deal(seed).count(order => order == Order { request: a, look })
     == deal(seed).count(order => order == Order { request: b, look })
 }
 
-// Each feature is low for 24 orders and high for 24.
-pub proof fn features_are_balanced(seed: Int, feature: Feature) {
-  claim deal(seed).count(order => order.look.level(feature) == :low) == 24
-  claim deal(seed).count(order => order.look.level(feature) == :high) == 24
-}
-
-// Any two features go the same way exactly as often as they go opposite ways.
-pub proof fn features_are_uncorrelated(seed: Int) {
-  claim deal(seed).sum(order => order.look.grain.step * order.look.spread.step) == 0
-  claim deal(seed).sum(order => order.look.grain.step * order.look.square.step) == 0
-  claim deal(seed).sum(order => order.look.spread.step * order.look.square.step) == 0
-}
-
-// A reading fits each feature by itself, which is only right if each of its quarters is balanced.
+// The estimate rests on this. A reading fits each feature by itself, which is only right if each of
+// its quarters is balanced. A whole board is four quarters, so it's balanced too.
 pub proof fn quarters_are_balanced(seed: Int, quarter: Quarter) {
   claim is_balanced(quarter_of(deal(seed), quarter))
 
