@@ -1,6 +1,7 @@
 import widgets/dialog { ConfirmDialog }
 import widgets/toasts { ToastList }
 import ./game
+import ./new_pace
 import ./rules/march { March }
 import ./rules/orders { deal }
 import ./rules/round { Round }
@@ -17,10 +18,10 @@ import ./views/report { TableReport }
 // Nothing is saved but a tally, at once or at another try, a new board, a change to the archive,
 // the note of an order that was run empty, and the sound switch.
 claim never uses Storage.set except [
-  game.note_emptied,
   game.record_tally,
   game.save_again,
   game.sweep_board,
+  new_pace.write_note,
   shelf.save,
   sound.toggle,
 ]

@@ -1,8 +1,8 @@
 // The state of the game, and the ways that it can change.
 import locale
-import random
 import storage
 import widgets/toasts
+import ./new_pace
 import ./rules/archive { Standing }
 import ./rules/board { Board, Turn, sweep }
 import ./rules/march { March }
@@ -20,12 +20,8 @@ data Hold { grip: Grip, hand: Hand }
 var first_board = Board(new_seed())
 live saved = storage.slot(shelf.board_key, @first_board, on.outside_change: follow_other_tab())
 
-// The latest order that was run empty. An order always begins at the same pace, so without this a
-// reload or another tab would bring back one that had been given away.
-live emptied = storage.slot("emptied", "", shows_notice: false, on.outside_change: follow_note())
-
 pub var turn = @saved.value.turn()
-pub var round = round_for(@turn)
+pub var round = new_pace.round_for(@turn)
 
 // This is none until the square is handed in.
 pub var march: March? = none
@@ -35,6 +31,13 @@ pub var is_archive_open = false
 
 // The jar is upright at 0 and fully tipped at 1.
 pub var tilt = 0.0
+
+// What's been poured at a pace that another tab has given away is started again.
+live pace_watch = new_pace.watch(
+  @turn,
+  @round.has_run_empty,
+  on.emptied_elsewhere: if @march is none { take_up_order() },
+)
 
 // The square is the one for the turn that its tally goes under, and is left alone once it's handed
 // in.
@@ -71,27 +74,6 @@ live is_rice_moving = @round.hand != :idle
   or @round.dropped_at.any(time => @round.seconds - time < flight_seconds)
 
 fn new_seed() -> Int { Random.below(1_000_000_000) }
-
-fn round_for(turn: Turn) -> Round {
-  var fresh = turn.round()
-  if @emptied.value == turn.name() { fresh.forget_paces(random.new(new_seed())) }
-  fresh
-}
-
-task watch_for_empty {
-  run while @round.has_run_empty
-
-  note_emptied()
-}
-
-fn note_emptied() {
-  if @emptied.value != @turn.name() { @emptied.set(@turn.name()) }
-}
-
-// What's been poured here is at a pace that another tab has now given away, so it's started again.
-fn follow_note() {
-  if @march is none and @emptied.value == @turn.name() { take_up_order() }
-}
 
 // This scrolls no further than it must. If the window can't hold both, the squares come first.
 pub fn show_rice() {
@@ -161,7 +143,7 @@ pub fn go_on() {
 fn take_up_order() {
   @holds.clear()
   @turn = @saved.value.turn()
-  @round = round_for(@turn)
+  @round = new_pace.round_for(@turn)
   @march = none
   @is_report_open = @saved.value.is_complete()
 }

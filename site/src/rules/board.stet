@@ -25,6 +25,7 @@ pub data Turn { board: BoardId, position: Int } where 0 <= position < orders_in_
 
 pub fn Turn.name(self) -> Text { "{@board.seed}/{@board.pace_seed()}/{@position}" }
 
+// An empty square for the order, at its first pace.
 pub fn Turn.round(self) -> Round {
   claim result.order == deal(@board.seed)[@position]
 

@@ -52,11 +52,16 @@ pub fn Round.new(order: Order, take chance: Rng) -> Round {
 
 pub fn Round.pace(self) -> F64 { @spout.pace }
 
-// For an order that was run empty on another visit. Its paces then come from `chance`, which that
-// visit didn't see.
-pub fn Round.forget_paces(edit self, take chance: Rng) {
-  @has_run_empty = true
+// Gives the jar a new pace at once. That and all later ones come from `chance`, so they can't have
+// been learned on another visit to the same order.
+pub fn Round.draw_paces_from(edit self, take chance: Rng) {
   @rng = chance
+  @draw_new_pace()
+}
+
+fn Round.draw_new_pace(edit self) {
+  @spout = Spout(@order.asked(), edit @rng)
+  @has_run_empty = false
 }
 
 fn Round.grains_to_move(self) -> Int {
@@ -81,12 +86,9 @@ pub fn Round.set_hand(edit self, hand: Hand) {
   @hand = hand
   if hand == :idle { return }
 
-  // The pace changes at no other time, since many paces would even out, and taps could be counted.
-  if @has_run_empty {
-    @spout = Spout(@order.asked(), edit @rng)
-    @has_run_empty = false
-  }
-
+  // In play, the pace changes at no other time. Many paces would even out, and taps could be
+  // counted.
+  if @has_run_empty { @draw_new_pace() }
   @move_grains(@spout.open())
 }
 

@@ -1,6 +1,7 @@
-// How fast the rice runs. Each order gets a pace of its own, and the flow surges and slackens
-// around that, so the time that a pour takes says little about how many grains it holds. Taps go by
-// the same pace, and so their number says as little.
+// How fast the rice runs at one pace. Each order begins with a spout of its own, and gets another
+// after it's run empty. The flow surges and slackens around the pace, so the time that a pour takes
+// says little about how many grains it holds. Taps go by the same pace, and so their number says as
+// little.
 import math { tau }
 import random { Rng }
 
@@ -24,7 +25,7 @@ pub type Spout {
   pub readonly pace: F64,
   grains_per_second: F64,
   phase: F64,
-  // One size serves for the whole order, since chance that's drawn for each tap would even out.
+  // One size serves for every tap at a pace, since chance that's drawn for each tap would even out.
   tap_size: TapSize,
   left_by_taps: Remainder,
   seconds_run: F64 = 0.0,
