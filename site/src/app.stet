@@ -1,10 +1,12 @@
 import widgets/dialog { ConfirmDialog }
 import widgets/toasts { ToastList }
+import ./archiving
 import ./game
 import ./new_pace
 import ./rules/march { March }
 import ./rules/orders { deal }
 import ./rules/round { Round }
+import ./saving
 import ./shelf
 import ./sound
 import ./views/archive_room { ArchiveRoom }
@@ -18,36 +20,36 @@ import ./views/report { TableReport }
 // Nothing is saved but a tally, at once or at another try, a new board, a change to the archive,
 // the note of an order that was run empty, and the sound switch.
 claim never uses Storage.set except [
-  game.record_tally,
-  game.save_again,
-  game.sweep_board,
   new_pace.write_note,
+  saving.record_tally,
+  saving.retry_failed_save,
+  saving.sweep_board,
   shelf.save,
   sound.toggle,
 ]
 
-claim never uses shelf.save except [shelf.keep, shelf.strike_out]
+claim never uses shelf.save except [archiving.offer, shelf.strike_out]
 
 // The number that's saved is that of the grains which have just been sent marching.
-claim before game.record_tally(_, poured) {
+claim before saving.record_tally(_, poured) {
   any March.of(_) returned some(march) { march.poured.size == poured }
 }
 
 // No press moves rice or records a tally unless it has asked for the squares to be shown.
 claim before Round.set_hand(_, hand) { hand == :idle or Window.scroll_into_view("squares") called }
-claim before game.record_tally(_, _) { Window.scroll_into_view("squares") called }
+claim before saving.record_tally(_, _) { Window.scroll_into_view("squares") called }
 
 // A board is swept away only once the player has agreed to that.
-claim before game.sweep_board(_, _) { dialog.confirm("Start a new board?") returned true }
+claim before saving.sweep_board(_, _) { dialog.confirm("Start a new board?") returned true }
 
 // It's first offered to the archive.
-claim before game.sweep_board(shown, _) { shelf.keep(board: shown) returned _ }
+claim before saving.sweep_board(shown, _) { archiving.offer(board: shown) returned _ }
 
 // The board that takes its place has no tallies.
-claim before game.sweep_board(_, fresh) { fresh.poured.is_empty() }
+claim before saving.sweep_board(_, fresh) { fresh.poured.is_empty() }
 
 // If the question named a board to pour again, it has that one's orders.
-claim before game.sweep_board(_, fresh) {
+claim before saving.sweep_board(_, fresh) {
   any report.question_for(chosen, _) returned question {
     dialog.confirm(_, question.detail) returned true
       and if chosen is some(entry) { deal(fresh.seed) == deal(entry.board.seed) }

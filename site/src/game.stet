@@ -1,15 +1,13 @@
 // The state of the game, and the ways that it can change.
-import locale
-import storage
 import widgets/toasts
+import ./archiving
 import ./new_pace
-import ./rules/archive { Standing }
-import ./rules/board { Board, Turn, sweep }
+import ./rules/board { Board }
 import ./rules/march { March }
 import ./rules/orders { deal }
 import ./rules/reading { take_reading }
 import ./rules/round { Hand, Round, flight_seconds }
-import ./rules/tally { Count }
+import ./saving
 import ./shelf
 import ./sound
 
@@ -17,16 +15,13 @@ import ./sound
 pub type Grip = key(Text) | pointer(Int)
 data Hold { grip: Grip, hand: Hand }
 
-var first_board = Board(new_seed())
-live saved = storage.slot(shelf.board_key, @first_board, on.outside_change: follow_other_tab())
-
-pub var turn = @saved.value.turn()
+pub var turn = saving.board.turn()
 pub var round = new_pace.round_for(@turn)
 
 // This is none until the square is handed in.
 pub var march: March? = none
 var holds: List<Hold> = []
-var is_report_open = @saved.value.is_complete()
+var is_report_open = saving.board.is_complete()
 pub var is_archive_open = false
 
 // The jar is upright at 0 and fully tipped at 1.
@@ -49,7 +44,7 @@ pub live is_counting = @march is some(march) and not march.is_over()
 // A tally is saved as it's handed in, so that a reload can't undo it, but it isn't shown until the
 // grains have been counted.
 pub live tallies = {
-  var shown = @saved.value.tallies()
+  var shown = saving.board.tallies()
   if @is_counting { shown.truncate(@turn.position) }
   shown
 }
@@ -58,11 +53,10 @@ pub live tallies = {
 pub live archived =
   shelf.archive.kept().filter(entry => { not (@is_counting and entry.board.turn() == @turn) })
 
-pub live current_board = @saved.value
-pub live is_complete = @saved.value.is_complete()
+pub live is_complete = saving.board.is_complete()
 
 // Finding the paces lays out all 64 orders, so it's done once for a board.
-live board_id = @saved.value.id()
+live board_id = saving.board.id()
 live first_paces = @board_id.first_paces()
 
 pub live reading = take_reading(@tallies, @first_paces)
@@ -72,8 +66,6 @@ pub live is_at_counter = @report is none and not @is_archive_open
 live is_rice_moving = @round.hand != :idle
   or not @round.lifted.is_empty()
   or @round.dropped_at.any(time => @round.seconds - time < flight_seconds)
-
-fn new_seed() -> Int { Random.below(1_000_000_000) }
 
 // This scrolls no further than it must. If the window can't hold both, the squares come first.
 pub fn show_rice() {
@@ -129,10 +121,10 @@ pub fn hand_in() {
 
   poured = count.tally.poured
   @march = count
-  if not record_tally(@turn, poured) {
+  if not saving.record_tally(@turn, poured) {
     toasts.show("Another tab has moved the board on, so this pour isn’t recorded.")
   } else if @is_complete {
-    _ = shelf.keep(@saved.value, date: locale.local_date(Clock.now()))
+    archiving.offer_as_finished()
   }
 }
 
@@ -142,10 +134,10 @@ pub fn go_on() {
 
 fn take_up_order() {
   @holds.clear()
-  @turn = @saved.value.turn()
+  @turn = saving.board.turn()
   @round = new_pace.round_for(@turn)
   @march = none
-  @is_report_open = @saved.value.is_complete()
+  @is_report_open = saving.board.is_complete()
 }
 
 pub fn open_report() {
@@ -168,10 +160,10 @@ pub fn close_archive() { @is_archive_open = false }
 // `shown` is the board as it was when the player was asked. The archive may have been damaged
 // since. The new board has the orders of `chosen`, or is shuffled afresh if that's none.
 pub fn start_over(shown: Board, was_called_kept: Bool, chosen: read Board?) {
-  fresh = if chosen is some(board) { board.repeated(new_seed()) } else { Board(new_seed()) }
-  if offer(shown) is :missing and was_called_kept {
+  fresh = saving.fresh_board(chosen)
+  if archiving.offer_before_sweep(shown) is :missing and was_called_kept {
     toasts.show("This board couldn’t be stored after all, so it hasn’t been swept.", kind: :error)
-  } else if sweep_board(shown, fresh) {
+  } else if saving.sweep_board(shown, fresh) {
     close_archive()
   } else {
     toasts.show("Another tab has moved the board on, so it hasn’t been swept.")
@@ -180,55 +172,16 @@ pub fn start_over(shown: Board, was_called_kept: Bool, chosen: read Board?) {
   take_up_order()
 }
 
-// Offers a board to the archive, which waits for its last tallies to be saved. There may be room
-// for them by now.
-pub fn offer(shown: Board) -> Standing {
-  if shown.is_complete() and @saved.has_failed { save_again() }
-  shelf.keep(shown)
+task follow_other_tab {
+  run while saving.outside_changes > 0
+  restart on saving.outside_changes
+
+  if @march is none and (@turn != saving.board.turn() or @is_complete) { take_up_order() }
 }
-
-// A save that changes nothing still stores what an earlier one couldn't.
-fn save_again() {
-  @saved.change(_ => {})
-}
-
-// These two are the only ways to change the saved board, and app.stet says when they may be taken.
-fn record_tally(turn: Turn, poured: Count) -> Bool {
-  @saved.change(board => {
-    claim Board.record.calls.size == 1 and Board.record(_, turn, poured) returned result
-    claim Board.new never called
-
-    board.record(turn, poured)
-  })
-}
-
-fn sweep_board(shown: Board, fresh: Board) -> Bool {
-  @saved.change(board => sweep(edit board, shown, fresh))
-}
-
-fn follow_other_tab() {
-  if @march is none and (@turn != @saved.value.turn() or @is_complete) { take_up_order() }
-  if @is_complete { keep_for_other_tab(@saved.value) }
-}
-
-// The board may be from before the archive, or there may have been no room for it.
-task keep_found_board { _ = shelf.keep(@saved.value) }
-
-// A tab that finishes a board stores it next, with its date. A browser has no lock on storage, so
-// this one waits, and doesn't write over that.
-action keep_for_other_tab(board: Board) {
-  overlap if running
-
-  await sleep(1s)
-  _ = shelf.keep(board)
-}
-
-// A tab that has already read a board keeps it, and so has lost nothing.
-live is_board_lost = @saved.is_unreadable and @saved.found is none
 
 // The notice waits for the player, but goes once rice moves, since it may lie over their square.
 task announce_lost_board {
-  run while @is_board_lost and @round.seconds == 0.0
+  run while saving.is_board_lost and @round.seconds == 0.0
 
   notice = "Your saved board couldn’t be read, so this is a new one."
   _ = await toasts.show_with_button(notice, "OK", kind: :warning, duration: 0s)

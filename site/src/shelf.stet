@@ -3,10 +3,9 @@
 import json
 import storage
 import time { Date }
-import ./rules/archive { Archive, Entry, Standing }
+import ./rules/archive { Archive, Entry }
 import ./rules/board { Board }
 
-pub const board_key = "board"
 const archive_key = "archive"
 
 var stored = Storage.get(:local, archive_key)
@@ -16,63 +15,23 @@ live found = if @stored is some(text) { json.try_decode<Archive>(text) } else { 
 // A new archive stands in for one that can't be read.
 pub live archive = @found else Archive()
 
-// The last board that couldn't be stored, with the date for another try.
-data Refusal { board: Board, date: Date? }
-var refusal: Refusal? = none
-
-pub fn is_refused(board: Board) -> Bool {
-  @refusal?.board == board and @archive.standing_of(board) is :missing
-}
-
 // This outlasts the new archive's first save, which may come before the player has been told.
 pub var is_loss_untold = @found is none
 
 pub fn mark_loss_told() { @is_loss_untold = false }
 
-fn read_again() {
+pub fn read_again() {
   text = Storage.get(:local, archive_key)
   if text == @stored { return }
   @stored = text
   if @found is none { @is_loss_untold = true }
 }
 
-// Puts a finished board in the archive, unless it has been there, and says where it then stands.
-pub fn keep(board: Board, date: Date? = none) -> Standing {
-  // The archive never takes a board while a reload would bring it back with other tallies.
-  claim before save(_) {
-    any Storage.get(_, name) returned table {
-      name == "board"
-        and if table is some(text) and json.try_decode<Board>(text) is some(saved) {
-          saved == board or saved.id() != board.id()
-        }
-    }
-  }
-
-  read_again()
-  first_date = if @refusal is some(refusal) and refusal.board == board {
-    refusal.date
-  } else {
-    date
-  }
-
+// Returns false if the board is left out, since the change couldn't be stored. archiving.stet says
+// when a board may enter.
+pub fn enter(board: Board, date: Date?) -> Bool {
   var changed = copy @archive
-  if changed.enter(board, first_date) and (has_rival(board) or not save(changed)) {
-    @refusal = Refusal { board, date: first_date }
-  }
-
-  @archive.standing_of(board)
-}
-
-// If a board's last tallies were never saved, it can be finished again with others, after a reload
-// or in another tab. That version is then the saved board, or has already entered the archive.
-fn has_rival(board: Board) -> Bool {
-  if Storage.get(:local, board_key) is some(text)
-      and json.try_decode<Board>(text) is some(saved)
-      and saved.id() == board.id() {
-    return saved != board
-  }
-
-  @archive.has_held(board.id())
+  not changed.enter(board, date) or save(changed)
 }
 
 // Returns false if the board is still there, since the change couldn't be stored.

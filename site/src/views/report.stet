@@ -2,6 +2,7 @@
 // several.
 import widgets/dialog
 import widgets/toasts
+import ../archiving
 import ../findings
 import ../game
 import ../rules/archive { Entry, Standing }
@@ -12,7 +13,7 @@ import ../rules/orders { orders_in_board }
 import ../rules/reading { Reading, pooled }
 import ../rules/tally { Tally }
 import ../rules/verdict { Verdict, verdict_on }
-import ../shelf
+import ../saving
 import ./archive_room { ArchiveButton }
 import ./charts { JudgeMap, MissPlot }
 import ./clerk { Clerk, Mood }
@@ -26,7 +27,7 @@ pub view TableReport(reading: Reading) {
   <Report
     title={if @is_final { "The clerk’s verdict" } else { "An early reading" }}
     reading={reading}
-    board={game.current_board}
+    board={saving.board}
   >
     if not @is_final {
       <button class="primary" on.click={game.close_report()}>"Carry on pouring"</button>
@@ -50,7 +51,7 @@ pub view Report(title: Str, reading: Reading, board: Board, children: view()) {
       if same_orders_as(game.archived, board) is some(entry) {
         <p class="same-orders">"The same orders as board {entry.number}."</p>
       }
-      if shelf.is_refused(board) {
+      if archiving.is_refused(board) {
         <p class="alert warning" role="alert">
           "This board couldn’t be stored in the archive. The browser’s storage is full or switched off."
         </p>
@@ -163,8 +164,8 @@ pub view PourAgainButton(entry: Entry) {
 // `chosen` is the board whose orders are to be poured again, if there is one.
 fn ask_to_start_over(chosen: read Entry?) {
   game.release_all()
-  shown = game.current_board
-  standing = game.offer(shown)
+  shown = saving.board
+  standing = archiving.offer_before_sweep(shown)
   question = question_for(chosen, standing)
   if await dialog.confirm(
     "Start a new board?",
