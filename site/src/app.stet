@@ -14,6 +14,7 @@ import ./views/clerk { Speech }
 import ./views/controls { Controls, key_down, key_up }
 import ./views/counter { Counter }
 import ./views/masthead { Masthead }
+import ./views/notices { LossNotices }
 import ./views/progress { Progress }
 import ./views/report { TableReport }
 
@@ -81,6 +82,7 @@ view Page() {
       <Office/>
     }
     <ConfirmDialog/>
+    <LossNotices/>
     <ToastList/>
   </div>
 }

@@ -1,4 +1,4 @@
-// The state of the game, and the ways that it can change.
+// The order that's being poured, the screen that's showing, and the ways that they can change.
 import widgets/toasts
 import ./archiving
 import ./new_pace
@@ -6,33 +6,19 @@ import ./rules/board { Board }
 import ./rules/march { March }
 import ./rules/orders { deal }
 import ./rules/reading { take_reading }
-import ./rules/round { Hand, Round, flight_seconds }
+import ./rules/round { Hand }
 import ./saving
+import ./scrolling
 import ./shelf
 import ./sound
-
-// What a player is holding down. There may be several at once, and the latest one counts.
-pub type Grip = key(Text) | pointer(Int)
-data Hold { grip: Grip, hand: Hand }
 
 pub var turn = saving.board.turn()
 pub var round = new_pace.round_for(@turn)
 
 // This is none until the square is handed in.
 pub var march: March? = none
-var holds: List<Hold> = []
 var is_report_open = saving.board.is_complete()
 pub var is_archive_open = false
-
-// The jar is upright at 0 and fully tipped at 1.
-pub var tilt = 0.0
-
-// What's been poured at a pace that another tab has given away is started again.
-live pace_watch = new_pace.watch(
-  @turn,
-  @round.has_run_empty,
-  on.emptied_elsewhere: if @march is none { take_up_order() },
-)
 
 // The square is the one for the turn that its tally goes under, and is left alone once it's handed
 // in.
@@ -63,57 +49,24 @@ pub live reading = take_reading(@tallies, @first_paces)
 pub live report = if @is_report_open { @reading } else { none }
 pub live is_at_counter = @report is none and not @is_archive_open
 
-live is_rice_moving = @round.hand != :idle
-  or not @round.lifted.is_empty()
-  or @round.dropped_at.any(time => @round.seconds - time < flight_seconds)
-
-// This scrolls no further than it must. If the window can't hold both, the squares come first.
-pub fn show_rice() {
-  Window.scroll_into_view("speech")
-  Window.scroll_into_view("squares")
-}
-
-fn set_hand(hand: Hand) {
-  if hand != :idle { show_rice() }
+pub fn set_hand(hand: Hand) {
+  if hand != :idle { scrolling.show_rice() }
   @round.set_hand(hand)
 }
 
-pub fn press(grip: Grip, hand: Hand) {
-  if @march is not none { return }
-  if @is_archive_notice_up { shelf.mark_loss_told() }
-  @holds.retain(hold => hold.grip != grip)
-  @holds.push(Hold { grip, hand })
-  set_hand(hand)
+pub fn stop_rice() { set_hand(:idle) }
 
-  // Some browsers only let sound begin in the handler of a press.
-  sound.patter()
-}
+pub fn advance_round(seconds: F64) { @round.advance(seconds) }
 
-pub fn release(grip: Grip) {
-  // A finger allows sound only as it lifts.
-  if grip is :pointer(_) { sound.wake() }
-  @holds.retain(hold => hold.grip != grip)
-  set_hand(@holds.last()?.hand else :idle)
-}
-
-pub fn release_all() {
-  @holds.clear()
-  set_hand(:idle)
-}
-
-// A key that's let go in another window is never reported.
-task release_on_leaving {
-  loop {
-    await Window.wait_for(["blur", "visibilitychange"])
-    release_all()
-  }
+pub fn advance_march(seconds: F64) {
+  if edit @march is some(march) { march.advance(seconds) }
 }
 
 pub fn hand_in() {
   if @march is not none { return }
   var count = March.of(@round) else return
-  release_all()
-  show_rice()
+  stop_rice()
+  scrolling.show_rice()
   if Window.matches_media("(prefers-reduced-motion: reduce)") {
     count.finish()
     sound.bell(count.tally.grade())
@@ -133,7 +86,6 @@ pub fn go_on() {
 }
 
 fn take_up_order() {
-  @holds.clear()
   @turn = saving.board.turn()
   @round = new_pace.round_for(@turn)
   @march = none
@@ -141,7 +93,7 @@ fn take_up_order() {
 }
 
 pub fn open_report() {
-  release_all()
+  stop_rice()
   @is_report_open = true
 }
 
@@ -151,7 +103,7 @@ pub fn close_report() {
 }
 
 pub fn open_archive() {
-  release_all()
+  stop_rice()
   @is_archive_open = true
 }
 
@@ -179,53 +131,9 @@ task follow_other_tab {
   if @march is none and (@turn != saving.board.turn() or @is_complete) { take_up_order() }
 }
 
-// The notice waits for the player, but goes once rice moves, since it may lie over their square.
-task announce_lost_board {
-  run while saving.is_board_lost and @round.seconds == 0.0
-
-  notice = "Your saved board couldn’t be read, so this is a new one."
-  _ = await toasts.show_with_button(notice, "OK", kind: :warning, duration: 0s)
-}
-
-live is_archive_notice_up = shelf.is_loss_untold and @round.seconds == 0.0
-
-task announce_lost_archive {
-  run while @is_archive_notice_up
-
-  notice = "The archive couldn’t be read. The clerk is keeping its text, and starting another."
-  _ = await toasts.show_with_button(notice, "OK", kind: :warning, duration: 0s)
-  shelf.mark_loss_told()
-}
-
-task animate {
-  run while @is_rice_moving or @is_counting or @tilt > 0.0
-
-  var last_frame = await Window.next_frame()
-  loop {
-    now = await Window.next_frame()
-
-    // A stalled frame counts as a short one, so that rice never pours unseen.
-    advance(min(now - last_frame, 100.0) / 1000.0)
-    last_frame = now
-  }
-}
-
-fn advance(seconds: F64) {
-  // The page may be scrolled while a press is held.
-  if @round.is_flowing() { show_rice() }
-  began = @round.seconds
-  @round.advance(seconds)
-  if @round.is_flowing() and sound.is_tick_due(began, @round.seconds) { sound.patter() }
-  if @is_counting { advance_march(seconds) }
-  tipping = if @round.hand == :pouring { 9.0 } else { -4.0 }
-  @tilt = (@tilt + tipping * seconds).clamp(0.0, 1.0)
-}
-
-fn advance_march(seconds: F64) {
-  if edit @march is some(march) {
-    rows = march.counted() / 10
-    march.advance(seconds)
-    if march.counted() / 10 > rows { sound.step(rows) }
-    if march.is_over() { sound.bell(march.tally.grade()) }
-  }
-}
+// What's been poured at a pace that another tab has given away is started again.
+live pace_watch = new_pace.watch(
+  @turn,
+  @round.has_run_empty,
+  on.emptied_elsewhere: if @march is none { take_up_order() },
+)

@@ -11,6 +11,7 @@ import ../rules/history { Record }
 import ../rules/look { Feature }
 import ../rules/orders { orders_in_board }
 import ../rules/verdict { verdict_on }
+import ../scrolling
 import ../shelf
 import ./charts { TrendPlot }
 import ./report { JointVerdict, PourAgainButton, Report }
@@ -32,7 +33,7 @@ pub view ArchiveRoom() {
   task start_at_top {
     restart on @opened
 
-    Window.scroll_to("app")
+    scrolling.show_top()
   }
 
   if @records.first_where(other => other.entry == @opened) is some(record) {
@@ -65,7 +66,7 @@ view LeaveButton() {
   <button
     on.click={
       game.close_archive()
-      Window.scroll_to("app")
+      scrolling.show_top()
     }
   >
     "Back to the table"

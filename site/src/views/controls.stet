@@ -2,8 +2,10 @@
 import icons { Icon }
 import widgets/shortcuts { KeyCaps }
 import ../game
+import ../holding
 import ../rules/orders { orders_in_quarter }
 import ../rules/round { Hand }
+import ../scrolling
 
 pub view Controls() {
   <div class="controls">
@@ -49,10 +51,10 @@ view HoldButton(hand: Hand, name: Str, children: view()) {
     class.held={game.round.hand == hand}
     on.mousedown.prevent={Window.focus("app")}
     on.contextmenu.prevent={}
-    on.pointerdown={if event.button == 0 { game.press(:pointer(event.id), hand) }}
+    on.pointerdown={if event.button == 0 { holding.press(:pointer(event.id), hand) }}
     on.pointermove={}
-    on.pointerup={game.release(:pointer(event.id))}
-    on.pointercancel={game.release(:pointer(event.id))}
+    on.pointerup={holding.release(:pointer(event.id))}
+    on.pointercancel={holding.release(:pointer(event.id))}
     on.keydown.space={
       event.stop_propagation()
       hold_by_key(event, hand)
@@ -69,7 +71,7 @@ pub view ToTheRiceButton(on.close) {
     class="primary"
     on.click={
       on.close()
-      game.show_rice()
+      scrolling.show_rice()
     }
   >
     "To the rice"
@@ -93,11 +95,11 @@ pub fn key_down(event: KeyEvent) {
   }
 }
 
-pub fn key_up(event: KeyEvent) { game.release(:key(event.key)) }
+pub fn key_up(event: KeyEvent) { holding.release(:key(event.key)) }
 
 fn hold_by_key(event: KeyEvent, hand: Hand) {
   event.prevent_default()
-  if not event.repeat { game.press(:key(event.key), hand) }
+  if not event.repeat { holding.press(:key(event.key), hand) }
 }
 
 fn confirm_by_key(event: KeyEvent) {

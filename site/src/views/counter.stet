@@ -1,6 +1,8 @@
 // The canvas on which the rice is poured.
 import browser
+import ../animation
 import ../game
+import ../holding
 import ../paint/scene { paint_scene }
 import ../paint/stage { Stage }
 
@@ -16,7 +18,7 @@ pub view Counter() {
   }
 
   task repaint {
-    restart on @size, game.round, game.march, game.tilt
+    restart on @size, game.round, game.march, animation.tilt
 
     if @canvas is some(canvas) and @size.height > 0.0 { paint(canvas, @size) }
   }
@@ -28,10 +30,10 @@ pub view Counter() {
       aria-label="The clerk’s square, with {game.round.order.request.shown} grains, and yours"
       on.mount={watch(element)}
       on.contextmenu.prevent={}
-      on.pointerdown={if event.button == 0 { game.press(:pointer(event.id), :pouring) }}
+      on.pointerdown={if event.button == 0 { holding.press(:pointer(event.id), :pouring) }}
       on.pointermove={}
-      on.pointerup={game.release(:pointer(event.id))}
-      on.pointercancel={game.release(:pointer(event.id))}
+      on.pointerup={holding.release(:pointer(event.id))}
+      on.pointercancel={holding.release(:pointer(event.id))}
     ></canvas>
   </div>
 }
@@ -57,5 +59,5 @@ fn paint(canvas: HTMLCanvasElement, size: CanvasSize) {
   pen.set_transform(pixel_ratio, 0, 0, pixel_ratio, 0, 0)
   pen.clear_rect(0, 0, size.width, size.height)
   stage = Stage.fit(size.width, size.height, game.round.order.look)
-  paint_scene(pen, stage, game.round, game.march, game.tilt)
+  paint_scene(pen, stage, game.round, game.march, animation.tilt)
 }

@@ -26,7 +26,7 @@ pub view Masthead() {
       class="ghost icon"
       aria-label="How it works"
       on.click={
-        game.release_all()
+        game.stop_rice()
         @is_help_open = true
       }
     >

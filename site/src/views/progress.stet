@@ -39,7 +39,7 @@ view LedgerButton() {
 
   <button
     on.click={
-      game.release_all()
+      game.stop_rice()
       @is_open = true
     }
   >

@@ -14,6 +14,7 @@ import ../rules/reading { Reading, pooled }
 import ../rules/tally { Tally }
 import ../rules/verdict { Verdict, verdict_on }
 import ../saving
+import ../scrolling
 import ./archive_room { ArchiveButton }
 import ./charts { JudgeMap, MissPlot }
 import ./clerk { Clerk, Mood }
@@ -163,7 +164,7 @@ pub view PourAgainButton(entry: Entry) {
 
 // `chosen` is the board whose orders are to be poured again, if there is one.
 fn ask_to_start_over(chosen: read Entry?) {
-  game.release_all()
+  game.stop_rice()
   shown = saving.board
   standing = archiving.offer_before_sweep(shown)
   question = question_for(chosen, standing)
@@ -174,7 +175,7 @@ fn ask_to_start_over(chosen: read Entry?) {
     is_destructive: true,
   ) {
     game.start_over(shown, standing is :kept(_), chosen?.board)
-    Window.scroll_to("app")
+    scrolling.show_top()
   }
 }
 
