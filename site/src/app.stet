@@ -14,6 +14,7 @@ import ./views/clerk { Speech }
 import ./views/controls { Controls, key_down, key_up }
 import ./views/counter { Counter }
 import ./views/masthead { Masthead }
+import ./views/new_board
 import ./views/notices { LossNotices }
 import ./views/progress { Progress }
 import ./views/report { TableReport }
@@ -51,7 +52,7 @@ claim before saving.sweep_board(_, fresh) { fresh.poured.is_empty() }
 
 // If the question named a board to pour again, it has that one's orders.
 claim before saving.sweep_board(_, fresh) {
-  any report.question_for(chosen, _) returned question {
+  any new_board.question_for(chosen, _) returned question {
     dialog.confirm(_, question.detail) returned true
       and if chosen is some(entry) { deal(fresh.seed) == deal(entry.board.seed) }
   }

@@ -14,14 +14,9 @@ import ../rules/verdict { verdict_on }
 import ../scrolling
 import ../shelf
 import ./charts { TrendPlot }
-import ./report { JointVerdict, PourAgainButton, Report }
-
-// Like a reading, it waits for the rice to be counted.
-pub view ArchiveButton() {
-  if not game.archived.is_empty() {
-    <button disabled={game.is_counting} on.click={game.open_archive()}>"The archive"</button>
-  }
-}
+import ./joint_verdict { JointVerdict }
+import ./new_board { PourAgainButton }
+import ./report { Report }
 
 pub view ArchiveRoom() {
   var opened: Entry? = none

@@ -1,4 +1,4 @@
-// The buttons under the canvas, and the keys that do the same.
+// The buttons under the canvas, the keys that do the same, and the buttons that screens share.
 import icons { Icon }
 import widgets/shortcuts { KeyCaps }
 import ../game
@@ -63,6 +63,13 @@ view HoldButton(hand: Hand, name: Str, children: view()) {
   >
     children()
   </button>
+}
+
+// Like a reading, it waits for the rice to be counted.
+pub view ArchiveButton() {
+  if not game.archived.is_empty() {
+    <button disabled={game.is_counting} on.click={game.open_archive()}>"The archive"</button>
+  }
 }
 
 // The way out of a dialog.

@@ -1,25 +1,22 @@
-// The clerk's report on a board, or on the quarters of it that are done, and his verdict on
-// several.
-import widgets/dialog
+// The clerk's report on a board, or on the quarters of it that are done.
 import widgets/toasts
 import ../archiving
 import ../findings
 import ../game
-import ../rules/archive { Entry, Standing }
 import ../rules/board { Board }
-import ../rules/history { Record, compared_with, same_orders_as, together }
+import ../rules/history { Record, compared_with, same_orders_as }
 import ../rules/look { Feature }
 import ../rules/orders { orders_in_board }
-import ../rules/reading { Reading, pooled }
+import ../rules/reading { Reading }
 import ../rules/tally { Tally }
-import ../rules/verdict { Verdict, verdict_on }
+import ../rules/verdict { verdict_on }
 import ../saving
-import ../scrolling
-import ./archive_room { ArchiveButton }
 import ./charts { JudgeMap, MissPlot }
-import ./clerk { Clerk, Mood }
+import ./chessboard { Chessboard }
+import ./controls { ArchiveButton }
 import ./ledger { Ledger }
-import ./progress { Chessboard }
+import ./new_board { NewBoardButton }
+import ./report_parts { Findings, Headline }
 
 // The report on the board that's on the table.
 pub view TableReport(reading: Reading) {
@@ -84,124 +81,18 @@ pub view Report(title: Str, reading: Reading, board: Board, children: view()) {
         <Figures reading={reading} tallies={@tallies}/>
       </div>
     </section>
-    <section class="effects">
-      for feature in Feature.all {
-        <Finding feature={feature} reading={reading}>
-          <p>{findings.finding(feature, reading.effect(feature))}</p>
-          <MissPlot feature={feature} reading={reading} tallies={@tallies}/>
-        </Finding>
+    <Findings reading={reading}>
+      view detail(feature) {
+        <p>{findings.finding(feature, reading.effect(feature))}</p>
+        <MissPlot feature={feature} reading={reading} tallies={@tallies}/>
       }
-    </section>
+    </Findings>
     <section class="panel">
       <h3>"The ledger"</h3>
       <small>"All {@tallies.size} orders"</small>
       <Ledger tallies={@tallies}/>
     </section>
   </main>
-}
-
-// One verdict from the latest boards, or why there's none.
-pub view JointVerdict(records: [Record]) {
-  match together(records) {
-    :joint(boards) => {
-      reading = pooled(boards.map(record => record.reading))
-      <Headline
-        eyebrow="The joint verdict, from {findings.boards_named(boards)}"
-        reading={reading}
-      />
-      <section class="effects">
-        for feature in Feature.all { <Finding feature={feature} reading={reading}/> }
-      </section>
-    }
-    :just_changed(was, now) => <NoJointVerdict why={findings.just_changed(was, now)}/>
-    :one_judged => <NoJointVerdict why="A joint verdict needs another board that I can judge."/>
-    :none_judged => <NoJointVerdict why="A joint verdict needs two boards that I can judge, and I have none."/>
-  }
-}
-
-view NoJointVerdict(why: Str) {
-  <header class="verdict">
-    <Clerk mood={:waiting}/>
-    <div>
-      <h2>"There’s no joint verdict."</h2>
-      <p class="explanation">{why}</p>
-    </div>
-  </header>
-}
-
-view Headline(
-  eyebrow: Str,
-  reading: Reading,
-  takes_focus: Bool = false,
-  children: view() = view() {},
-) {
-  live verdict = verdict_on(reading)
-
-  <header class="verdict">
-    <Clerk mood={mood_at(@verdict)}/>
-    <div>
-      <p class="eyebrow">{eyebrow}</p>
-      <h2 tabindex="-1" autofocus={takes_focus}>{findings.headline(@verdict)}</h2>
-      <p class="explanation">{findings.explanation(reading)}</p>
-      children()
-    </div>
-  </header>
-}
-
-table mood_at(verdict: Verdict) -> Mood {
-  :clear(:number)                        => :delighted
-  :guessing or :timing or :off_the_scale => :doubtful
-  else                                   => :pleased
-}
-
-pub view NewBoardButton(is_primary: Bool = false) {
-  <button class.primary={is_primary} on.click={await ask_to_start_over(none)}>"New board"</button>
-}
-
-pub view PourAgainButton(entry: Entry) {
-  <button on.click={await ask_to_start_over(entry)}>"Pour these orders again"</button>
-}
-
-// `chosen` is the board whose orders are to be poured again, if there is one.
-fn ask_to_start_over(chosen: read Entry?) {
-  game.stop_rice()
-  shown = saving.board
-  standing = archiving.offer_before_sweep(shown)
-  question = question_for(chosen, standing)
-  if await dialog.confirm(
-    "Start a new board?",
-    question.detail,
-    accept: question.accept,
-    is_destructive: true,
-  ) {
-    game.start_over(shown, standing is :kept(_), chosen?.board)
-    scrolling.show_top()
-  }
-}
-
-pub data Question { detail: Text, accept: Text }
-
-// Over an archived board's report, "this one" and "the board" would seem to mean that board.
-fn question_for(chosen: read Entry?, standing: Standing) -> Question {
-  claim if chosen is some(entry) {
-    result.detail.starts_with("You’ll pour board {entry.number}’s")
-  }
-
-  entry = chosen
-    else return Question { detail: "This one {fate(standing)}.", accept: "Sweep the board" }
-  Question {
-    detail: "You’ll pour board {entry.number}’s orders again. The board on the table {fate(standing)}.",
-    accept: "Sweep the table",
-  }
-}
-
-fn fate(standing: Standing) -> Text {
-  match standing {
-    :kept(entry) => "is kept in the archive, as board {entry.number}"
-    :unfinished => "isn’t finished, so it will be lost"
-    :struck => "has been struck out of the archive, so it will be lost"
-    :missing => "couldn’t be stored in the archive, so it will be lost"
-  }
 }
 
 fn copy_result(reading: Reading, tallies: [Tally]) {
@@ -233,17 +124,4 @@ view Figures(reading: Reading, tallies: [Tally]) {
       <dt>"Grains poured"</dt><dd>{tallies.sum(tally => Int(tally.poured)).with_commas()}</dd>
     </div>
   </dl>
-}
-
-view Finding(feature: Feature, reading: Reading, children: view() = view() {}) {
-  live effect = reading.effect(feature)
-
-  <article class="panel finding" class.clear={@effect.is_clear()}>
-    <header>
-      <h3>{findings.title(feature)}</h3>
-      <strong>{findings.percent_of(@effect.size)}</strong>
-    </header>
-    children()
-    <small>{findings.margin(reading, feature)}</small>
-  </article>
 }
