@@ -4,12 +4,26 @@ import ./game
 import ./rules/round { Hand }
 import ./sound
 
-pub type Grip = key(Text) | pointer(Int)
+type Grip = key(Text) | pointer(Int)
 data Hold { grip: Grip, hand: Hand }
 
 var holds: List<Hold> = []
 
-pub fn press(grip: Grip, hand: Hand) {
+pub fn press_key(key: Str, hand: Hand) { press(:key(key), hand) }
+
+pub fn release_key(key: Str) { release(:key(key)) }
+
+pub fn press_pointer(event: PointerEvent, hand: Hand) {
+  if event.button == 0 { press(:pointer(event.id), hand) }
+}
+
+pub fn release_pointer(event: PointerEvent) {
+  // A finger allows sound only as it lifts.
+  sound.wake()
+  release(:pointer(event.id))
+}
+
+fn press(grip: Grip, hand: Hand) {
   if game.march is not none { return }
   @holds.retain(hold => hold.grip != grip)
   @holds.push(Hold { grip, hand })
@@ -19,9 +33,7 @@ pub fn press(grip: Grip, hand: Hand) {
   sound.patter()
 }
 
-pub fn release(grip: Grip) {
-  // A finger allows sound only as it lifts.
-  if grip is :pointer(_) { sound.wake() }
+fn release(grip: Grip) {
   @holds.retain(hold => hold.grip != grip)
   game.set_hand(@holds.last()?.hand else :idle)
 }

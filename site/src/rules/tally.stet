@@ -24,3 +24,7 @@ pub fn Tally.grade(self) -> Grade {
 }
 
 pub fn Tally.is_within_a_tenth(self) -> Bool { @grade() is :exact | :close }
+
+pub fn count_within_a_tenth(tallies: [Tally]) -> Int {
+  tallies.count(tally => tally.is_within_a_tenth())
+}

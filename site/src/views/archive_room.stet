@@ -10,6 +10,7 @@ import ../rules/archive { Entry }
 import ../rules/history { Record }
 import ../rules/look { Feature }
 import ../rules/orders { orders_in_board }
+import ../rules/tally { count_within_a_tenth }
 import ../rules/verdict { verdict_on }
 import ../scrolling
 import ../shelf
@@ -105,7 +106,7 @@ Line is fields.Fields
 
 fn line_for(record: Record) -> Line {
   (entry, reading) = (record.entry, record.reading)
-  close = entry.board.tallies().count(tally => tally.is_within_a_tenth())
+  close = count_within_a_tenth(entry.board.tallies())
   Line {
     number: entry.number,
     name: "Board {entry.number}",

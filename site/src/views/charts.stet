@@ -14,8 +14,20 @@ fn map_y(spread: F64) -> F64 { -130.0 * spread.clamp(-1.35, 1.35) }
 
 // Someone who isn't looking shows no distortion, and the map has no direction for the square, so
 // either one's mark would land on number.
+table Placing   | caption: Str {
+  marked        | "The box around you is the margin of error."
+  by_the_square | "The map has no place for the square, so it has no mark for you."
+  unjudged      | "The clerk can’t place you among them."
+}
+
+fn placing_of(reading: Reading) -> Placing {
+  judge = verdict_on(reading).judge() else return :unjudged
+  if judge.goes_by_square() { :by_the_square } else { :marked }
+}
+
 pub view JudgeMap(reading: Reading) {
-  live has_mark = verdict_on(reading).judge() is some(judge) and not judge.goes_by_square()
+  live placing = placing_of(reading)
+  live has_mark = @placing == :marked
   live mark = if @has_mark { area_of_mark(reading.grain, reading.spread) } else { none }
 
   <svg
@@ -36,6 +48,7 @@ pub view JudgeMap(reading: Reading) {
       <Name judge={judge} mark={@mark}/>
     }
   </svg>
+  <small>"Each judge would call the two heaps equal. {@placing.caption}"</small>
 }
 
 view PlayerMark(grain: Effect, spread: Effect) {

@@ -51,6 +51,8 @@ test "someone who hands in one grain every time isn't drawn on the mark for numb
   tab = open_with(board_of(1, play_by(1, _ => 1.0)))
   expect tab.texts(css(".verdict h2")) == ["I can’t tell what you judge by."]
   expect tab.count(css(".map .you")) == 0
+  expect tab.texts(css(".ways small"))
+    == ["Each judge would call the two heaps equal. The clerk can’t place you among them."]
 }
 
 // The judge whose mark is nearest to the player's, if the map has one for them.

@@ -51,10 +51,11 @@ view HoldButton(hand: Hand, name: Str, children: view()) {
     class.held={game.round.hand == hand}
     on.mousedown.prevent={Window.focus("app")}
     on.contextmenu.prevent={}
-    on.pointerdown={if event.button == 0 { holding.press(:pointer(event.id), hand) }}
+    on.pointerdown={holding.press_pointer(event, hand)}
+    // This keeps hold of a pointer that strays, until it's let go.
     on.pointermove={}
-    on.pointerup={holding.release(:pointer(event.id))}
-    on.pointercancel={holding.release(:pointer(event.id))}
+    on.pointerup={holding.release_pointer(event)}
+    on.pointercancel={holding.release_pointer(event)}
     on.keydown.space={
       event.stop_propagation()
       hold_by_key(event, hand)
@@ -102,11 +103,11 @@ pub fn key_down(event: KeyEvent) {
   }
 }
 
-pub fn key_up(event: KeyEvent) { holding.release(:key(event.key)) }
+pub fn key_up(event: KeyEvent) { holding.release_key(event.key) }
 
 fn hold_by_key(event: KeyEvent, hand: Hand) {
   event.prevent_default()
-  if not event.repeat { holding.press(:key(event.key), hand) }
+  if not event.repeat { holding.press_key(event.key, hand) }
 }
 
 fn confirm_by_key(event: KeyEvent) {

@@ -30,10 +30,11 @@ pub view Counter() {
       aria-label="The clerk’s square, with {game.round.order.request.shown} grains, and yours"
       on.mount={watch(element)}
       on.contextmenu.prevent={}
-      on.pointerdown={if event.button == 0 { holding.press(:pointer(event.id), :pouring) }}
+      on.pointerdown={holding.press_pointer(event, :pouring)}
+      // This keeps hold of a pointer that strays, until it's let go.
       on.pointermove={}
-      on.pointerup={holding.release(:pointer(event.id))}
-      on.pointercancel={holding.release(:pointer(event.id))}
+      on.pointerup={holding.release_pointer(event)}
+      on.pointercancel={holding.release_pointer(event)}
     ></canvas>
   </div>
 }

@@ -2,13 +2,14 @@
 import widgets/dialog { Dialog }
 import ../game
 import ../rules/orders { orders_in_board, orders_in_quarter }
+import ../rules/tally { count_within_a_tenth }
 import ./chessboard { Chessboard }
 import ./controls { ArchiveButton, ToTheRiceButton }
 import ./ledger { Ledger }
 import ./new_board { NewBoardButton }
 
 pub view Progress() {
-  live close = game.tallies.count(tally => tally.is_within_a_tenth())
+  live close = count_within_a_tenth(game.tallies)
 
   <aside class="progress" aria-label="Your board">
     <h2>"Order {game.turn.position + 1} of {orders_in_board}"</h2>

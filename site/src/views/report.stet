@@ -8,8 +8,7 @@ import ../rules/history { Record, compared_with, same_orders_as }
 import ../rules/look { Feature }
 import ../rules/orders { orders_in_board }
 import ../rules/reading { Reading }
-import ../rules/tally { Tally }
-import ../rules/verdict { verdict_on }
+import ../rules/tally { Tally, count_within_a_tenth }
 import ../saving
 import ./charts { JudgeMap, MissPlot }
 import ./chessboard { Chessboard }
@@ -64,16 +63,6 @@ pub view Report(title: Str, reading: Reading, board: Board, children: view()) {
       <div class="panel ways">
         <h3>"Five ways to see a heap"</h3>
         <JudgeMap reading={reading}/>
-        <small>
-          "Each judge would call the two heaps equal. "
-          match verdict_on(reading).judge() {
-            some(judge) if judge.goes_by_square() => {
-              "The map has no place for the square, so it has no mark for you."
-            }
-            some(_) => "The box around you is the margin of error."
-            none => "The clerk can’t place you among them."
-          }
-        </small>
       </div>
       <div class="panel record">
         <h3>"Your board"</h3>
@@ -114,7 +103,7 @@ view Figures(reading: Reading, tallies: [Tally]) {
   <dl class="figures">
     <div>
       <dt>"Within a tenth"</dt>
-      <dd>"{tallies.count(tally => tally.is_within_a_tenth())} of {tallies.size}"</dd>
+      <dd>"{count_within_a_tenth(tallies)} of {tallies.size}"</dd>
     </div>
     <div><dt>"Overall bias"</dt><dd>{findings.percent_of(reading.bias)}</dd></div>
     <div>

@@ -252,6 +252,8 @@ test "a slight pull of the square is only a leaning, and with none it isn't ment
   expect tab.texts(css(".explanation"))
     == ["Change the grains or the scatter, and you still go mostly by how many there are.{aside}"]
   expect tab.texts(css(".map .your-name")) == ["You"]
+  expect tab.texts(css(".ways small"))
+    == ["Each judge would call the two heaps equal. The box around you is the margin of error."]
 }
 
 test "someone who goes by coverage and by the square is still told coverage" {
