@@ -26,7 +26,7 @@ view Notice(text: Str, is_news: Bool, on.seen) {
     run while @is_up
 
     _ = await toasts.show_with_button(text, "OK", kind: :warning, duration: 0s)
-    await on.seen()
+    on.seen()
   }
 
   task hear_a_press {
